@@ -1,0 +1,139 @@
+// A ride's frame of posts and beams, and how weight flows through it to the ground.
+//
+// Every weight is in hundredweight. Members are numbered from the top down, so a member only rests
+// on later ones.
+
+// The riders are on the beams.
+pub table Kind | weight: Size | riders: Size {
+  post         | 2            | 0
+  beam         | 6            | 4
+}
+
+pub const prop_capacity = 6
+
+// How much weight a vine can take off each member that it's wound around, by the member's index.
+pub type Grips = Map<Int, Size>
+
+pub data Member {
+  kind: Kind,
+  rests_on: List<Size>,  // This is empty for a post that stands on the ground.
+  strength: Size,
+  is_propped: Bool = false,
+  is_standing: Bool = true,
+}
+
+pub type Frame { pub readonly members: List<Member> }
+  claim runs_downward(@members)
+
+fn runs_downward(members: [Member]) -> Bool {
+  every at in 0..members.size { members[at].rests_on.all(below => at < below < members.size) }
+}
+
+pub fn Frame.new(take members: List<Member>) -> Frame {
+  require runs_downward(members)
+
+  Frame { members }
+}
+
+// What a member's wood carries: its own weight, its riders and its share of all that rests on it,
+// less what its prop and its vine take.
+pub spec fn load_on(members: [Member], grips: Grips, has_riders: Bool, at: Int) -> Int {
+  claim result >= 0
+  decreases (max(at, 0), 1)
+
+  if not 0 <= at < members.size or not members[at].is_standing { return 0 }
+  member = members[at]
+  from_above = borne_from(members, grips, has_riders, at, at)
+  own = member.kind.weight + if has_riders { member.kind.riders } else { 0 }
+  help = (grips.get(at) else 0) + if member.is_propped { prop_capacity } else { 0 }
+  max(own + from_above - help, 0)
+}
+
+// What the first `count` members pass down to the one at `below`.
+spec fn borne_from(
+  members: [Member],
+  grips: Grips,
+  has_riders: Bool,
+  below: Int,
+  count: Int,
+) -> Int {
+  decreases (max(count, 0), 0)
+
+  if count <= 0 { return 0 }
+  above = count - 1
+  borne_from(members, grips, has_riders, below, above)
+    + passed_down(members, above, below, load_on(members, grips, has_riders, above))
+}
+
+// A member's load is shared equally, rounding up, among its supports that still stand.
+spec fn passed_down(members: [Member], above: Int, below: Int, load: Int) -> Int {
+  if not 0 <= above < members.size or not members[above].rests_on.any(at => at == below) {
+    return 0
+  }
+
+  supports = members[above].rests_on.count(at => at < members.size and members[at].is_standing)
+  if supports == 0 { 0 } else { load.ceil_div(supports) }
+}
+
+fn Frame.standing_supports(self, member: Member) -> Size {
+  member.rests_on.count(at => @members[at].is_standing)
+}
+
+fn Frame.share(self, above: Size, below: Size, load: Size) -> Size {
+  claim result == passed_down(@members, above, below, load)
+
+  if not @members[above].rests_on.has(below) { return 0 }
+  load.ceil_div(@standing_supports(@members[above]))
+}
+
+fn Frame.loads(self, grips: Grips, has_riders: Bool) -> List<Size> {
+  claim result.size == @members.size
+  claim every at in 0..result.size { result[at] == load_on(@members, grips, has_riders, at) }
+
+  var loads = List<Size>()
+  for at, member in @members {
+    invariant loads.size == at
+    invariant every done in 0..at { loads[done] == load_on(@members, grips, has_riders, done) }
+
+    if not member.is_standing {
+      loads.push(0)
+      continue
+    }
+
+    var from_above = 0
+    for above in 0..at {
+      invariant from_above == borne_from(@members, grips, has_riders, at, above)
+
+      from_above += @share(above, at, loads[above])
+    }
+
+    var load = member.kind.weight + from_above - (grips.get(at) else 0)
+    if has_riders { load += member.kind.riders }
+    if member.is_propped { load -= prop_capacity }
+    loads.push(max(load, 0))
+  }
+
+  loads
+}
+
+// Whether the frame is whole, and would carry its riders if every vine were gone.
+pub spec fn needs_no_vines(members: [Member]) -> Bool {
+  every at in 0..members.size {
+    members[at].is_standing and load_on(members, Map(), true, at) <= members[at].strength
+  }
+}
+
+pub fn Frame.stands_unaided(self) -> Bool {
+  claim result == needs_no_vines(@members)
+
+  loads = @loads_to_open()
+  every at in 0..@members.size {
+    @members[at].is_standing and loads[at] <= @members[at].strength
+  }
+}
+
+// What each member carries while the ride is empty, and vines help.
+pub fn Frame.loads_at_rest(self, grips: Grips) -> List<Size> { @loads(grips, has_riders: false) }
+
+// What each member has to carry for the ride to open: its riders too, and with no help from vines.
+pub fn Frame.loads_to_open(self) -> List<Size> { @loads(Map(), has_riders: true) }
