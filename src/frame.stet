@@ -14,23 +14,37 @@ pub const prop_capacity = 6
 // How much weight a vine can take off each member that it's wound around, by the member's index.
 pub type Grips = Map<Int, Size>
 
+// A member that snapped, and the figures at that moment.
+pub data Collapse { member: Size, load: Size, strength: Size } where load > strength
+
 pub data Member {
   kind: Kind,
   rests_on: List<Size>,  // This is empty for a post that stands on the ground.
   strength: Size,
   is_propped: Bool = false,
-  is_standing: Bool = true,
+  fell_in: Collapse? = none,
 }
+
+pub fn Member.is_standing(self) -> Bool { @fell_in is none }
 
 pub type Frame { pub readonly members: List<Member> }
   claim runs_downward(@members)
+  // Nothing is left hanging in the air.
+  claim every member in @members {
+    if member.is_standing() { has_footing(@members, member) }
+  }
 
 fn runs_downward(members: [Member]) -> Bool {
   every at in 0..members.size { members[at].rests_on.all(below => at < below < members.size) }
 }
 
+fn has_footing(members: [Member], member: Member) -> Bool {
+  member.rests_on.is_empty()
+    or member.rests_on.any(below => below < members.size and members[below].is_standing())
+}
+
 pub fn Frame.new(take members: List<Member>) -> Frame {
-  require runs_downward(members)
+  require runs_downward(members) and members.all(member => member.is_standing())
 
   Frame { members }
 }
@@ -41,7 +55,7 @@ pub spec fn load_on(members: [Member], grips: Grips, has_riders: Bool, at: Int) 
   claim result >= 0
   decreases (max(at, 0), 1)
 
-  if not 0 <= at < members.size or not members[at].is_standing { return 0 }
+  if not 0 <= at < members.size or not members[at].is_standing() { return 0 }
   member = members[at]
   from_above = borne_from(members, grips, has_riders, at, at)
   own = member.kind.weight + if has_riders { member.kind.riders } else { 0 }
@@ -71,12 +85,12 @@ spec fn passed_down(members: [Member], above: Int, below: Int, load: Int) -> Int
     return 0
   }
 
-  supports = members[above].rests_on.count(at => at < members.size and members[at].is_standing)
+  supports = members[above].rests_on.count(at => at < members.size and members[at].is_standing())
   if supports == 0 { 0 } else { load.ceil_div(supports) }
 }
 
 fn Frame.standing_supports(self, member: Member) -> Size {
-  member.rests_on.count(at => @members[at].is_standing)
+  member.rests_on.count(at => @members[at].is_standing())
 }
 
 fn Frame.share(self, above: Size, below: Size, load: Size) -> Size {
@@ -95,7 +109,7 @@ fn Frame.loads(self, grips: Grips, has_riders: Bool) -> List<Size> {
     invariant loads.size == at
     invariant every done in 0..at { loads[done] == load_on(@members, grips, has_riders, done) }
 
-    if not member.is_standing {
+    if not member.is_standing() {
       loads.push(0)
       continue
     }
@@ -119,7 +133,7 @@ fn Frame.loads(self, grips: Grips, has_riders: Bool) -> List<Size> {
 // Whether the frame is whole, and would carry its riders if every vine were gone.
 pub spec fn needs_no_vines(members: [Member]) -> Bool {
   every at in 0..members.size {
-    members[at].is_standing and load_on(members, Map(), true, at) <= members[at].strength
+    members[at].is_standing() and load_on(members, Map(), true, at) <= members[at].strength
   }
 }
 
@@ -128,7 +142,7 @@ pub fn Frame.stands_unaided(self) -> Bool {
 
   loads = @loads_to_open()
   every at in 0..@members.size {
-    @members[at].is_standing and loads[at] <= @members[at].strength
+    @members[at].is_standing() and loads[at] <= @members[at].strength
   }
 }
 
@@ -137,3 +151,105 @@ pub fn Frame.loads_at_rest(self, grips: Grips) -> List<Size> { @loads(grips, has
 
 // What each member has to carry for the ride to open: its riders too, and with no help from vines.
 pub fn Frame.loads_to_open(self) -> List<Size> { @loads(Map(), has_riders: true) }
+
+pub spec fn is_overloaded(members: [Member], grips: Grips, at: Int) -> Bool {
+  0 <= at < members.size and load_on(members, grips, false, at) > members[at].strength
+}
+
+// Whether a member that stood `before` is down `after` for a good reason: it either snapped or lost
+// all its supports, in a collapse that began with a member carrying more than its strength.
+pub spec fn is_traced(before: [Member], after: [Member], at: Int) -> Bool {
+  0 <= at < before.size
+    and after.size == before.size
+    and before[at].is_standing()
+    and after[at].fell_in is some(collapse)
+    and after[at] == Member { ..before[at], fell_in: collapse }
+    and collapse.member < before.size
+    and before[collapse.member].is_standing()
+    and after[collapse.member].fell_in == collapse
+    and collapse.load > before[collapse.member].strength
+    and (at == collapse.member or not has_footing(after, after[at]))
+}
+
+// Snaps the highest overloaded member, if there is one, and drops all that it alone held up.
+fn Frame.snap_next(edit self, grips: Grips) -> Collapse? {
+  claim @members.size == (old @members).size
+  claim match result {
+    none => self == old self
+      and every at in 0..@members.size { not is_overloaded(@members, grips, at) }
+    some(collapse) => is_overloaded(old @members, grips, collapse.member)
+      and collapse.load == load_on(old @members, grips, false, collapse.member)
+      and collapse.strength == (old @members)[collapse.member].strength
+      and @members[collapse.member].fell_in == collapse
+  }
+
+  claim every at in 0..@members.size {
+    @members[at] == (old @members)[at]
+      or (is_traced(old @members, @members, at) and @members[at].fell_in == result)
+  }
+
+  collapse = try @first_overload(grips)
+  @members[collapse.member].fell_in = collapse
+  for at in reverse 0..collapse.member {
+    if @members[at].is_standing() and not has_footing(@members, @members[at]) {
+      @members[at].fell_in = collapse
+    }
+  }
+
+  collapse
+}
+
+fn Frame.first_overload(self, grips: Grips) -> Collapse? {
+  claim match result {
+    none => every at in 0..@members.size { not is_overloaded(@members, grips, at) }
+    some(collapse) => is_overloaded(@members, grips, collapse.member)
+      and collapse.load == load_on(@members, grips, false, collapse.member)
+      and collapse.strength == @members[collapse.member].strength
+  }
+
+  for at, load in @loads_at_rest(grips) {
+    strength = @members[at].strength
+    if load > strength { return Collapse { member: at, load, strength } }
+  }
+
+  none
+}
+
+// Lets overloaded members snap, one at a time, until what's left can stand. Each collapse shifts
+// weight onto other members, which may snap in turn.
+pub fn Frame.settle(edit self, grips: Grips) -> List<Collapse> {
+  claim @members.size == (old @members).size
+  claim every at in 0..@members.size { not is_overloaded(@members, grips, at) }
+  claim every at in 0..@members.size {
+    @members[at] == (old @members)[at]
+      or (is_traced(old @members, @members, at) and result.any(c => @members[at].fell_in == c))
+  }
+
+  claim self == old self or any at in 0..@members.size { is_overloaded(old @members, grips, at) }
+
+  // A frame that's fit for visitors never collapses, whatever happens to the vines.
+  claim if needs_no_vines(old @members) { self == old self }
+
+  prove every at in 0..@members.size {
+    load_on(@members, grips, false, at) <= load_on(@members, Map(), true, at)
+  } by {
+    opening_is_heaviest(@members, grips, at, at)
+  }
+
+  var collapses = List<Collapse>()
+  while @snap_next(grips) is some(collapse) { collapses.push(collapse) }
+  collapses
+}
+
+// No member ever carries more than it does with riders aboard and no vines.
+proof fn opening_is_heaviest(members: [Member], grips: Grips, below: Int, count: Int) {
+  require 0 <= count <= members.size
+  claim borne_from(members, grips, false, below, count)
+    <= borne_from(members, Map(), true, below, count)
+  decreases count
+
+  if count > 0 {
+    opening_is_heaviest(members, grips, below, count - 1)
+    opening_is_heaviest(members, grips, count - 1, count - 1)
+  }
+}

@@ -27,3 +27,37 @@ test "a frame stands unaided only if every member can carry its share of the rid
   expect not arch(9, 7, 7).stands_unaided()
   expect not arch(10, 7, 6).stands_unaided()
 }
+
+fn standing(frame: Frame) -> List<Bool> { frame.members.map(member => member.is_standing()) }
+
+test "a member that carries exactly its strength holds" {
+  var frame = arch(6, 5, 5)
+  expect frame.settle(Map()) == []
+  expect frame == arch(6, 5, 5)
+}
+
+test "a beam hangs on by one post if that's strong enough" {
+  var frame = arch(6, 4, 8)
+  expect frame.settle(Map()) == [Collapse { member: 1, load: 5, strength: 4 }]
+  expect standing(frame) == [true, false, true]
+  expect not frame.stands_unaided()
+}
+
+test "one snapped post can overload the other, and bring the beam down" {
+  var frame = arch(6, 4, 7)
+  second = Collapse { member: 2, load: 8, strength: 7 }
+  expect frame.settle(Map()) == [Collapse { member: 1, load: 5, strength: 4 }, second]
+  expect standing(frame) == [false, false, false]
+  expect frame.members[0].fell_in == second
+}
+
+test "a vine holds up a frame that would fall without it" {
+  var frame = arch(6, 4, 7)
+  expect frame.settle(Map.of_pairs([(1, 1)])) == []
+}
+
+test "a beam that snaps first spares the posts under it" {
+  var frame = arch(5, 2, 2)
+  expect frame.settle(Map()) == [Collapse { member: 0, load: 6, strength: 5 }]
+  expect standing(frame) == [false, true, true]
+}
