@@ -1,0 +1,71 @@
+// The five rides, and the shapes of their frames.
+import ./frame { Kind, Member }
+
+// They're listed from west to east. The takings are dollars for a full week.
+pub table Ride   | letter: Str | title: Str       | takings: Size {
+  swingboats     | "S"         | "Swingboats"     | 30
+  carousel       | "C"         | "Carousel"       | 40
+  helter_skelter | "H"         | "Helter-skelter" | 50
+  wheel          | "W"         | "Big Wheel"      | 70
+  coaster        | "R"         | "Roller Coaster" | 90
+}
+
+// The columns that have posts, for each tier from the top down. A beam joins each post to the next.
+fn Ride.tiers(self) -> List<List<Size>> {
+  match self {
+    :swingboats => [[0, 2, 4]]
+    :carousel => [[1, 3], [0, 2, 4]]
+    :helter_skelter => [[0, 2], [0, 2], [0, 2]]
+    :wheel => [[1, 3], [0, 2, 4], [0, 2, 4]]
+    :coaster => [[1, 3], [0, 2, 4], [0, 2, 4, 6, 8]]
+  }
+}
+
+// Where a member is in its frame. Tier 0 is the top one, and a post's two columns are the same.
+pub data Piece { kind: Kind, tier: Size, left: Size, right: Size }
+
+// The ride's members, in the order that they'd be read off a drawing.
+pub fn Ride.plan(self) -> List<Piece> {
+  var plan = List<Piece>()
+  for tier, columns in @tiers() {
+    for at in 1..columns.size {
+      plan.push(Piece { kind: :beam, tier, left: columns[at - 1], right: columns[at] })
+    }
+
+    for column in columns {
+      plan.push(Piece { kind: :post, tier, left: column, right: column })
+    }
+  }
+
+  plan
+}
+
+fn Piece.rests_on(self, other: Piece) -> Bool {
+  match @kind {
+    :beam => other.kind == :post and other.tier == @tier and @left <= other.left <= @right
+    :post => other.kind == :beam and other.tier == @tier + 1 and other.left <= @left <= other.right
+  }
+}
+
+// The ride's members, all standing, with the strength that `strength_of` gives for each index.
+pub fn Ride.members(self, strength_of: fn(Size) -> Size) -> List<Member> {
+  plan = @plan()
+  List.filled_by(plan.size, at => {
+    var rests_on = List<Size>()
+    for below, other in plan {
+      if plan[at].rests_on(other) { rests_on.push(below) }
+    }
+
+    Member { kind: plan[at].kind, rests_on, strength: strength_of(at) }
+  })
+}
+
+// Names one member in the park.
+pub data MemberId { ride: Ride, at: Size }
+
+// Players count from 1, so the Carousel's top beam is C1.
+pub fn MemberId.label(self) -> Text { "{@ride.letter}{@at + 1}" }
+
+pub fn Ride.member_ids(self) -> List<MemberId> {
+  List.filled_by(@plan().size, at => MemberId { ride: self, at })
+}

@@ -1,0 +1,18 @@
+import ./frame { Frame }
+
+test "the Carousel's upper posts stand on its lower beams" {
+  supports = Ride.carousel.members(_ => 0).map(member => member.rests_on)
+  expect supports == [[1, 2], [3], [4], [5, 6], [6, 7], [], [], []]
+}
+
+test "only the lowest posts stand on the ground, and every beam has two posts" {
+  ride = each(Ride.all)
+  plan = ride.plan()
+  for at, member in Frame(ride.members(_ => 0)).members {
+    is_lowest_post = member.kind == :post and plan[at].tier == ride.tiers().size - 1
+    expect member.rests_on.is_empty() == is_lowest_post
+    if member.kind == :beam { expect member.rests_on.size == 2 }
+  }
+}
+
+expect Ride.swingboats.member_ids().map(id => id.label()) == ["S1", "S2", "S3", "S4", "S5"]
