@@ -2,6 +2,7 @@
 //
 // Every weight is in hundredweight. Members are numbered from the top down, so a member only rests
 // on later ones.
+import ./wood { Wood }
 
 // The riders are on the beams.
 pub table Kind | weight: Size | riders: Size {
@@ -20,7 +21,7 @@ pub data Collapse { member: Size, load: Size, strength: Size } where load > stre
 pub data Member {
   kind: Kind,
   rests_on: List<Size>,  // This is empty for a post that stands on the ground.
-  strength: Size,
+  wood: Wood,
   is_propped: Bool = false,
   fell_in: Collapse? = none,
 }
@@ -133,7 +134,7 @@ fn Frame.loads(self, grips: Grips, has_riders: Bool) -> List<Size> {
 // Whether the frame is whole, and would carry its riders if every vine were gone.
 pub spec fn needs_no_vines(members: [Member]) -> Bool {
   every at in 0..members.size {
-    members[at].is_standing() and load_on(members, Map(), true, at) <= members[at].strength
+    members[at].is_standing() and load_on(members, Map(), true, at) <= members[at].wood.strength
   }
 }
 
@@ -142,7 +143,7 @@ pub fn Frame.stands_unaided(self) -> Bool {
 
   loads = @loads_to_open()
   every at in 0..@members.size {
-    @members[at].is_standing() and loads[at] <= @members[at].strength
+    @members[at].is_standing() and loads[at] <= @members[at].wood.strength
   }
 }
 
@@ -153,7 +154,7 @@ pub fn Frame.loads_at_rest(self, grips: Grips) -> List<Size> { @loads(grips, has
 pub fn Frame.loads_to_open(self) -> List<Size> { @loads(Map(), has_riders: true) }
 
 pub spec fn is_overloaded(members: [Member], grips: Grips, at: Int) -> Bool {
-  0 <= at < members.size and load_on(members, grips, false, at) > members[at].strength
+  0 <= at < members.size and load_on(members, grips, false, at) > members[at].wood.strength
 }
 
 // Whether a member that stood `before` is down `after` for a good reason: it either snapped or lost
@@ -167,7 +168,7 @@ pub spec fn is_traced(before: [Member], after: [Member], at: Int) -> Bool {
     and collapse.member < before.size
     and before[collapse.member].is_standing()
     and after[collapse.member].fell_in == collapse
-    and collapse.load > before[collapse.member].strength
+    and collapse.load > before[collapse.member].wood.strength
     and (at == collapse.member or not has_footing(after, after[at]))
 }
 
@@ -179,7 +180,7 @@ fn Frame.snap_next(edit self, grips: Grips) -> Collapse? {
       and every at in 0..@members.size { not is_overloaded(@members, grips, at) }
     some(collapse) => is_overloaded(old @members, grips, collapse.member)
       and collapse.load == load_on(old @members, grips, false, collapse.member)
-      and collapse.strength == (old @members)[collapse.member].strength
+      and collapse.strength == (old @members)[collapse.member].wood.strength
       and @members[collapse.member].fell_in == collapse
   }
 
@@ -204,11 +205,11 @@ fn Frame.first_overload(self, grips: Grips) -> Collapse? {
     none => every at in 0..@members.size { not is_overloaded(@members, grips, at) }
     some(collapse) => is_overloaded(@members, grips, collapse.member)
       and collapse.load == load_on(@members, grips, false, collapse.member)
-      and collapse.strength == @members[collapse.member].strength
+      and collapse.strength == @members[collapse.member].wood.strength
   }
 
   for at, load in @loads_at_rest(grips) {
-    strength = @members[at].strength
+    strength = @members[at].wood.strength
     if load > strength { return Collapse { member: at, load, strength } }
   }
 
@@ -239,6 +240,41 @@ pub fn Frame.settle(edit self, grips: Grips) -> List<Collapse> {
   var collapses = List<Collapse>()
   while @snap_next(grips) is some(collapse) { collapses.push(collapse) }
   collapses
+}
+
+// The members that are within this much of snapping sag, for all to see.
+pub const sag_margin = 1
+
+pub fn Frame.sagging(self, grips: Grips) -> List<Size> {
+  var sagging = List<Size>()
+  for at, load in @loads_at_rest(grips) {
+    if load > 0 and load >= @members[at].wood.strength - sag_margin { sagging.push(at) }
+  }
+
+  sagging
+}
+
+pub fn Frame.inspect(edit self) {
+  for at in 0..@members.size { @members[at].wood = @members[at].wood.inspected() }
+}
+
+pub fn Frame.rot(edit self, at: Size, weakens: Bool) {
+  @members[at].wood = @members[at].wood.after_week_of_rot(weakens)
+}
+
+pub fn Frame.prop(edit self, at: Size) { @members[at].is_propped = true }
+
+// Whether the member has the ground, or a standing member, to rest on.
+pub fn Frame.can_support(self, at: Size) -> Bool { has_footing(@members, @members[at]) }
+
+// Puts new timber in a member's place, whether it's standing or down. Its prop is taken away.
+pub fn Frame.rebuild(edit self, at: Size, strength: Size) {
+  require @can_support(at)
+
+  edit member = @members[at]
+  member.wood = Wood.weathered(strength).inspected()
+  member.is_propped = false
+  member.fell_in = none
 }
 
 // No member ever carries more than it does with riders aboard and no vines.

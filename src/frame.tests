@@ -1,9 +1,9 @@
 // A beam on two posts.
 fn arch(beam: Size, left: Size, right: Size) -> Frame {
   Frame([
-    Member { kind: :beam, rests_on: [1, 2], strength: beam },
-    Member { kind: :post, rests_on: [], strength: left },
-    Member { kind: :post, rests_on: [], strength: right },
+    Member { kind: :beam, rests_on: [1, 2], wood: Wood.weathered(beam) },
+    Member { kind: :post, rests_on: [], wood: Wood.weathered(left) },
+    Member { kind: :post, rests_on: [], wood: Wood.weathered(right) },
   ])
 }
 
@@ -60,4 +60,28 @@ test "a beam that snaps first spares the posts under it" {
   var frame = arch(5, 2, 2)
   expect frame.settle(Map()) == [Collapse { member: 0, load: 6, strength: 5 }]
   expect standing(frame) == [false, true, true]
+}
+
+test "a member sags when it's within a hundredweight of snapping" {
+  expect arch(8, 6, 5).sagging(Map()) == [1, 2]
+  expect arch(0, 9, 9).sagging(Map.of_pairs([(0, 6)])) == []
+}
+
+test "a prop takes weight off its member and those below, and counts toward opening" {
+  var frame = arch(4, 4, 4)
+  frame.prop(0)
+  expect frame.loads_to_open() == [4, 4, 4]
+  expect frame.stands_unaided()
+}
+
+test "a fallen frame is rebuilt from the ground up" {
+  var frame = arch(10, 4, 7)
+  frame.prop(0)
+  frame.rot(1, weakens: true)
+  frame.rebuild(0, 10)
+  expect frame.settle(Map())[0] == Collapse { member: 1, load: 5, strength: 3 }
+  expect not frame.can_support(0)
+
+  for at in [2, 1, 0] { frame.rebuild(at, 10) }
+  expect frame.stands_unaided()
 }

@@ -1,5 +1,6 @@
 // The five rides, and the shapes of their frames.
 import ./frame { Kind, Member }
+import ./wood { Wood }
 
 // They're listed from west to east. The takings are dollars for a full week.
 pub table Ride   | letter: Str | title: Str       | takings: Size {
@@ -56,7 +57,7 @@ pub fn Ride.members(self, strength_of: fn(Size) -> Size) -> List<Member> {
       if plan[at].rests_on(other) { rests_on.push(below) }
     }
 
-    Member { kind: plan[at].kind, rests_on, strength: strength_of(at) }
+    Member { kind: plan[at].kind, rests_on, wood: Wood.weathered(strength_of(at)) }
   })
 }
 

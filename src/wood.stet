@@ -1,0 +1,35 @@
+// How strong a piece of wood is, and what the player knows about that.
+
+pub data Survey { at_least: Size, at_most: Size }
+
+pub type Wood { pub readonly strength: Size, pub readonly survey: Survey? }
+  // A survey is never wrong, however old it is.
+  claim if @survey is some(survey) { survey.at_least <= @strength <= survey.at_most }
+
+// Wood that came with the park, and has never been looked at.
+pub fn Wood.weathered(strength: Size) -> Wood { Wood { strength, survey: none } }
+
+pub fn Wood.inspected(self) -> Wood {
+  Wood { strength: @strength, survey: Survey { at_least: @strength, at_most: @strength } }
+}
+
+// The wood after a week under a vine. The player can't see whether it weakened, so the survey
+// allows for that either way.
+pub fn Wood.after_week_of_rot(self, weakens: Bool) -> Wood {
+  Wood {
+    strength: if weakens { one_less(@strength) } else { @strength },
+    survey: @survey.map(survey => Survey { ..survey, at_least: one_less(survey.at_least) }),
+  }
+}
+
+// Wood can't be weaker than nothing.
+fn one_less(strength: Size) -> Size { max(strength - 1, 0) }
+
+test "a survey grows vaguer each week, whether or not the wood weakens" {
+  wood = Wood.weathered(9).inspected().after_week_of_rot(true).after_week_of_rot(false)
+  expect wood.strength == 8
+  expect wood.survey == Survey { at_least: 7, at_most: 9 }
+  expect wood.inspected().survey == Survey { at_least: 8, at_most: 8 }
+}
+
+expect Wood.weathered(0).after_week_of_rot(true) == Wood.weathered(0)
