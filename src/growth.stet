@@ -1,0 +1,109 @@
+// Where vines can spread, and how they grow in a week.
+import random { Rng }
+import ./frame { Frame, Grips }
+import ./rides { MemberId, Piece, Ride }
+import ./vines { Root, Site, Vines }
+
+pub type Frames = Map<Ride, Frame>
+
+// Each is the chance of that happening to a stem, or to a bare root, in a week.
+const spread_chance = 0.3
+const thicken_chance = 0.2
+const regrow_chance = 0.25
+
+// The chance that a stem that spreads onto another one grafts to it.
+const graft_chance = 0.06
+
+// The rides whose lowest posts a root's trunk can climb.
+fn rides_near(root: Root) -> List<Ride> {
+  match root {
+    :well => [:carousel]
+    :lake => [:helter_skelter, :wheel]
+    :railway => [:coaster]
+  }
+}
+
+// The standing members that a stem could spread to.
+fn within_reach(frames: Frames, site: Site) -> List<MemberId> {
+  nearby = match site {
+    :trunk(root) => rides_near(root).flat_map(ride => {
+      ride.member_ids().filter(id => frames[ride].members[id.at].rests_on.is_empty())
+    })
+    :member(id) => touching(frames[id.ride], id) + across_the_gap(id)
+  }
+
+  nearby.filter(id => frames[id.ride].members[id.at].is_standing())
+}
+
+fn touching(frame: Frame, id: MemberId) -> List<MemberId> {
+  id.ride.member_ids().filter(other => {
+    frame.members[id.at].rests_on.has(other.at) or frame.members[other.at].rests_on.has(id.at)
+  })
+}
+
+// From a post on the edge of its ride, a stem can leap to the near side of the next ride.
+fn across_the_gap(id: MemberId) -> List<MemberId> {
+  var reached = List<MemberId>()
+  for side in Side.all {
+    neighbor = Ride.all.get(Int(id.ride) + side.step) else continue
+    if edge_posts(id.ride, side).has(id) { reached.extend(edge_posts(neighbor, side.opposite())) }
+  }
+
+  reached
+}
+
+table Side | step: Int {
+  west     | -1
+  east     | 1
+}
+
+fn Side.opposite(self) -> Side {
+  if self == :west { :east } else { :west }
+}
+
+// The outermost post of each tier.
+fn edge_posts(ride: Ride, side: Side) -> List<MemberId> {
+  plan = ride.plan()
+  ride.member_ids().filter(id => {
+    piece = plan[id.at]
+    piece.kind == :post and not plan.any(other => {
+      other.tier == piece.tier and (other.left - piece.left) * side.step > 0
+    })
+  })
+}
+
+// Grows the vines for a week, and returns the sites that have a new stem.
+pub fn grow(edit vines: Vines, frames: Frames, edit rng: Rng) -> List<Site> {
+  var sprouted = List<Site>()
+  for site in vines.stems.keys() {
+    if rng.chance(thicken_chance) { vines.thicken(site) }
+    if not rng.chance(spread_chance) { continue }
+
+    target = Site.member(rng.choice(within_reach(frames, site)) else continue)
+    if not vines.has(target) {
+      vines.reach(site, target)
+      sprouted.push(target)
+    } else if rng.chance(graft_chance) {
+      vines.reach(site, target)
+    }
+  }
+
+  for root in Root.all {
+    if not vines.has(:trunk(root)) and rng.chance(regrow_chance) {
+      vines.grow_trunk(root)
+      sprouted.push(:trunk(root))
+    }
+  }
+
+  sprouted
+}
+
+// How the vines hold up one ride.
+pub fn grips_on(vines: Vines, ride: Ride) -> Grips {
+  var grips = Grips()
+  for site, grip in vines.stems {
+    if site is :member(id) and id.ride == ride { grips[id.at] = grip }
+  }
+
+  grips
+}
