@@ -24,7 +24,7 @@ fn rides_near(root: Root) -> List<Ride> {
 }
 
 // The standing members that a stem could spread to.
-fn within_reach(frames: Frames, site: Site) -> List<MemberId> {
+pub fn within_reach(frames: Frames, site: Site) -> List<MemberId> {
   nearby = match site {
     :trunk(root) => rides_near(root).flat_map(ride => {
       ride.member_ids().filter(id => frames[ride].members[id.at].rests_on.is_empty())
@@ -106,4 +106,10 @@ pub fn grips_on(vines: Vines, ride: Ride) -> Grips {
   }
 
   grips
+}
+
+// The riders use the beams, so a vine on one is in their way.
+pub fn blocked_beams(vines: Vines, ride: Ride) -> List<MemberId> {
+  plan = ride.plan()
+  ride.member_ids().filter(id => plan[id.at].kind == :beam and vines.has(:member(id)))
 }

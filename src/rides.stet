@@ -1,5 +1,5 @@
 // The five rides, and the shapes of their frames.
-import ./frame { Kind, Member }
+import ./frame { Frame, Kind, Member }
 import ./wood { Wood }
 
 // They're listed from west to east. The takings are dollars for a full week.
@@ -59,6 +59,15 @@ pub fn Ride.members(self, strength_of: fn(Size) -> Size) -> List<Member> {
 
     Member { kind: plan[at].kind, rests_on, wood: Wood.weathered(strength_of(at)) }
   })
+}
+
+// New timber is this much stronger than its place in the frame needs.
+const safety_margin = 5
+
+// The frame as it was when the park was new.
+pub fn Ride.as_built(self) -> Frame {
+  needed = Frame(@members(_ => 0)).loads_to_open()
+  Frame(@members(at => needed[at] + safety_margin))
 }
 
 // Names one member in the park.

@@ -1,5 +1,3 @@
-import ./frame { Frame }
-
 test "the Carousel's upper posts stand on its lower beams" {
   supports = Ride.carousel.members(_ => 0).map(member => member.rests_on)
   expect supports == [[1, 2], [3], [4], [5, 6], [6, 7], [], [], []]
@@ -16,3 +14,5 @@ test "only the lowest posts stand on the ground, and every beam has two posts" {
 }
 
 expect Ride.swingboats.member_ids().map(id => id.label()) == ["S1", "S2", "S3", "S4", "S5"]
+
+test "new timber is enough to open any ride" { expect each(Ride.all).as_built().stands_unaided() }
