@@ -269,7 +269,7 @@ pub fn Frame.can_support(self, at: Size) -> Bool { has_footing(@members, @member
 
 // Puts new timber in a member's place, whether it's standing or down. Its prop is taken away.
 pub fn Frame.rebuild(edit self, at: Size, strength: Size) {
-  require @can_support(at)
+  proved require @can_support(at)
 
   edit member = @members[at]
   member.wood = Wood.weathered(strength).inspected()

@@ -1,0 +1,31 @@
+// The state of a game.
+import random { Rng }
+import ./frame { Grips, Member }
+import ./growth { Frames }
+import ./rides { MemberId, Ride }
+import ./ruin
+import ./vines { Site, Vines }
+
+part orders
+
+pub const starting_cash = 100
+pub const days_per_week = 6
+
+pub type Park {
+  pub readonly frames: Frames,
+  pub readonly vines: Vines,
+  pub readonly cash: Int = starting_cash,
+  pub readonly days_left: Int = days_per_week,
+  rng: Rng,
+}
+  claim @cash >= 0 and 0 <= @days_left <= days_per_week
+
+pub fn Park.new(seed: u64) -> Park {
+  var rng = random.new(seed)
+  ruin.Ruin { frames, vines } = ruin.generate(edit rng)
+  Park { frames, vines, rng }
+}
+
+pub fn Park.member(self, id: MemberId) -> read Member { @frames[id.ride].members[id.at] }
+
+pub fn Park.grips_on(self, ride: Ride) -> Grips { growth.grips_on(@vines, ride) }

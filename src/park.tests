@@ -1,0 +1,78 @@
+import ./frame { Frame }
+
+fn swing(number: Size) -> MemberId { MemberId { ride: :swingboats, at: number - 1 } }
+fn on_swing(number: Size) -> Site { :member(swing(number)) }
+
+const carousel_post = Site.member(MemberId { ride: :carousel, at: 5 })
+
+// The Swingboats have these strengths, and the other rides are as good as new. One thin vine runs
+// from the well to C6, and from there to S5.
+//
+//     +--S1--+--S2--+
+//     S3     S4     S5
+fn small_park(strengths: [Size]) -> Park {
+  var frames = Map.of(Ride.all, ride => (ride, ride.as_built())), network = Vines()
+  frames[:swingboats] = Frame(Ride.swingboats.members(at => strengths[at]))
+  network.grow_trunk(:well)
+  network.reach(:trunk(:well), carousel_post)
+  network.reach(carousel_post, on_swing(5))
+  Park { frames, vines: network, rng: random.new(0) }
+}
+
+const sound: List<Size> = [10, 10, 7, 12, 7]
+
+test "a cut on one ride withers a vine on another" {
+  var park = small_park(sound)
+  expect park.carry_out(:cut(carousel_post)) == [on_swing(5)]
+  expect (park.cash, park.days_left) == (100, 5)
+  expect park.carry_out(:cut(on_swing(5))) fails :no_stem(_)
+}
+
+test "a thick stem takes two days" {
+  var park = small_park(sound)
+  for _ in 0..3 { park.vines.thicken(carousel_post) }
+  expect park.job_for(:cut(carousel_post)).days == 1
+  park.vines.thicken(carousel_post)
+  expect park.job_for(:cut(carousel_post)).days == 2
+}
+
+test "an inspection reveals one ride, and isn't sold twice" {
+  var park = small_park(sound)
+  _ = park.carry_out(:inspect(:swingboats))
+  expect park.frames[:swingboats].members.map(member => member.wood.survey?.at_least else 0)
+    == sound
+  expect park.frames[:carousel].members.all(member => member.wood.survey is none)
+  expect park.carry_out(:inspect(:swingboats)) fails :nothing_to_learn(_)
+  expect (park.cash, park.days_left) == (90, 5)
+}
+
+test "a prop goes in under a vine, but new timber needs it cut first" {
+  var park = small_park(sound)
+  _ = park.carry_out(:prop(swing(5)))
+  expect park.carry_out(:prop(swing(5))) fails :has_prop(_)
+  expect park.carry_out(:timber(swing(5))) fails :vine_in_the_way(_)
+
+  _ = park.carry_out(:cut(on_swing(5)))
+  _ = park.carry_out(:timber(swing(5)))
+  expect park.member(swing(5)).wood.strength == 12 and not park.member(swing(5)).is_propped
+  expect (park.cash, park.days_left) == (60, 2)
+}
+
+test "what's down can't be propped, or built on" {
+  var park = small_park([9, 9, 0, 0, 0])
+  _ = park.frames[:swingboats].settle(Map())
+  expect park.carry_out(:prop(swing(3))) fails :is_down(_)
+  expect park.carry_out(:timber(swing(1))) fails :nothing_to_rest_on(_)
+  _ = park.carry_out(:timber(swing(3)))
+  _ = park.carry_out(:timber(swing(1)))
+}
+
+test "the last dollar and the last day can be spent, and no more" {
+  var park = Park { ..small_park(sound), cash: 10, days_left: 1 }
+  expect park.carry_out(:timber(swing(1))) fails :too_few_days(:timber)
+  _ = park.carry_out(:prop(swing(1)))
+  expect (park.cash, park.days_left) == (0, 0)
+
+  park.days_left = 6
+  expect park.carry_out(:prop(swing(2))) fails :too_little_cash(:prop)
+}
