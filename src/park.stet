@@ -1,21 +1,24 @@
 // The state of a game.
 import random { Rng }
-import ./frame { Grips, Member }
+import ./frame { Collapse, Frame, Grips, Member, needs_no_vines }
 import ./growth { Frames }
 import ./rides { MemberId, Ride }
 import ./ruin
 import ./vines { Site, Vines }
 
-part orders
+part orders, week
 
+pub const season_weeks = 16
 pub const starting_cash = 100
 pub const days_per_week = 6
 
 pub type Park {
   pub readonly frames: Frames,
   pub readonly vines: Vines,
+  pub readonly week: Int = 1,
   pub readonly cash: Int = starting_cash,
   pub readonly days_left: Int = days_per_week,
+  last_week: List<RideReport> = [],
   rng: Rng,
 }
   claim @cash >= 0 and 0 <= @days_left <= days_per_week

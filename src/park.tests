@@ -1,5 +1,3 @@
-import ./frame { Frame }
-
 fn swing(number: Size) -> MemberId { MemberId { ride: :swingboats, at: number - 1 } }
 fn on_swing(number: Size) -> Site { :member(swing(number)) }
 
@@ -75,4 +73,76 @@ test "the last dollar and the last day can be spent, and no more" {
 
   park.days_left = 6
   expect park.carry_out(:prop(swing(2))) fails :too_little_cash(:prop)
+}
+
+fn swing_report(edit park: Park) -> RideReport { park.end_week().rides[0] }
+
+test "opening every ride in one week wins, even with a vine on a post" {
+  var park = small_park(sound)
+  expect park.ending() is none
+  expect park.end_week().takings == 20 + 30 + 40 + 50 + 70 + 90
+  expect (park.week, park.cash, park.days_left) == (2, 400, 6)
+  expect park.ending() == :reopened
+}
+
+test "a ride that only carries its riders with a vine's help stays shut" {
+  var park = small_park([10, 10, 7, 12, 6])
+  expect swing_report(edit park).verdict == :too_weak
+  expect not park.is_open(:swingboats) and park.ending() is none
+}
+
+test "a prop can open a ride, but puts some visitors off" {
+  var park = small_park([10, 10, 7, 12, 6])
+  _ = park.carry_out(:prop(swing(5)))
+  expect swing_report(edit park).verdict == :open(28)
+}
+
+test "a vine on a beam keeps a sound ride shut" {
+  var park = small_park(sound)
+  park.vines.reach(on_swing(5), on_swing(2))
+  expect swing_report(edit park).verdict == :blocked([swing(2)])
+}
+
+test "a post sags under a vine, and snaps when a cut elsewhere withers it" {
+  var held = small_park([10, 10, 7, 12, 4])
+  var cut = copy held
+  report = swing_report(edit held)
+  expect report.collapses == [] and report.sagging == [swing(5)]
+
+  _ = cut.carry_out(:cut(:trunk(:well)))
+  expect swing_report(edit cut) == RideReport {
+    ride: :swingboats,
+    verdict: :has_fallen_members,
+    collapses: [Collapse { member: 4, load: 5, strength: 4 }],
+    sagging: [swing(4)],
+  }
+}
+
+test "a fall tears the stem on it, and withers what that fed" {
+  var park = small_park([10, 10, 7, 12, 2])
+  park.vines.reach(on_swing(5), on_swing(2))
+  expect park.end_week().withered == [on_swing(2)]
+  expect not park.vines.has(on_swing(5)) and park.vines.has(carousel_post)
+}
+
+test "only wood under a vine rots" (seed: u32) {
+  var park = Park(seed)
+  before = copy park
+  _ = park.end_week()
+  for ride in Ride.all {
+    for id in ride.member_ids() {
+      lost = before.member(id).wood.strength - park.member(id).wood.strength
+      expect lost == 0 or (lost == 1 and before.vines.has(:member(id)))
+    }
+  }
+}
+
+test "the season ends after its last week" {
+  var park = Park(1)
+  for _ in 0..season_weeks {
+    expect park.ending() is none
+    _ = park.end_week()
+  }
+
+  expect park.ending() == :out_of_time
 }

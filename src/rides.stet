@@ -2,8 +2,8 @@
 import ./frame { Frame, Kind, Member }
 import ./wood { Wood }
 
-// They're listed from west to east. The takings are dollars for a full week.
-pub table Ride   | letter: Str | title: Str       | takings: Size {
+// They're listed from west to east. The visitors are for a week when the ride is at its best.
+pub table Ride   | letter: Str | title: Str       | visitors: Size {
   swingboats     | "S"         | "Swingboats"     | 30
   carousel       | "C"         | "Carousel"       | 40
   helter_skelter | "H"         | "Helter-skelter" | 50

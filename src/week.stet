@@ -1,0 +1,118 @@
+// The end of a week: frames settle, sound rides open, and the vines rot the wood and grow.
+part of park
+
+// Sightseers pay this at the gate even when every ride is shut, so the player is never stuck.
+pub const gate_money = 20
+
+// Each visitor pays a dollar, and each prop on a ride puts this many of them off.
+pub const visitors_lost_per_prop = 2
+
+// The chance that a member under a vine loses a hundredweight of strength in a week.
+const rot_chance = 0.4
+
+pub type Verdict =
+  | open(visitors: Size)
+  | has_fallen_members
+  | blocked(beams: List<MemberId>)
+  | too_weak
+
+pub data RideReport {
+  ride: Ride,
+  verdict: Verdict,
+  collapses: List<Collapse>,
+  sagging: List<MemberId>,
+}
+
+pub data WeekReport {
+  week: Int,
+  rides: List<RideReport>,
+  takings: Size,
+  withered: List<Site>,  // The stems that were cut off when others were torn by a fall.
+  sprouted: List<Site>,
+}
+
+pub type Ending = reopened | out_of_time
+
+pub fn RideReport.visitors(self) -> Size {
+  if @verdict is :open(visitors) { visitors } else { 0 }
+}
+
+pub fn Park.is_open(self, ride: Ride) -> Bool { @last_report_on(ride)?.verdict is some(:open(_)) }
+
+pub fn Park.last_report_on(self, ride: Ride) -> read RideReport? {
+  @last_week.first_where(report => report.ride == ride)
+}
+
+pub fn Park.ending(self) -> Ending? {
+  if Ride.all.all(ride => @is_open(ride)) { return :reopened }
+  if @week > season_weeks { :out_of_time } else { none }
+}
+
+fn verdict_on(ride: Ride, frame: Frame, network: Vines) -> Verdict {
+  claim (result is :open(_))
+    == (needs_no_vines(frame.members) and growth.blocked_beams(network, ride).is_empty())
+
+  if not frame.members.all(member => member.is_standing()) { return :has_fallen_members }
+  beams = growth.blocked_beams(network, ride)
+  if not beams.is_empty() { return :blocked(beams) }
+  if not frame.stands_unaided() { return :too_weak }
+  :open(ride.visitors - visitors_lost_per_prop * frame.members.count(member => member.is_propped))
+}
+
+fn run_ride(ride: Ride, edit frame: Frame, network: Vines) -> RideReport {
+  claim result.ride == ride
+  claim if result.verdict is :open(_) { needs_no_vines(old frame.members) and frame == old frame }
+
+  grips = growth.grips_on(network, ride)
+  collapses = frame.settle(grips)
+  RideReport {
+    ride,
+    verdict: verdict_on(ride, frame, network),
+    collapses,
+    sagging: frame.sagging(grips).map(at => MemberId { ride, at }),
+  }
+}
+
+// Every ride settles with the vines as the player left them. A stem that's torn by a fall, or
+// withers because of one, is first missed a week later, which leaves time to react.
+fn run_rides(edit frames: Frames, network: Vines) -> List<RideReport> {
+  claim every report in result {
+    if report.verdict is :open(_) {
+      (old frames).get(report.ride) is some(frame) and needs_no_vines(frame.members)
+    }
+  }
+
+  var reports = List<RideReport>()
+  for ride, edit frame in frames { reports.push(run_ride(ride, edit frame, network)) }
+  reports
+}
+
+pub fn Park.end_week(edit self) -> WeekReport {
+  // A ride only takes visitors if it stands, with them aboard, without help from vines.
+  claim every report in result.rides {
+    if report.verdict is :open(_) {
+      (old @frames).get(report.ride) is some(frame) and needs_no_vines(frame.members)
+    }
+  }
+
+  claim @cash == old @cash + gate_money + result.rides.sum(report => report.visitors())
+
+  reports = run_rides(edit @frames, @vines)
+  takings = gate_money + reports.sum(report => report.visitors())
+  torn = @vines.stems.keys().filter(site => site is :member(id) and not @member(id).is_standing())
+  withered = @vines.sever(torn)
+
+  for site, _ in @vines.stems {
+    if site is :member(id) {
+      @frames[id.ride].rot(id.at, weakens: @rng.chance(rot_chance))
+    }
+  }
+
+  sprouted = growth.grow(edit @vines, @frames, edit @rng)
+  report = WeekReport { week: @week, rides: reports, takings, withered, sprouted }
+  @cash += takings
+  @week += 1
+  @days_left = days_per_week
+  @last_week = reports
+  report
+}
