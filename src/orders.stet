@@ -4,11 +4,12 @@ part of park
 pub type Order = inspect(Ride) | cut(Site) | prop(MemberId) | timber(MemberId)
 
 pub table Job | dollars: Size | days: Size {
-  inspection  | 10            | 1
+  inspection  | 15            | 1
   thin_cut    | 0             | 1
   thick_cut   | 0             | 2
-  prop        | 10            | 1
-  timber      | 30            | 2
+  prop        | 15            | 1
+  timber      | 50            | 2
+  rebuilding  | 90            | 3
 }
 
 // A stem with at least this much grip is a thick one.
@@ -30,7 +31,8 @@ pub fn Park.job_for(self, order: Order) -> Job {
     :cut(site) if @vines.stems.get(site) is some(grip) and grip >= thick_grip => :thick_cut
     :cut(_) => :thin_cut
     :prop(_) => :prop
-    :timber(_) => :timber
+    :timber(id) if @member(id).is_standing() => :timber
+    :timber(_) => :rebuilding
   }
 }
 

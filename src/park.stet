@@ -8,8 +8,8 @@ import ./vines { Site, Vines }
 
 part orders, week
 
-pub const season_weeks = 16
-pub const starting_cash = 100
+pub const season_weeks = 20
+pub const starting_cash = 200
 pub const days_per_week = 6
 
 pub type Park {
@@ -23,8 +23,7 @@ pub type Park {
 }
   claim @cash >= 0 and 0 <= @days_left <= days_per_week
 
-pub fn Park.new(seed: u64) -> Park {
-  var rng = random.new(seed)
+pub fn Park.new(take rng: Rng) -> Park {
   ruin.Ruin { frames, vines } = ruin.generate(edit rng)
   Park { frames, vines, rng }
 }

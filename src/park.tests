@@ -1,3 +1,5 @@
+import random
+
 fn swing(number: Size) -> MemberId { MemberId { ride: :swingboats, at: number - 1 } }
 fn on_swing(number: Size) -> Site { :member(swing(number)) }
 
@@ -22,7 +24,7 @@ const sound: List<Size> = [10, 10, 7, 12, 7]
 test "a cut on one ride withers a vine on another" {
   var park = small_park(sound)
   expect park.carry_out(:cut(carousel_post)) == [on_swing(5)]
-  expect (park.cash, park.days_left) == (100, 5)
+  expect (park.cash, park.days_left) == (200, 5)
   expect park.carry_out(:cut(on_swing(5))) fails :no_stem(_)
 }
 
@@ -41,7 +43,7 @@ test "an inspection reveals one ride, and isn't sold twice" {
     == sound
   expect park.frames[:carousel].members.all(member => member.wood.survey is none)
   expect park.carry_out(:inspect(:swingboats)) fails :nothing_to_learn(_)
-  expect (park.cash, park.days_left) == (90, 5)
+  expect (park.cash, park.days_left) == (185, 5)
 }
 
 test "a prop goes in under a vine, but new timber needs it cut first" {
@@ -53,7 +55,7 @@ test "a prop goes in under a vine, but new timber needs it cut first" {
   _ = park.carry_out(:cut(on_swing(5)))
   _ = park.carry_out(:timber(swing(5)))
   expect park.member(swing(5)).wood.strength == 12 and not park.member(swing(5)).is_propped
-  expect (park.cash, park.days_left) == (60, 2)
+  expect (park.cash, park.days_left) == (135, 2)
 }
 
 test "what's down can't be propped, or built on" {
@@ -63,10 +65,11 @@ test "what's down can't be propped, or built on" {
   expect park.carry_out(:timber(swing(1))) fails :nothing_to_rest_on(_)
   _ = park.carry_out(:timber(swing(3)))
   _ = park.carry_out(:timber(swing(1)))
+  expect (park.cash, park.days_left) == (20, 0)
 }
 
 test "the last dollar and the last day can be spent, and no more" {
-  var park = Park { ..small_park(sound), cash: 10, days_left: 1 }
+  var park = Park { ..small_park(sound), cash: 15, days_left: 1 }
   expect park.carry_out(:timber(swing(1))) fails :too_few_days(:timber)
   _ = park.carry_out(:prop(swing(1)))
   expect (park.cash, park.days_left) == (0, 0)
@@ -80,8 +83,8 @@ fn swing_report(edit park: Park) -> RideReport { park.end_week().rides[0] }
 test "opening every ride in one week wins, even with a vine on a post" {
   var park = small_park(sound)
   expect park.ending() is none
-  expect park.end_week().takings == 20 + 30 + 40 + 50 + 70 + 90
-  expect (park.week, park.cash, park.days_left) == (2, 400, 6)
+  expect park.end_week().takings == 20 + 25 + 30 + 35 + 45 + 60
+  expect (park.week, park.cash, park.days_left) == (2, 415, 6)
   expect park.ending() == :reopened
 }
 
@@ -94,7 +97,7 @@ test "a ride that only carries its riders with a vine's help stays shut" {
 test "a prop can open a ride, but puts some visitors off" {
   var park = small_park([10, 10, 7, 12, 6])
   _ = park.carry_out(:prop(swing(5)))
-  expect swing_report(edit park).verdict == :open(28)
+  expect swing_report(edit park).verdict == :open(23)
 }
 
 test "a vine on a beam keeps a sound ride shut" {
@@ -126,7 +129,7 @@ test "a fall tears the stem on it, and withers what that fed" {
 }
 
 test "only wood under a vine rots" (seed: u32) {
-  var park = Park(seed)
+  var park = Park(random.new(seed))
   before = copy park
   _ = park.end_week()
   for ride in Ride.all {
@@ -138,7 +141,7 @@ test "only wood under a vine rots" (seed: u32) {
 }
 
 test "the season ends after its last week" {
-  var park = Park(1)
+  var park = Park(random.new(1))
   for _ in 0..season_weeks {
     expect park.ending() is none
     _ = park.end_week()

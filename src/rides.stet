@@ -4,11 +4,11 @@ import ./wood { Wood }
 
 // They're listed from west to east. The visitors are for a week when the ride is at its best.
 pub table Ride   | letter: Str | title: Str       | visitors: Size {
-  swingboats     | "S"         | "Swingboats"     | 30
-  carousel       | "C"         | "Carousel"       | 40
-  helter_skelter | "H"         | "Helter-skelter" | 50
-  wheel          | "W"         | "Big Wheel"      | 70
-  coaster        | "R"         | "Roller Coaster" | 90
+  swingboats     | "S"         | "Swingboats"     | 25
+  carousel       | "C"         | "Carousel"       | 30
+  helter_skelter | "H"         | "Helter-skelter" | 35
+  wheel          | "W"         | "Big Wheel"      | 45
+  coaster        | "R"         | "Roller Coaster" | 60
 }
 
 // The columns that have posts, for each tier from the top down. A beam joins each post to the next.

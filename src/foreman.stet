@@ -1,0 +1,107 @@
+// The foreman is a careful but unimaginative player, who goes by the same surveys as a real one.
+import random
+import ./frame { prop_capacity }
+import ./growth
+import ./park { Job, Order, Park }
+import ./rides { MemberId, Ride }
+import ./vines { Site }
+
+// A new game, and how many weeks the foreman would take to win it.
+pub data Inheritance { park: Park, par: Int }
+
+// Draws parks until it finds one that the foreman can reopen, so that no game is hopeless.
+pub fn inherit(seed: u64) -> Inheritance {
+  var attempt = 0
+  loop {
+    park = Park(random.stream(seed, attempt))
+    var trial = copy park
+    play_out(edit trial)
+    if trial.ending() == :reopened { return Inheritance { park, par: trial.week - 1 } }
+    attempt += 1
+  }
+}
+
+// The next thing to do this week, or none if it's time to end the week.
+pub fn next_order(park: Park) -> Order? {
+  rescues = Ride.all.filter_map(ride => rescue(park, ride))
+  repairs = Ride.all.filter_map(ride => step_toward_opening(park, ride))
+  (rescues + best_safe_cut(park) + repairs).first_where(order => park.refusal(order) is none)
+}
+
+// Shores up a surveyed member that may snap this week.
+fn rescue(park: Park, ride: Ride) -> Order? {
+  loads = park.frames[ride].loads_at_rest(park.grips_on(ride))
+  id = try ride.member_ids().first_where(id => {
+    park.member(id).wood.survey is some(survey) and loads[id.at] > survey.at_least
+  })
+
+  strengthen(park, id, loads[id.at])
+}
+
+// The cut that clears the most stems without putting anything at risk, if it clears several.
+fn best_safe_cut(park: Park) -> List<Order> {
+  cuts = park.vines.stems.keys()
+    .map(site => (site, park.vines.withered_by([site]).size))
+    .filter(((site, cleared)) => cleared >= 2 and at_risk(park, site) is none)
+  (site, _) = cuts.max_by(((_, cleared)) => cleared) else return []
+  [:cut(site)]
+}
+
+fn step_toward_opening(park: Park, ride: Ride) -> Order? {
+  frame = park.frames[ride]
+  ids = ride.member_ids()
+  if ids.last_where(id => not park.member(id).is_standing()) is some(id) { return :timber(id) }
+
+  loads = frame.loads_to_open()
+  weak = ids.first_where(id => loads[id.at] > (park.member(id).wood.survey?.at_least else 0))
+  if weak is some(id) { return strengthen(park, id, loads[id.at]) }
+  cut_with_care(park, :member(try growth.blocked_beams(park.vines, ride).last()))
+}
+
+fn strengthen(park: Park, id: MemberId, load: Size) -> Order? {
+  member = park.member(id)
+  survey = member.wood.survey else return :inspect(id.ride)
+  is_stale = survey.at_most - survey.at_least > 2
+  if is_stale and load <= survey.at_most { return :inspect(id.ride) }
+  if not member.is_propped and load - survey.at_least <= prop_capacity { return :prop(id) }
+  if park.vines.has(:member(id)) { cut_with_care(park, :member(id)) } else { :timber(id) }
+}
+
+// Makes the cut once whatever leans on the stem has been inspected and propped.
+fn cut_with_care(park: Park, site: Site) -> Order? {
+  id = at_risk(park, site) else return :cut(site)
+  if park.member(id).wood.survey is none { return :inspect(id.ride) }
+  if not park.member(id).is_propped { return :prop(id) }
+
+  // It will need new timber before the week is out.
+  can_replace =
+    park.days_left >= Job.thick_cut.days + Job.timber.days and park.cash >= Job.timber.dollars
+  if can_replace { :cut(site) } else { none }
+}
+
+// The highest member that might snap if the stem were cut.
+fn at_risk(park: Park, site: Site) -> MemberId? {
+  var left = copy park.vines
+  _ = left.sever([site])
+  for ride in Ride.all {
+    grips = growth.grips_on(left, ride)
+    if grips == park.grips_on(ride) { continue }
+
+    loads = park.frames[ride].loads_at_rest(grips)
+    for id in ride.member_ids() {
+      if loads[id.at] > (park.member(id).wood.survey?.at_least else 0) { return id }
+    }
+  }
+
+  none
+}
+
+fn play_out(edit park: Park) {
+  while park.ending() is none {
+    while next_order(park) is some(order) {
+      _ = park.carry_out(order) catch _ { panic("the foreman only gives orders that are allowed") }
+    }
+
+    _ = park.end_week()
+  }
+}
