@@ -1,0 +1,20 @@
+const c4 = MemberId { ride: :carousel, at: 3 }
+
+test "case and spacing don't matter" {
+  expect parse(each("cut C4", "  CUT\tc4 ")) == :order(:cut(:member(c4)))
+  expect parse("cut Lake") == :order(:cut(:trunk(:lake)))
+  expect parse(each("inspect w", "inspect wheel", "inspect Big  Wheel")) == :order(:inspect(:wheel))
+}
+
+test "a member has to exist" {
+  expect parse("prop c8") == :order(:prop(MemberId { ride: :carousel, at: 7 }))
+  name = each("", "c", "c0", "c9", "c-1", "c4 c5", "x1", "well", "c99999999999999999999")
+  expect parse("timber {name}") fails :no_member
+}
+
+test "each mistake gets its own message" {
+  expect parse(each("", "dance")) fails :unknown_command
+  expect parse("next 5") fails :extra_words
+  expect parse("inspect") fails :no_ride
+  expect parse("cut carousel") fails :no_site
+}
