@@ -13,6 +13,18 @@ pub fn Wood.inspected(self) -> Wood {
   Wood { strength: @strength, survey: Survey { at_least: @strength, at_most: @strength } }
 }
 
+pub type Forecast = holds | may_snap | snaps | unknown
+
+// What the player can tell about a load, from the survey alone.
+pub fn Wood.forecast(self, load: Size) -> Forecast {
+  claim if result == :holds { load <= @strength }
+  claim if result == :snaps { load > @strength }
+
+  if load == 0 { return :holds }
+  survey = @survey else return :unknown
+  if load <= survey.at_least { :holds } else if load <= survey.at_most { :may_snap } else { :snaps }
+}
+
 // The wood after a week under a vine. The player can't see whether it weakened, so the survey
 // allows for that either way.
 pub fn Wood.after_week_of_rot(self, weakens: Bool) -> Wood {
@@ -33,3 +45,9 @@ test "a survey grows vaguer each week, whether or not the wood weakens" {
 }
 
 expect Wood.weathered(0).after_week_of_rot(true) == Wood.weathered(0)
+
+test "a forecast is only sure outside the survey's range" {
+  wood = Wood.weathered(9).inspected().after_week_of_rot(true)
+  expect [8, 9, 10].map(load => wood.forecast(Size(load))) == [:holds, :may_snap, :snaps]
+  expect Wood.weathered(9).forecast(1) == :unknown
+}
