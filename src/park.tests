@@ -110,15 +110,21 @@ test "a post sags under a vine, and snaps when a cut elsewhere withers it" {
   var held = small_park([10, 10, 7, 12, 4])
   var cut = copy held
   report = swing_report(edit held)
-  expect report.collapses == [] and report.sagging == [swing(5)]
+  expect report.falls == [] and report.sagging == [swing(5)]
 
   _ = cut.carry_out(:cut(:trunk(:well)))
   expect swing_report(edit cut) == RideReport {
     ride: :swingboats,
     verdict: :has_fallen_members,
-    collapses: [Collapse { member: 4, load: 5, strength: 4 }],
+    falls: [Fall { collapse: Collapse { member: 4, load: 5, strength: 4 }, dragged_down: [] }],
     sagging: [swing(4)],
   }
+}
+
+test "a report says which snap brought down each member" {
+  var park = small_park([10, 10, 4, 10, 20])
+  falls = swing_report(edit park).falls
+  expect falls.map(fall => (fall.collapse.member, fall.dragged_down)) == [(2, []), (3, [swing(1)])]
 }
 
 test "a fall tears the stem on it, and withers what that fed" {

@@ -1,0 +1,134 @@
+// What the player is told after an order, at the end of a week, and at the end of the game.
+import ./frame { Collapse }
+import ./outlook { Outlook }
+import ./park { Ending, Park, Refusal, RideReport, WeekReport }
+import ./rides { MemberId, Ride }
+import ./screens { labels }
+import ./vines { Site, Vines }
+
+pub fn refusal(reason: Refusal) -> Text {
+  match reason {
+    :nothing_to_learn(ride) => "An inspection of the {ride.title} would tell you nothing new."
+    :no_stem(site) => "There's no living stem at {site.label()}."
+    :is_down(id) => "{id.label()} is down, so there's nothing to prop. It needs new timber."
+    :has_prop(id) => "{id.label()} has a prop already."
+    :vine_in_the_way(id) => "There's a vine around {id.label()}. Cut that first."
+    :nothing_to_rest_on(id) => "{id.label()} has nothing to rest on. Rebuild from the ground up."
+    :too_few_days(job) =>
+      "That takes {job.days.with_noun("day", "days")}, and too little of the week is left."
+    :too_little_cash(job) => "That costs ${job.dollars}, which is more than you have."
+  }
+}
+
+// A line for each ride that has any of the sites.
+fn by_ride(sites: [Site]) -> List<Text> {
+  Ride.all.filter_map(ride => {
+    ids = ride.member_ids().filter(id => sites.has(:member(id)))
+    if ids.is_empty() { none } else { "  {ride.title}: {labels(ids)}" }
+  })
+}
+
+// What a cut withers, and what's known of the rides that lose its help. `left` is what survives.
+pub fn effects_of_cut(game: Park, cut: Site, withered: [Site], left: Vines) -> List<Text> {
+  var lines: List<Text> = [
+    if withered.is_empty() { "Nothing else withers." } else { "These stems wither:" },
+  ]
+  lines.append(by_ride(withered))
+  for ride in Ride.all {
+    if ride.member_ids().any(id => cut == :member(id) or withered.has(:member(id))) {
+      lines.append(strain(ride, outlook.of_ride(game, ride, left)))
+    }
+  }
+
+  lines
+}
+
+fn strain(ride: Ride, outlooks: [Outlook]) -> List<Text> {
+  var lines = List<Text>(), is_unknown = false
+  for member in outlooks {
+    figures = "{member.id.label()} has to carry {member.load_now}, and its strength is {member.known_strength()}"
+    match member.member.wood.forecast(member.load_now) {
+      :snaps => lines.push("DANGER: {figures}.")
+      :may_snap => lines.push("Risky: {figures}.")
+      :unknown => is_unknown = true
+      :holds => {}
+    }
+  }
+
+  if is_unknown { lines.push("Risky: nobody has inspected the {ride.title}.") }
+  if lines.is_empty() { lines.push("The {ride.title} will hold.") }
+  lines
+}
+
+pub fn week(before: Park, report: WeekReport) -> List<Text> {
+  var lines: List<Text> = ["REPORT FOR WEEK {report.week}"]
+  for ride in report.rides {
+    lines.push(
+      "  {ride.ride.title.pad_end(16)}{verdict(ride, was_open: before.is_open(ride.ride))}"
+    )
+    for line in damage(ride) { lines.push("{" ".repeat(18)}{line}") }
+  }
+
+  if not report.withered.is_empty() {
+    lines.push("  Falling timber tore the vines, and these withered:")
+    for line in by_ride(report.withered) { lines.push("  {line}") }
+  }
+
+  if not report.sprouted.is_empty() {
+    lines.push("  New shoots: {report.sprouted.map(site => site.label()).join(" ")}")
+  }
+
+  from_rides = report.takings - park.gate_money
+  lines.push("  Tickets: ${from_rides} from the rides, and ${park.gate_money} from sightseers.")
+  lines
+}
+
+fn verdict(report: RideReport, was_open: Bool) -> Text {
+  shut = if was_open { "HAD TO CLOSE" } else { "shut" }
+  match report.verdict {
+    :open(visitors) => "{if was_open { "open" } else { "OPENED" }}, with {visitors} visitors"
+    :has_fallen_members => "{shut}: part of it is down"
+    :blocked(beams) => "{shut}: vines block {labels(beams)}"
+    :too_weak => "{shut}: its wood and props alone can't carry riders"
+  }
+}
+
+fn damage(report: RideReport) -> List<Text> {
+  var lines = List<Text>()
+  for fall in report.falls {
+    lines.push(snapped(report.ride, fall.collapse))
+    if not fall.dragged_down.is_empty() {
+      lines.push("  and down with it came {labels(fall.dragged_down)}")
+    }
+  }
+
+  if not report.sagging.is_empty() { lines.push("sagging: {labels(report.sagging)}") }
+  lines
+}
+
+fn snapped(ride: Ride, collapse: Collapse) -> Text {
+  id = MemberId { ride, at: collapse.member }
+  "{id.label()} SNAPPED: it carried {collapse.load}, and its strength was {collapse.strength}"
+}
+
+pub fn ending(game: Park, how: Ending, par: Int) -> List<Text> {
+  weeks = game.week - 1
+  match how {
+    :reopened => [
+      "THE FAIRGROUND IS OPEN!",
+      "The organ wheezes into life, and the queue runs all the way down to the lake.",
+      "It took you {weeks} weeks, and you have ${game.cash} in the tin.",
+      if weeks < par {
+        "The foreman had reckoned on {par}, and takes his hat off to you."
+      } else if weeks == par {
+        "That's just what the foreman had reckoned on."
+      } else {
+        "The foreman mutters that it could have been done in {par}."
+      },
+    ]
+    :out_of_time => [
+      "THE SEASON IS OVER",
+      "You had {Ride.all.count(ride => game.is_open(ride))} of the {Ride.all.size} rides open. The gates are chained, and the vines have all winter.",
+    ]
+  }
+}
