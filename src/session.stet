@@ -1,0 +1,59 @@
+// One game, as a conversation: a line comes in, and some lines go out.
+import ./commands { Command }
+import ./foreman
+import ./guide
+import ./park { Order, Park }
+import ./reports
+import ./screens
+
+pub type Session { seed: u64, park: Park, par: Int, has_quit: Bool = false }
+
+pub fn Session.new(seed: u64) -> Session {
+  foreman.Inheritance { park, par } = foreman.inherit(seed)
+  Session { seed, park, par }
+}
+
+pub fn Session.is_over(self) -> Bool { @has_quit or @park.ending() is not none }
+
+pub fn Session.opening(self) -> List<Text> { [guide.welcome(@seed), ""] + screens.board(@park) }
+
+pub fn Session.respond(edit self, line: Str) -> List<Text> {
+  command = commands.parse(line) catch mistake { return [mistake.message] }
+  match command {
+    :order(order) => @give(order)
+    :board => screens.board(@park)
+    :next => @end_week()
+    :help => [guide.help()]
+    :quit => {
+      @has_quit = true
+      ["You lock the gates behind you."]
+    }
+  }
+}
+
+fn Session.give(edit self, order: Order) -> List<Text> {
+  withered = @park.carry_out(order) catch reason { return [reports.refusal(reason)] }
+  lines: List<Text> = match order {
+    :inspect(ride) => ["The crew taps its way over the {ride.title}."]
+    :cut(site) => ["The crew saws through the stem at {site.label()}."]
+      + reports.effects_of_cut(@park, site, withered, @park.vines)
+    :prop(id) => ["The crew wedges a prop under {id.label()}."]
+    :timber(id) => [
+      "The crew fits new timber at {id.label()}, of strength {@park.member(id).wood.strength}.",
+    ]
+  }
+
+  lines + ["You have {screens.purse(@park)}."]
+}
+
+fn Session.end_week(edit self) -> List<Text> {
+  before = copy @park
+  report = reports.week(before, @park.end_week())
+  afterward = if @park.ending() is some(how) {
+    reports.ending(@park, how, @par)
+  } else {
+    screens.board(@park)
+  }
+
+  report + [""] + afterward
+}
