@@ -18,3 +18,5 @@ test "each mistake gets its own message" {
   expect parse("inspect") fails :no_ride
   expect parse("cut carousel") fails :no_site
 }
+
+expect parse("look h") == :look(:helter_skelter) and parse("look") == :board

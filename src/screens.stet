@@ -1,5 +1,7 @@
 // The views of the park that the player can ask for. None of them changes anything.
-import ./outlook { Concern }
+import unicode
+import ./drawing
+import ./outlook { Concern, Outlook }
 import ./park { Park }
 import ./rides { MemberId, Ride }
 
@@ -38,4 +40,41 @@ fn remarks_on(park: Park, ride: Ride) -> List<Text> {
   }
 
   remarks
+}
+
+// A drawing of one ride, and the figures for each of its members.
+pub fn look(park: Park, ride: Ride) -> List<Text> {
+  members = outlook.of_ride(park, ride, park.vines)
+  heading: List<Text> = ["", "Vine grip", "Load now", "Load to open", "Strength"]
+  rows = [heading] + members.map(member => row(park, member))
+  table = unicode.format_table(rows, [:left, :right, :right, :right, :right])
+  title: List<Text> = ["{ride.title.upper_ascii()}, for {ride.visitors} visitors a week", ""]
+  title + drawing.draw(ride, members) + ["  {drawing.key}", "", table.trim_end()]
+}
+
+fn row(park: Park, outlook: Outlook) -> List<Text> {
+  Outlook { id, member, grip, load_now, load_to_open } = outlook
+  name = "{id.label().pad_end(3)} {member.kind.name}"
+  if member.fell_in is some(collapse) {
+    culprit = MemberId { ride: id.ride, at: collapse.member }
+    cause = if culprit == id { "snapped" } else { "fell when {culprit.label()} snapped" }
+    figures = "load {collapse.load}, strength {collapse.strength}"
+    return [name, "", "", "{load_to_open}", "", "{cause} ({figures})"]
+  }
+
+  var notes =
+    outlook.concerns().filter(concern => concern != :not_inspected).map(concern => concern.words)
+  if park.last_report_on(id.ride) is some(report) and report.sagging.has(id) {
+    notes.push("sagged")
+  }
+
+  if member.is_propped { notes.push("propped") }
+  [
+    name,
+    grip.map(strength => "{strength}") else "",
+    "{load_now}",
+    "{load_to_open}",
+    outlook.known_strength(),
+    notes.join(", "),
+  ]
 }

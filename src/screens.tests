@@ -21,3 +21,36 @@ test "the board lists what's known to be wrong with each ride" {
                          not inspected
     """
 }
+
+test "a ride is drawn with its props and its wreckage, and says why each part fell" {
+  var game = inspected_carousel()
+  for at in [4, 5] { _ = game.carry_out(:prop(MemberId { ride: :carousel, at })) }
+  _ = game.carry_out(:cut(:trunk(:well)))
+  _ = game.end_week()
+  lines = look(game, :carousel)
+  expect lines[5..13] == [
+    `          +===[C1]====+`,
+    `          .           |`,
+    `         C2          C3`,
+    `          .           |`,
+    `    +. .[C4] . .+===[C5]====+`,
+    `    |           |    /\     |`,
+    `   C6          C7          C8`,
+    `   /|\          |           |`,
+  ]
+  expect lines[16].lines()[..6].join("\n") == """
+              Vine grip  Load now  Load to open  Strength
+    C1  beam                    6            10        10
+    C2  post                                  7            fell when C4 snapped (load 11, strength 8)
+    C3  post                    8             7         9  sagged
+    C4  beam                                 17            snapped (load 11, strength 8)
+    C5  beam                    8            11        18  propped
+    """
+}
+
+test "vines are drawn, and wood that hasn't been inspected has no figure" {
+  lines = look(inspected_carousel(), :swingboats)
+  expect lines[4..6] == [`    +&&&[S1]&&&&+&&&[S2]&&&&+`, `    |           &           &`]
+  expect lines[11].lines()[1]
+    == "S1  beam          2         4            10         ?  blocked by vine"
+}

@@ -22,6 +22,7 @@ pub fn Session.respond(edit self, line: Str) -> List<Text> {
   match command {
     :order(order) => @give(order)
     :board => screens.board(@park)
+    :look(ride) => screens.look(@park, ride)
     :next => @end_week()
     :help => [guide.help()]
     :quit => {
@@ -34,7 +35,8 @@ pub fn Session.respond(edit self, line: Str) -> List<Text> {
 fn Session.give(edit self, order: Order) -> List<Text> {
   withered = @park.carry_out(order) catch reason { return [reports.refusal(reason)] }
   lines: List<Text> = match order {
-    :inspect(ride) => ["The crew taps its way over the {ride.title}."]
+    :inspect(ride) =>
+      ["The crew taps its way over the {ride.title}.", ""] + screens.look(@park, ride) + [""]
     :cut(site) => ["The crew saws through the stem at {site.label()}."]
       + reports.effects_of_cut(@park, site, withered, @park.vines)
     :prop(id) => ["The crew wedges a prop under {id.label()}."]
