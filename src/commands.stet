@@ -3,7 +3,7 @@ import ./park { Order }
 import ./rides { MemberId, Ride }
 import ./vines { Root, Site }
 
-pub type Command = order(Order) | board | look(Ride) | next | help | quit
+pub type Command = order(Order) | board | look(Ride) | vines | trace(Site) | next | help | quit
 
 pub table Mistake | message: Str {
   unknown_command | "That's not a command. Type help to see them."
@@ -25,6 +25,8 @@ pub fn parse(line: Str) -> Command {
     "timber" => :order(:timber(find_member(target) else fail Mistake.no_member))
     "park" => alone(:board, target)
     "look" => if target.is_empty() { :board } else { :look(parse_ride(target)) }
+    "vines" => alone(:vines, target)
+    "trace" => :trace(parse_site(target))
     "next" => alone(:next, target)
     "help" | "?" => alone(:help, target)
     "quit" => alone(:quit, target)

@@ -24,6 +24,8 @@ pub fn help() -> Text {
     LOOKING IS FREE
       park        every ride, and what's in its way
       look C      a drawing of a ride, and the load on each member
+      vines       which stem grows from which
+      trace C4    what cutting a stem would wither, and what that would risk
 
     THE CREW WORKS {park.days_per_week} DAYS A WEEK
       inspect C   learn the strength of a ride's wood ({price(:inspection)})

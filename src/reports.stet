@@ -43,6 +43,15 @@ pub fn effects_of_cut(game: Park, cut: Site, withered: [Site], left: Vines) -> L
   lines
 }
 
+pub fn preview_of_cut(game: Park, site: Site) -> List<Text> {
+  if not game.vines.has(site) { return [refusal(:no_stem(site))] }
+
+  var left = copy game.vines
+  withered = left.sever([site])
+  days = game.job_for(:cut(site)).days.with_noun("day", "days")
+  ["If the crew spends {days} cutting {site.label()}:"] + effects_of_cut(game, site, withered, left)
+}
+
 fn strain(ride: Ride, outlooks: [Outlook]) -> List<Text> {
   var lines = List<Text>(), is_unknown = false
   for member in outlooks {

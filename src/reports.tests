@@ -39,3 +39,12 @@ test "opening and closing are news" {
   expect verdict(RideReport { ..open, verdict: :too_weak }, was_open: true)
     == "HAD TO CLOSE: its wood and props alone can't carry riders"
 }
+
+test "tracing a stem foretells just what cutting it does" (seed: u32, choice: u8) {
+  var game = Park(random.new(seed))
+  site = game.vines.stems.keys()[Int(choice) % game.vines.stems.size]
+  preview = preview_of_cut(game, site)
+  withered = game.carry_out(:cut(site))
+  expect preview[1..] == effects_of_cut(game, site, withered, game.vines)
+  expect preview_of_cut(game, site) == ["There's no living stem at {site.label()}."]
+}

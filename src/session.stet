@@ -5,6 +5,7 @@ import ./guide
 import ./park { Order, Park }
 import ./reports
 import ./screens
+import ./vine_map
 
 pub type Session { seed: u64, park: Park, par: Int, has_quit: Bool = false }
 
@@ -23,6 +24,8 @@ pub fn Session.respond(edit self, line: Str) -> List<Text> {
     :order(order) => @give(order)
     :board => screens.board(@park)
     :look(ride) => screens.look(@park, ride)
+    :vines => vine_map.draw(@park.vines)
+    :trace(site) => reports.preview_of_cut(@park, site)
     :next => @end_week()
     :help => [guide.help()]
     :quit => {
