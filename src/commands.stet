@@ -3,7 +3,16 @@ import ./park { Order }
 import ./rides { MemberId, Ride }
 import ./vines { Root, Site }
 
-pub type Command = order(Order) | board | look(Ride) | vines | trace(Site) | next | help | quit
+pub type Command =
+  | order(Order)
+  | board
+  | look(Ride)
+  | vines
+  | trace(Site)
+  | hint
+  | next
+  | help
+  | quit
 
 pub table Mistake | message: Str {
   unknown_command | "That's not a command. Type help to see them."
@@ -27,10 +36,21 @@ pub fn parse(line: Str) -> Command {
     "look" => if target.is_empty() { :board } else { :look(parse_ride(target)) }
     "vines" => alone(:vines, target)
     "trace" => :trace(parse_site(target))
+    "hint" => alone(:hint, target)
     "next" => alone(:next, target)
     "help" | "?" => alone(:help, target)
     "quit" => alone(:quit, target)
     else => fail Mistake.unknown_command
+  }
+}
+
+// The line that gives an order.
+pub fn spell(order: Order) -> Text {
+  match order {
+    :inspect(ride) => "inspect {ride.letter}"
+    :cut(site) => "cut {site.label()}"
+    :prop(id) => "prop {id.label()}"
+    :timber(id) => "timber {id.label()}"
   }
 }
 

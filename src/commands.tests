@@ -20,3 +20,10 @@ test "each mistake gets its own message" {
 }
 
 expect parse("look h") == :look(:helter_skelter) and parse("look") == :board
+
+test "every order can be spelled so that it reads back" {
+  ride = each(Ride.all)
+  var orders: List<Order> = [:inspect(ride), :cut(:trunk(each(Root.all)))]
+  for id in ride.member_ids() { orders.extend([:cut(:member(id)), :prop(id), :timber(id)]) }
+  for order in orders { expect parse(spell(order)) == :order(order) }
+}

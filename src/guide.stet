@@ -2,7 +2,7 @@
 import ./frame
 import ./park { Job }
 
-pub fn welcome(seed: u64) -> Text {
+pub fn welcome(seed: u64, par: Int) -> Text {
   """
     THE OVERGROWN FAIRGROUND (park {seed})
 
@@ -10,7 +10,8 @@ pub fn welcome(seed: u64) -> Text {
     and thirty years of vines. The vines block the rides and rot their timber.
     They are also all that's holding some of it up.
 
-    Have all five rides open at once within {park.season_weeks} weeks. Type help for the commands.
+    Have all five rides open at once within {park.season_weeks} weeks. The foreman reckons he could
+    do it in {par}. Type help for the commands, or hint to ask him.
     """
 }
 
@@ -26,6 +27,7 @@ pub fn help() -> Text {
       look C      a drawing of a ride, and the load on each member
       vines       which stem grows from which
       trace C4    what cutting a stem would wither, and what that would risk
+      hint        what the foreman would do next. He can be beaten
 
     THE CREW WORKS {park.days_per_week} DAYS A WEEK
       inspect C   learn the strength of a ride's wood ({price(:inspection)})

@@ -16,7 +16,9 @@ pub fn Session.new(seed: u64) -> Session {
 
 pub fn Session.is_over(self) -> Bool { @has_quit or @park.ending() is not none }
 
-pub fn Session.opening(self) -> List<Text> { [guide.welcome(@seed), ""] + screens.board(@park) }
+pub fn Session.opening(self) -> List<Text> {
+  [guide.welcome(@seed, @par), ""] + screens.board(@park)
+}
 
 pub fn Session.respond(edit self, line: Str) -> List<Text> {
   command = commands.parse(line) catch mistake { return [mistake.message] }
@@ -26,6 +28,7 @@ pub fn Session.respond(edit self, line: Str) -> List<Text> {
     :look(ride) => screens.look(@park, ride)
     :vines => vine_map.draw(@park.vines)
     :trace(site) => reports.preview_of_cut(@park, site)
+    :hint => [@hint()]
     :next => @end_week()
     :help => [guide.help()]
     :quit => {
@@ -33,6 +36,11 @@ pub fn Session.respond(edit self, line: Str) -> List<Text> {
       ["You lock the gates behind you."]
     }
   }
+}
+
+fn Session.hint(self) -> Text {
+  line = foreman.next_order(@park).map(order => commands.spell(order)) else "next"
+  "The foreman sucks his teeth, and suggests: {line}"
 }
 
 fn Session.give(edit self, order: Order) -> List<Text> {
