@@ -1,4 +1,8 @@
 import random
+import ./commands
+import ./foreman
+import ./reports
+import ./screens
 
 fn swing(number: Size) -> MemberId { MemberId { ride: :swingboats, at: number - 1 } }
 fn on_swing(number: Size) -> Site { :member(swing(number)) }
@@ -154,4 +158,27 @@ test "the season ends after its last week" {
   }
 
   expect park.ending() == :out_of_time
+}
+
+fn all_that_is_free(park: Park) -> List<Text> {
+  screens.board(park)
+    + screens.look(park, :swingboats)
+    + reports.preview_of_cut(park, carousel_post)
+    + [foreman.next_order(park).map(order => commands.spell(order)) else "next"]
+}
+
+test "no screen or hint gives away the strength of wood that hasn't been inspected" (
+  strengths: [u8; 5],
+) {
+  hidden = small_park(strengths.map(strength => Size(strength % 16)))
+  expect all_that_is_free(hidden) == all_that_is_free(small_park(sound))
+}
+
+test "nor whether it has rotted since" {
+  var spared = small_park(sound)
+  _ = spared.carry_out(:inspect(:swingboats))
+  var rotted = copy spared
+  spared.frames[:swingboats].rot(4, weakens: false)
+  rotted.frames[:swingboats].rot(4, weakens: true)
+  expect all_that_is_free(rotted) == all_that_is_free(spared)
 }
