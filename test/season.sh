@@ -1,0 +1,31 @@
+#!/bin/sh
+# Plays the built game, $PROGRAM, through pipes. It runs in an empty folder.
+set -eu
+
+# Wins a season by typing each hint back, which only works if replies come without delay.
+mkfifo commands replies
+timeout 60 "$PROGRAM" --seed 7 < commands > replies &
+game=$!
+exec 3> commands
+echo hint >&3
+while IFS= read -r line; do
+  printf '%s\n' "$line" >> transcript
+  case $line in
+    *"suggests: "*) printf '%s\nhint\n' "${line#*suggests: }" >&3 ;;
+  esac
+done < replies
+exec 3>&-
+wait "$game"
+grep -q '^THE FAIRGROUND IS OPEN!$' transcript
+
+# The largest seed, a line of 20 MB and a long run of commands.
+{
+  head -c 20000000 /dev/zero | tr '\0' x
+  echo
+  yes 'trace lake' | head -n 5000
+  echo quit
+} > input
+"$PROGRAM" --seed 18446744073709551615 < input > output
+[ "$(grep -c "^That's not a command" output)" = 1 ]
+[ "$(grep -c '^If the crew spends 2 days cutting lake:$' output)" = 5000 ]
+grep -q '^You lock the gates' output
