@@ -14,5 +14,23 @@
 3. A ride admits visitors only when it stands, with them aboard, without help from vines.
 4. I pay the listed price for work that's done, nothing for an order that's refused, and never more
    money or days than I have.
-5. What an inspection tells me is true, and I can't learn a member's strength without one.
+5. What an inspection tells me is true. Short of a sag, a snap or a ride's weekly verdict, nothing
+   else gives away the strength of old wood.
 6. The park that I inherit is standing, and careful play can reopen it within the season.
+
+## Other rules
+- A member's load is split evenly, rounding up, among its supports that still stand. With none left,
+  it falls, even if it has a prop or a vine.
+- When several members of a ride are overloaded, the one with the lowest number snaps first, and the
+  loads are then worked out again.
+- A week ends in this order: frames settle, rides open or stay shut, falls tear vines, wood rots, and
+  vines grow. So a stem lost to a fall is first missed a week later, and a new shoot on a beam can be
+  cut before it costs any takings.
+- Roots can't be cut. A trunk that's been cut may grow back in any week.
+- Vines spread to the members that they touch, and leap between the outer posts of neighboring rides.
+  A stem that meets another may graft to it.
+- Every ride starts out whole, blocked, and unable to stand without its vines.
+- New timber is 5 stronger than its place needs with riders aboard and no props. Its strength is
+  known without an inspection.
+- An inspection that would reveal nothing is refused. Days that aren't used are lost.
+- The same seed and the same orders give the same game. Looking and asking for hints change nothing.

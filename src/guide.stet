@@ -48,6 +48,6 @@ pub fn help() -> Text {
       A stem withers when no chain of stems links it to a root.
       Wood under a vine may lose 1 strength a week, so inspections go stale.
       A ride opens when it's whole, has no vine on a beam, and can carry its
-      riders with no help from vines.
+      riders with no help from vines: no "load to open" is more than its strength.
     """
 }
