@@ -9,18 +9,32 @@ const tier_height = 4  // A row for the beams, and three for the posts.
 pub const key = "& vine   /\\ prop   . down"
 
 // What tops off each ride while its highest beam stands.
-fn crown(ride: Ride) -> List<Text> {
+fn crown(ride: Ride) -> Text {
   match ride {
-    :swingboats => [`    |>-.._____..|>-.._____..|>`, `    |  v  v  v  |  v  v  v  |`]
-    :carousel => [`                |>`, `            _.-'^'-._`, `         .-'_/_/_\_\_'-.`]
-    :helter_skelter => [`          |>`, `        .' '.`, `      .'_(@)_'.`]
-    :wheel => [
-      `            u---u---u`,
-      `          u   \ | /   u`,
-      `         u -----O----- u`,
-      `          u   / | \   u`,
-    ]
-    :coaster => [`            \o/  \o/`, `          _[___][___]_`]
+    :swingboats => """
+          |>-.._____..|>-.._____..|>
+          |  v  v  v  |  v  v  v  |
+      """
+    :carousel => """
+                      |>
+                  _.-'^'-._
+               .-'_/_/_\\_\\_'-.
+      """
+    :helter_skelter => """
+                |>
+              .' '.
+            .'_(@)_'.
+      """
+    :wheel => """
+                  u---u---u
+                u   \\ | /   u
+               u -----O----- u
+                u   / | \\   u
+      """
+    :coaster => """
+                  \\o/  \\o/
+                _[___][___]_
+      """
   }
 }
 
@@ -75,5 +89,9 @@ pub fn draw(ride: Ride, members: [Outlook]) -> List<Text> {
   }
 
   rows = canvas.rows.map(row => row.utf8_lossy())
-  if members[0].member.is_standing() { crown(ride) + rows } else { rows }
+  if members[0].member.is_standing() {
+    crown(ride).lines().map(line => "{line}") + rows
+  } else {
+    rows
+  }
 }
