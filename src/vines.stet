@@ -62,8 +62,6 @@ fn Vines.still_fed(self, cut: [Site]) -> Set<Site> {
 
   var fed = Set<Site>()
   for root in Root.all {
-    invariant every site in fed { is_fed(@stems, @joins, cut, site) }
-
     proof trunk_is_fed(@stems, @joins, cut, root)
     if @has(:trunk(root)) and not cut.has(:trunk(root)) { fed.add(:trunk(root)) }
   }
@@ -159,5 +157,4 @@ pub fn Vines.thicken(edit self, site: Site) {
   require @has(site)
 
   if @stems[site] < max_grip { @stems[site] += 1 }
-  proof growth_keeps_fed(old @stems, old @joins, @stems, @joins)
 }

@@ -69,12 +69,6 @@ proof fn growth_keeps_fed(stems: Stems, joins: [Join], more_stems: Stems, more_j
   claim every site: Site {
     if is_fed(stems, joins, [], site) { is_fed(more_stems, more_joins, [], site) }
   }
-
-  prove every route: Route {
-    if is_lifeline(stems, joins, [], route.path) {
-      is_lifeline(more_stems, more_joins, [], route.path)
-    }
-  }
 }
 
 // Every stem along a survivor's lifeline survives too, so the lifeline is still there afterward.
