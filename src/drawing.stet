@@ -11,30 +11,30 @@ pub const key = "& vine   /\\ prop   . down"
 // What tops off each ride while its highest beam stands.
 fn crown(ride: Ride) -> Text {
   match ride {
-    :swingboats => """
+    :swingboats => `
           |>-.._____..|>-.._____..|>
           |  v  v  v  |  v  v  v  |
-      """
-    :carousel => """
+      `
+    :carousel => `
                       |>
                   _.-'^'-._
-               .-'_/_/_\\_\\_'-.
-      """
-    :helter_skelter => """
+               .-'_/_/_\_\_'-.
+      `
+    :helter_skelter => `
                 |>
               .' '.
             .'_(@)_'.
-      """
-    :wheel => """
+      `
+    :wheel => `
                   u---u---u
-                u   \\ | /   u
+                u   \ | /   u
                u -----O----- u
-                u   / | \\   u
-      """
-    :coaster => """
-                  \\o/  \\o/
+                u   / | \   u
+      `
+    :coaster => `
+                  \o/  \o/
                 _[___][___]_
-      """
+      `
   }
 }
 
