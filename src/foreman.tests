@@ -23,3 +23,10 @@ test "care usually wins, and hacking through the trunks usually loses" {
 
   expect careful_wins >= 18 and reckless_wins <= 3
 }
+
+test "the parks that players have reported are still dealt" {
+  seed = u64(each(7, 9, 198, 203))
+  dealt = inherit(seed).park
+  first_draw = Park(random.stream(seed, 0))
+  expect dealt.frames == first_draw.frames and dealt.vines == first_draw.vines
+}
