@@ -22,22 +22,43 @@ fn rooted(network: Vines, is_gone: fn(Site) -> Bool) -> Set<Site> {
   Set.of(reached)
 }
 
-// The first member that can't bear its load, and that load. Weight is handed down from the top.
-fn weakest_link(members: [Member], beam_weight: Int, help: fn(Size) -> Int) -> (Int, Int)? {
-  var received = List.filled(members.size, 0)
+// What each member carries. Weight is handed down from the top.
+fn plain_loads(members: [Member], beam_weight: Int, help: fn(Size) -> Int) -> List<Int> {
+  var received = List.filled(members.size, 0), loads = List.filled(members.size, 0)
   for at, member in members {
     if member.fell_in is not none { continue }
     own = if member.kind == :beam { beam_weight } else { 2 }
-    load = max(own + received[at] - help(at) - if member.is_propped { 6 } else { 0 }, 0)
-    if load > member.wood.strength { return (at, load) }
+    loads[at] = max(own + received[at] - help(at) - if member.is_propped { 6 } else { 0 }, 0)
 
     supports = member.rests_on.filter(below => members[below].fell_in is none)
     for below in supports {
-      received[below] += (load + supports.size - 1) / supports.size
+      received[below] += (loads[at] + supports.size - 1) / supports.size
     }
   }
 
+  loads
+}
+
+// The first member that can't bear its load, and that load.
+fn weakest_link(members: [Member], beam_weight: Int, help: fn(Size) -> Int) -> (Int, Int)? {
+  for at, load in plain_loads(members, beam_weight, help) {
+    if load > members[at].wood.strength { return (at, load) }
+  }
+
   none
+}
+
+// The "load now" of every member in the park.
+fn loads_now(game: Park) -> Map<MemberId, Int> {
+  var loads = Map<MemberId, Int>()
+  for ride, frame in game.frames {
+    grip_on = ride.member_ids().map(id => game.vines.stems.get(:member(id)) else 0)
+    for at, load in plain_loads(frame.members, 6, at => grip_on[at]) {
+      loads[MemberId { ride, at }] = load
+    }
+  }
+
+  loads
 }
 
 fn price(game: Park, order: Order) -> (Int, Int) {
@@ -96,25 +117,62 @@ fn check_week(edit game: Park) {
   expect Set.of(game.vines.stems.keys()) == survivors.union(Set.of(report.sprouted))
 }
 
+fn random_order(game: Park, edit rng: random.Rng) -> Order {
+  ids = Ride.all.flat_map(ride => ride.member_ids())
+  id = ids[rng.below(ids.size)]
+  sites = game.vines.stems.keys() + [Site.member(id)]
+  orders: List<Order> = [
+    :inspect(id.ride),
+    :prop(id),
+    :timber(id),
+    :cut(sites[rng.below(sites.size)]),
+  ]
+  orders[rng.below(4)]
+}
+
 // The foreman gets rides open, and the random orders knock them down.
 test "a whole season follows the rules" (seed: u32, skill: u8) {
   set_time_limit(120s)
   var game = Park(random.new(seed)), rng = random.new(seed)
-  ids = Ride.all.flat_map(ride => ride.member_ids())
   while game.ending() is none {
     for _ in 0..6 {
-      id = ids[rng.below(ids.size)]
-      sites = game.vines.stems.keys() + [Site.member(id)]
-      orders: List<Order> = [
-        :inspect(id.ride),
-        :prop(id),
-        :timber(id),
-        :cut(sites[rng.below(sites.size)]),
-      ]
       advice = if rng.below(4) < skill % 4 { foreman.next_order(game) } else { none }
-      check_order(edit game, advice else orders[rng.below(4)])
+      check_order(edit game, advice else random_order(game, edit rng))
     }
 
     check_week(edit game)
+  }
+}
+
+// Follows the foreman until he says next. A player could have begun to at any of his hints, so a
+// member that's then at risk has to carry no more than it did at each of them.
+fn check_hints(edit game: Park) {
+  var earlier = List<Map<MemberId, Int>>()
+  while foreman.next_order(game) is some(order) {
+    earlier.push(loads_now(game))
+    _ = game.carry_out(order)
+  }
+
+  for id, load in loads_now(game) {
+    is_at_risk = load > (game.member(id).wood.survey?.at_least else 0)
+    if is_at_risk {
+      expect earlier.map(loads => loads[id]).all(was => load <= was)
+    }
+  }
+}
+
+test "wherever he takes over, the foreman adds no load to what he leaves at risk" (
+  seed: u32,
+  meddling: u8,
+) {
+  set_time_limit(120s)
+  var game = Park(random.new(seed)), rng = random.new(seed)
+  while game.ending() is none {
+    for _ in 0..rng.below(Int(meddling % 7) + 1) {
+      _ = game.carry_out(random_order(game, edit rng)) catch _ { continue }
+    }
+
+    check_hints(edit game)
+    _ = game.end_week()
   }
 }
