@@ -1,6 +1,8 @@
 # Notes
 
 ## Open questions
+- "The foreman's own orders never leave a member at risk" is taken as rule 7. A member that rot or
+  the player put at risk may stay so, and may snap, as long as he adds nothing to its load.
 - The spec doesn't say what it takes for a vine to block a ride. Here only a vine on a beam does, so
   a ride can open with vines on its posts, as long as it doesn't need them.
 - "Stands without help from vines" is taken to mean with its riders aboard, and props may help.
@@ -17,6 +19,10 @@
 5. What an inspection tells me is true. Short of a sag, a snap or a ride's weekly verdict, nothing
    else gives away the strength of old wood.
 6. The park that I inherit is standing, and careful play can reopen it within the season.
+7. Wherever in a week I begin to type the foreman's hints, no member that's at risk when he says
+   `next` carries more than it did when I began. A member is at risk when its load now is more than
+   the least that its strength is known to be, which is 0 if it was never inspected.
+8. Typing every hint from the start wins, in exactly the foreman's par.
 
 ## Other rules
 - A member's load is split evenly, rounding up, among its supports that still stand. With none left,
@@ -33,4 +39,6 @@
 - New timber is 5 stronger than its place needs with riders aboard and no props. Its strength is
   known without an inspection.
 - An inspection that would reveal nothing is refused. Days that aren't used are lost.
+- The foreman only puts a member at risk if his next hints will make it safe that week, without
+  waiting on an inspection. Otherwise he strengthens that member first, or does something else.
 - The same seed and the same orders give the same game. Looking and asking for hints change nothing.

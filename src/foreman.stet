@@ -25,12 +25,61 @@ pub fn inherit(seed: u64) -> Inheritance {
 pub fn next_order(park: Park) -> Order? {
   rescues = Ride.all.filter_map(ride => rescue(park, ride))
   repairs = Ride.all.filter_map(ride => step_toward_opening(park, ride))
-  (rescues + best_safe_cut(park) + repairs).first_where(order => park.refusal(order) is none)
+  for goal in rescues + best_safe_cut(park) + repairs {
+    if safe_step_toward(park, goal) is some(order) { return order }
+  }
+
+  none
 }
+
+// The goal itself if it's safe, or else an order that strengthens what it would leave at risk.
+fn safe_step_toward(park: Park, goal: Order) -> Order? {
+  var order = goal, tried = List<Order>()
+  while park.refusal(order) is none and not tried.has(order) {
+    tried.push(order)
+    (id, load) = left_at_risk(park, order) else return order
+    order = try strengthen(park, id, load)
+  }
+
+  none
+}
+
+// A member that the order would put at risk, and its load, unless his own next hints mend that
+// within the week. He has no memory, so he rehearses those hints to learn what they'd be.
+//
+// The rehearsal can stop once the risk is gone. Each later hint passes this same test, and no order
+// lowers a known strength, so the risk can't come back.
+fn left_at_risk(park: Park, first: Order) -> (MemberId, Size)? {
+  var trial = copy park, order = first
+  loop {
+    obey(edit trial, order)
+    risk = try added_risk(park, trial)
+    order = next_order(trial) else return risk
+
+    // To rehearse an inspection would show him strengths that the player hasn't learned.
+    if order is :inspect(_) { return risk }
+  }
+}
+
+// A member that's at risk `after` and carries more than it did `before`, and its load.
+fn added_risk(before: Park, after: Park) -> (MemberId, Size)? {
+  for ride in Ride.all {
+    loads_before = before.loads_now(ride)
+    for at, load in after.loads_now(ride) {
+      id = MemberId { ride, at }
+      if load > loads_before[at] and load > least_strength(after, id) { return (id, load) }
+    }
+  }
+
+  none
+}
+
+// The least that a member's strength is known to be. A member that carries more is at risk.
+fn least_strength(park: Park, id: MemberId) -> Size { park.member(id).wood.survey?.at_least else 0 }
 
 // Shores up a surveyed member that may snap this week.
 fn rescue(park: Park, ride: Ride) -> Order? {
-  loads = park.frames[ride].loads_at_rest(park.grips_on(ride))
+  loads = park.loads_now(ride)
   id = try ride.member_ids().first_where(id => {
     park.member(id).wood.survey is some(survey) and loads[id.at] > survey.at_least
   })
@@ -53,7 +102,7 @@ fn step_toward_opening(park: Park, ride: Ride) -> Order? {
   if ids.last_where(id => not park.member(id).is_standing()) is some(id) { return :timber(id) }
 
   loads = frame.loads_to_open()
-  weak = ids.first_where(id => loads[id.at] > (park.member(id).wood.survey?.at_least else 0))
+  weak = ids.first_where(id => loads[id.at] > least_strength(park, id))
   if weak is some(id) { return strengthen(park, id, loads[id.at]) }
   cut_with_care(park, :member(try growth.blocked_beams(park.vines, ride).last()))
 }
@@ -89,19 +138,20 @@ fn at_risk(park: Park, site: Site) -> MemberId? {
 
     loads = park.frames[ride].loads_at_rest(grips)
     for id in ride.member_ids() {
-      if loads[id.at] > (park.member(id).wood.survey?.at_least else 0) { return id }
+      if loads[id.at] > least_strength(park, id) { return id }
     }
   }
 
   none
 }
 
+fn obey(edit park: Park, order: Order) {
+  _ = park.carry_out(order) catch _ { panic("the foreman only gives orders that are allowed") }
+}
+
 fn play_out(edit park: Park) {
   while park.ending() is none {
-    while next_order(park) is some(order) {
-      _ = park.carry_out(order) catch _ { panic("the foreman only gives orders that are allowed") }
-    }
-
+    while next_order(park) is some(order) { obey(edit park, order) }
     _ = park.end_week()
   }
 }

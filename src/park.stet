@@ -31,3 +31,8 @@ pub fn Park.new(take rng: Rng) -> Park {
 pub fn Park.member(self, id: MemberId) -> read Member { @frames[id.ride].members[id.at] }
 
 pub fn Park.grips_on(self, ride: Ride) -> Grips { growth.grips_on(@vines, ride) }
+
+// What each member of a ride carries as things stand, with no riders.
+pub fn Park.loads_now(self, ride: Ride) -> List<Size> {
+  @frames[ride].loads_at_rest(@grips_on(ride))
+}

@@ -160,11 +160,40 @@ test "the season ends after its last week" {
   expect park.ending() == :out_of_time
 }
 
+fn hint(park: Park) -> Text {
+  foreman.next_order(park).map(order => commands.spell(order)) else "next"
+}
+
+// S2 is too weak to open even with its prop, and S5 leans on that prop.
+fn park_with_propped_beam() -> Park {
+  var park = small_park([10, 3, 7, 12, 4])
+  for order in [Order.cut(carousel_post), :inspect(:swingboats), :prop(swing(2))] {
+    _ = park.carry_out(order) catch _ { panic("a new park can afford these") }
+  }
+
+  park
+}
+
+test "the foreman takes a risk that he can mend that week, and otherwise guards against it first" {
+  park = park_with_propped_beam()
+  expect hint(Park { ..park, days_left: 3, cash: 65 }) == "timber S2"
+  expect hint(Park { ..park, days_left: 2, cash: 65 }) == "prop S5"
+  expect hint(Park { ..park, days_left: 3, cash: 64 }) == "prop S5"
+}
+
+test "the foreman inspects a ride before he rebuilds on its old wood" {
+  var park = small_park([0, 10, 7, 12, 7])
+  _ = park.end_week()
+  expect hint(park) == "inspect S"
+  _ = park.carry_out(:inspect(:swingboats))
+  expect hint(park) == "timber S1"
+}
+
 fn all_that_is_free(park: Park) -> List<Text> {
   screens.board(park)
     + screens.look(park, :swingboats)
     + reports.preview_of_cut(park, carousel_post)
-    + [foreman.next_order(park).map(order => commands.spell(order)) else "next"]
+    + [hint(park)]
 }
 
 test "no screen or hint gives away the strength of wood that hasn't been inspected" (
@@ -181,4 +210,37 @@ test "nor whether it has rotted since" {
   spared.frames[:swingboats].rot(4, weakens: false)
   rotted.frames[:swingboats].rot(4, weakens: true)
   expect all_that_is_free(rotted) == all_that_is_free(spared)
+}
+
+// Two parks that look the same to the player, though all the wood in the second is weaker.
+fn twins(park: Park) -> (Park, Park) {
+  var spared = copy park, rotted = copy park
+  for ride in Ride.all {
+    for at, member in park.frames[ride].members {
+      for _ in 0..if member.wood.survey is none { 20 } else { 1 } {
+        spared.frames[ride].rot(at, weakens: false)
+        rotted.frames[ride].rot(at, weakens: true)
+      }
+    }
+  }
+
+  (spared, rotted)
+}
+
+// The wreckage has him weigh orders that would load wood that nobody has inspected.
+test "nor does the foreman see hidden strengths when he thinks ahead" (
+  seed: u32,
+  root: vines.Root,
+) {
+  set_time_limit(120s)
+  var park = Park { ..Park(random.new(seed)), cash: 1000 }
+  _ = park.carry_out(:cut(:trunk(root)))
+  for _ in 0..4 {
+    _ = park.end_week()
+    loop {
+      (spared, rotted) = twins(park)
+      expect hint(rotted) == hint(spared)
+      _ = park.carry_out(foreman.next_order(park) else break)
+    }
+  }
 }
