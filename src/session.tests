@@ -52,3 +52,33 @@ test "the foreman doesn't make a cut that overloads more than he can mend" {
   _ = session.type_in("prop H1, prop H6, prop H9, inspect W, cut W4, prop W10, next")
   expect not session.follow_hints().contains("SNAPPED")
 }
+
+test "new timber that overloads another member is warned of" {
+  var session = Session(7)
+  expect session.type_in("inspect S, inspect C, prop S2, cut C6, next, timber S2") == [
+    "The crew fits new timber at S2, of strength 15.",
+    "DANGER: S5 has to carry 5, and its strength is 4.",
+    "You have $148 and 4 days of work left.",
+  ]
+
+  session = park_198_with_two_days_left()
+  expect session.respond("timber C4") == [
+    "The crew fits new timber at C4, of strength 22.",
+    "Risky: C6 has to carry 8, and its strength is 7-8.",
+    "DANGER: C7 has to carry 9, and its strength is 6-7.",
+    "You have $84 and 0 days of work left.",
+  ]
+}
+
+fn middle_of_reply_in_park_7(lines: Str) -> List<Text> {
+  var session = Session(7)
+  reply = session.type_in(lines)
+  copy reply[1..reply.size - 1]
+}
+
+test "new timber only speaks of the ride if it raises a load, and only says what's known" {
+  expect middle_of_reply_in_park_7("prop S1, timber S1")
+    == ["Risky: nobody has inspected the Swingboats."]
+  expect middle_of_reply_in_park_7("inspect S, prop S1, timber S1") == ["The Swingboats will hold."]
+  expect middle_of_reply_in_park_7("inspect S, timber S1") == []
+}
