@@ -49,7 +49,7 @@ fn weakest_link(members: [Member], beam_weight: Int, help: fn(Size) -> Int) -> (
 }
 
 // The "load now" of every member in the park.
-fn loads_now(game: Park) -> Map<MemberId, Int> {
+pub fn loads_now(game: Park) -> Map<MemberId, Int> {
   var loads = Map<MemberId, Int>()
   for ride, frame in game.frames {
     grip_on = ride.member_ids().map(id => game.vines.stems.get(:member(id)) else 0)
@@ -117,7 +117,7 @@ fn check_week(edit game: Park) {
   expect Set.of(game.vines.stems.keys()) == survivors.union(Set.of(report.sprouted))
 }
 
-fn random_order(game: Park, edit rng: random.Rng) -> Order {
+pub fn random_order(game: Park, edit rng: random.Rng) -> Order {
   ids = Ride.all.flat_map(ride => ride.member_ids())
   id = ids[rng.below(ids.size)]
   sites = game.vines.stems.keys() + [Site.member(id)]

@@ -1,3 +1,7 @@
+import random
+import ./rides { MemberId, Ride }
+import ./rules
+
 // Types each line, and returns the last reply.
 fn Session.type_in(edit self, lines: Str) -> List<Text> {
   var reply = List<Text>()
@@ -81,4 +85,54 @@ test "new timber only speaks of the ride if it raises a load, and only says what
     == ["Risky: nobody has inspected the Swingboats."]
   expect middle_of_reply_in_park_7("inspect S, prop S1, timber S1") == ["The Swingboats will hold."]
   expect middle_of_reply_in_park_7("inspect S, timber S1") == []
+}
+
+// What can be said of a ride's loads from the surveys alone.
+fn plain_warnings(game: Park, ride: Ride, loads: Map<MemberId, Int>) -> List<Text> {
+  loaded = ride.member_ids().filter(id => loads[id] > 0)
+  var lines = List<Text>()
+  for id in loaded {
+    survey = game.member(id).wood.survey else continue
+    if loads[id] <= survey.at_least { continue }
+    word = if loads[id] > survey.at_most { "DANGER" } else { "Risky" }
+    low = if survey.at_least < survey.at_most { "{survey.at_least}-" } else { "" }
+    lines.push(
+      "{word}: {id.label()} has to carry {loads[id]}, and its strength is {low}{survey.at_most}."
+    )
+  }
+
+  if loaded.any(id => game.member(id).wood.survey is none) {
+    lines.push("Risky: nobody has inspected the {ride.title}.")
+  }
+
+  if lines.is_empty() { ["The {ride.title} will hold."] } else { lines }
+}
+
+fn Session.check_warnings(edit self, order: Order) {
+  before = rules.loads_now(@park)
+  reply = @respond(commands.spell(order))
+  after = rules.loads_now(@park)
+  var warnings = List<Text>()
+  for ride in Ride.all {
+    if ride.member_ids().any(id => order != :timber(id) and after[id] > before[id]) {
+      warnings.append(plain_warnings(@park, ride, after))
+    }
+  }
+
+  expect warnings.filter(line => not reply.has(line)) == []
+  if order is :timber(_) { expect reply[1..reply.size - 1] == warnings }
+}
+
+test "any order that raises another member's load says how that ride stands" (seed: u32) {
+  set_time_limit(120s)
+  var session = Session { seed, park: Park(random.new(seed)), par: 0 }, rng = random.new(seed)
+  while not session.is_over() {
+    for _ in 0..6 {
+      advice = if rng.chance(0.5) { foreman.next_order(session.park) } else { none }
+      order = advice else rules.random_order(session.park, edit rng)
+      if session.park.refusal(order) is none { session.check_warnings(order) }
+    }
+
+    _ = session.respond("next")
+  }
 }
