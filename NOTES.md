@@ -38,6 +38,8 @@
 - Every ride starts out whole, blocked, and unable to stand without its vines.
 - New timber is 5 stronger than its place needs with riders aboard and no props. Its strength is
   known without an inspection.
+- If new timber raises the load now of any other member, the reply gives the lines that a cut gives
+  about that ride: DANGER, Risky, or that it will hold. The work is done either way.
 - An inspection that would reveal nothing is refused. Days that aren't used are lost.
 - The foreman only puts a member at risk if his next hints will make it safe that week, without
   waiting on an inspection. Otherwise he strengthens that member first, or does something else.

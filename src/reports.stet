@@ -52,6 +52,14 @@ pub fn preview_of_cut(game: Park, site: Site) -> List<Text> {
   ["If the crew spends {days} cutting {site.label()}:"] + effects_of_cut(game, site, withered, left)
 }
 
+// What's known of the ride, if new timber has raised the load on any of its other members.
+pub fn effects_of_timber(before: Park, after: Park, id: MemberId) -> List<Text> {
+  loads_before = before.loads_now(id.ride)
+  outlooks = outlook.of_ride(after, id.ride, after.vines)
+  adds_load = outlooks.any(other => other.id != id and other.load_now > loads_before[other.id.at])
+  if adds_load { strain(id.ride, outlooks) } else { [] }
+}
+
 fn strain(ride: Ride, outlooks: [Outlook]) -> List<Text> {
   var lines = List<Text>(), is_unknown = false
   for member in outlooks {

@@ -44,6 +44,7 @@ fn Session.hint(self) -> Text {
 }
 
 fn Session.give(edit self, order: Order) -> List<Text> {
+  before = copy @park
   withered = @park.carry_out(order) catch reason { return [reports.refusal(reason)] }
   lines: List<Text> = match order {
     :inspect(ride) =>
@@ -53,7 +54,7 @@ fn Session.give(edit self, order: Order) -> List<Text> {
     :prop(id) => ["The crew wedges a prop under {id.label()}."]
     :timber(id) => [
       "The crew fits new timber at {id.label()}, of strength {@park.member(id).wood.strength}.",
-    ]
+    ] + reports.effects_of_timber(before, @park, id)
   }
 
   lines + ["You have {screens.purse(@park)}."]
