@@ -136,3 +136,21 @@ test "any order that raises another member's load says how that ride stands" (se
     _ = session.respond("next")
   }
 }
+
+// The member's line in its ride's table.
+fn Session.row_of(edit self, id: MemberId) -> Text {
+  table = @respond("look {id.ride.letter}").last() else panic("a look ends with a table")
+  table.lines()[id.at + 1]
+}
+
+test "new timber isn't marked as sagged, but wood that's only been propped is" {
+  var session = Session(9)
+  _ = session.type_in("inspect S, cut S2, prop S5, inspect C, cut well, next, prop C4")
+  c4 = MemberId { ride: :carousel, at: 3 }
+  c7 = MemberId { ride: :carousel, at: 6 }
+  expect session.row_of(c7).ends_with("sagged")
+
+  _ = session.respond("timber C7")
+  expect session.row_of(c7).ends_with(" 25")
+  expect session.row_of(c4).ends_with("sagged, propped")
+}
