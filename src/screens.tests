@@ -1,4 +1,5 @@
 import random
+import ./rules
 
 fn inspected_carousel() -> Park {
   var game = Park(random.new(3))
@@ -53,4 +54,30 @@ test "vines are drawn, and wood that hasn't been inspected has no figure" {
   expect lines[4..6] == [`    +&&&[S1]&&&&+&&&[S2]&&&&+`, `    |           &           &`]
   expect lines[11].lines()[1]
     == "S1  beam          2         4            10         ?  blocked by vine"
+}
+
+fn marked_as_sagged(game: Park) -> List<MemberId> {
+  Ride.all.flat_map(ride => {
+    table = look(game, ride).last() else panic("a look ends with a table")
+    ride.member_ids().filter(id => table.lines()[id.at + 1].contains("sagged"))
+  })
+}
+
+test "just the wood that sagged in the last report is marked, whatever the crew does" (seed: u32) {
+  set_time_limit(120s)
+  var game = Park(random.new(seed)), rng = random.new(seed)
+  for _ in 0..12 {
+    var sagged = game.end_week().rides.flat_map(report => report.sagging)
+    expect marked_as_sagged(game) == sagged
+
+    var orders: List<park.Order> = [rules.random_order(game, edit rng)]
+    if rng.choice(sagged) is some(id) { orders.extend([:prop(id), :cut(:member(id)), :timber(id)]) }
+    rng.shuffle(edit orders)
+    for order in orders {
+      is_done = game.refusal(order) is none
+      _ = game.carry_out(order) catch _ { [] }
+      if is_done { sagged.retain(id => order != :timber(id)) }
+      expect marked_as_sagged(game) == sagged
+    }
+  }
 }
