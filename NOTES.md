@@ -40,6 +40,8 @@
   known without an inspection.
 - If new timber raises the load now of any other member, the reply gives the lines that a cut gives
   about that ride: DANGER, Risky, or that it will hold. The work is done either way.
+- A member that sagged is marked until the next report, or until it's replaced. A prop leaves the
+  mark.
 - An inspection that would reveal nothing is refused. Days that aren't used are lost.
 - The foreman only puts a member at risk if his next hints will make it safe that week, without
   waiting on an inspection. Otherwise he strengthens that member first, or does something else.

@@ -89,7 +89,10 @@ pub fn Park.carry_out(edit self, order: Order) -> List<Site> {
     :inspect(ride) => @frames[ride].inspect()
     :cut(site) => return @vines.sever([site])
     :prop(id) => @frames[id.ride].prop(id.at)
-    :timber(id) => @frames[id.ride].rebuild(id.at, id.ride.as_built().members[id.at].wood.strength)
+    :timber(id) => {
+      @frames[id.ride].rebuild(id.at, id.ride.as_built().members[id.at].wood.strength)
+      @sagged.retain(other => other != id)
+    }
   }
 
   []

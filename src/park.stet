@@ -18,6 +18,8 @@ pub type Park {
   pub readonly week: Int = 1,
   pub readonly cash: Int = starting_cash,
   pub readonly days_left: Int = days_per_week,
+  // The members whose wood sagged in the last report, and hasn't been replaced since.
+  pub readonly sagged: List<MemberId> = [],
   last_week: List<RideReport> = [],
   rng: Rng,
 }

@@ -64,10 +64,7 @@ fn row(park: Park, outlook: Outlook) -> List<Text> {
 
   var notes =
     outlook.concerns().filter(concern => concern != :not_inspected).map(concern => concern.words)
-  if park.last_report_on(id.ride) is some(report) and report.sagging.has(id) {
-    notes.push("sagged")
-  }
-
+  if park.sagged.has(id) { notes.push("sagged") }
   if member.is_propped { notes.push("propped") }
   [
     name,

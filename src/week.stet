@@ -37,7 +37,7 @@ pub fn RideReport.visitors(self) -> Size {
 
 pub fn Park.is_open(self, ride: Ride) -> Bool { @last_report_on(ride)?.verdict is some(:open(_)) }
 
-pub fn Park.last_report_on(self, ride: Ride) -> read RideReport? {
+fn Park.last_report_on(self, ride: Ride) -> read RideReport? {
   @last_week.first_where(report => report.ride == ride)
 }
 
@@ -119,6 +119,7 @@ pub fn Park.end_week(edit self) -> WeekReport {
   @cash += takings
   @week += 1
   @days_left = days_per_week
+  @sagged = reports.flat_map(news => news.sagging)
   @last_week = reports
   report
 }
