@@ -63,4 +63,8 @@ snap without them. A prop under the beam above it takes enough weight off both.
 - How the vines grow, where wood rots, and that every ride starts out leaning on its vines.
 - Reading commands and all that's printed, including that no screen or hint gives away a hidden
   strength.
+- That the foreman's hints, from any point in a week, add no load to a member that he leaves at risk,
+  and that typing them all wins in his par.
+- That any order that raises another member's load says how that ride stands, and that only wood that
+  sagged is marked so.
 - That careful play usually wins, and cutting all the trunks at once usually loses.
