@@ -1,8 +1,9 @@
 // Plays whole games at random, and checks each step against a plain reading of the rules.
 import random
 import ./foreman
-import ./frame { Member }
-import ./park { Order, Park }
+import ./frame { Collapse, Member }
+import ./park { Fall, Order, Park, WeekReport }
+import ./reports
 import ./rides { MemberId, Ride }
 import ./vines { Site, Vines }
 
@@ -48,6 +49,32 @@ fn weakest_link(members: [Member], beam_weight: Int, help: fn(Size) -> Int) -> (
   none
 }
 
+// Snaps one member at a time, and drops whatever is then left in the air.
+fn plain_settle(ride: Ride, edit members: List<Member>, network: Vines) -> List<Fall> {
+  ids = ride.member_ids()
+  grip_on = ids.map(id => network.stems.get(:member(id)) else 0)
+  var falls = List<Fall>()
+  while weakest_link(members, 6, at => grip_on[at]) is some((at, load)) {
+    collapse = Collapse { member: Size(at), load: Size(load), strength: members[at].wood.strength }
+    members[at].fell_in = collapse
+    var dropped = List<MemberId>()
+    while ids.find_where(id => is_in_the_air(members, members[id.at])) is some(loose) {
+      members[loose].fell_in = collapse
+      dropped.push(ids[loose])
+    }
+
+    falls.push(Fall { collapse, dragged_down: dropped.sorted_by(id => id.at) })
+  }
+
+  falls
+}
+
+fn is_in_the_air(members: [Member], member: Member) -> Bool {
+  member.fell_in is none
+    and not member.rests_on.is_empty()
+    and member.rests_on.all(below => members[below].fell_in is not none)
+}
+
 // The "load now" of every member in the park.
 pub fn loads_now(game: Park) -> Map<MemberId, Int> {
   var loads = Map<MemberId, Int>()
@@ -79,20 +106,45 @@ fn check_order(edit game: Park, order: Order) {
 
   expect (before.cash - game.cash, before.days_left - game.days_left) == price(before, order)
   expect Set.of(game.vines.stems.keys()) == rooted(before.vines, site => order == :cut(site))
+  expect fallen(game) == fallen(before).filter(id => order != :timber(id))
 }
 
-fn check_week(edit game: Park) {
+fn fallen(game: Park) -> List<MemberId> {
+  Ride.all.flat_map(ride => ride.member_ids()).filter(id => game.member(id).fell_in is not none)
+}
+
+// The printed report gives each snap with its figures, and what came down with it, in order.
+fn check_printed_falls(before: Park, report: WeekReport) {
+  var expected = List<Text>()
+  for news in report.rides {
+    for fall in news.falls {
+      Collapse { member, load, strength } = fall.collapse
+      name = "{news.ride.letter}{member + 1}"
+      expected.push("{name} SNAPPED: it carried {load}, and its strength was {strength}")
+      names = fall.dragged_down.map(id => "{news.ride.letter}{id.at + 1}")
+      if not names.is_empty() { expected.push("and down with it came {names.join(" ")}") }
+    }
+  }
+
+  printed = reports.week(before, report).map(line => "{line.trim()}")
+  expect printed.filter(line => line.contains("SNAPPED") or line.contains("down with")) == expected
+}
+
+fn check_week(edit game: Park) -> WeekReport {
   before = copy game
   report = game.end_week()
+  expect report.rides.map(news => news.ride) == Ride.all
+  check_printed_falls(before, report)
+
   var takings = 20
   for news in report.rides {
     ride = news.ride
     members = before.frames[ride].members
     ids = ride.member_ids()
 
-    first_snap = weakest_link(members, 6, at => before.vines.stems.get(:member(ids[at])) else 0)
-    expect news.falls.first().map(fall => (Int(fall.collapse.member), Int(fall.collapse.load)))
-      == first_snap
+    var settled = copy members
+    expect news.falls == plain_settle(ride, edit settled, before.vines)
+    expect ids.map(id => game.member(id).fell_in) == settled.map(member => member.fell_in)
 
     // The report accounts for each member that fell, once.
     fell = ids.filter(id => members[id.at].fell_in is none and game.member(id).fell_in is not none)
@@ -115,6 +167,14 @@ fn check_week(edit game: Park) {
   survivors =
     rooted(before.vines, site => site is :member(id) and game.member(id).fell_in is not none)
   expect Set.of(game.vines.stems.keys()) == survivors.union(Set.of(report.sprouted))
+  expect not report.sprouted.any(site => survivors.has(site))
+
+  wreckage = fallen(game).map(id => Site.member(id))
+  expect not wreckage.any(site => game.vines.has(site))
+  expect report.withered
+    == before.vines.stems.keys().filter(site => not survivors.has(site) and not wreckage.has(site))
+
+  report
 }
 
 pub fn random_order(game: Park, edit rng: random.Rng) -> Order {
@@ -140,8 +200,25 @@ test "a whole season follows the rules" (seed: u32, skill: u8) {
       check_order(edit game, advice else random_order(game, edit rng))
     }
 
-    check_week(edit game)
+    _ = check_week(edit game)
   }
+}
+
+// Most random weeks are quiet. With every trunk cut, one snap leads to another.
+test "so does a week in which several members of a ride snap" {
+  var most_snaps = 0, dragged_by_later_snaps = 0
+  for seed in 0..40 {
+    var game = Park(random.new(seed))
+    for root in vines.Root.all { check_order(edit game, :cut(:trunk(root))) }
+    for news in check_week(edit game).rides {
+      most_snaps = max(most_snaps, news.falls.size)
+      for at, fall in news.falls {
+        if at > 0 { dragged_by_later_snaps += fall.dragged_down.size }
+      }
+    }
+  }
+
+  expect most_snaps >= 4 and dragged_by_later_snaps >= 10
 }
 
 // Follows the foreman until he says next. A player could have begun to at any of his hints, so a
