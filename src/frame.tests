@@ -7,6 +7,8 @@ fn arch(beam: Size, left: Size, right: Size) -> Frame {
   ])
 }
 
+pub fn swap_wood(edit frame: Frame, at: Size, wood: Wood) { frame.members[at].wood = wood }
+
 test "a beam's load is shared between its posts" {
   expect arch(9, 9, 9).loads_at_rest(Map()) == [6, 5, 5]
   expect arch(9, 9, 9).loads_to_open() == [10, 7, 7]

@@ -3,6 +3,7 @@ import ./commands
 import ./foreman
 import ./reports
 import ./screens
+import ./wood { Wood }
 
 fn swing(number: Size) -> MemberId { MemberId { ride: :swingboats, at: number - 1 } }
 fn on_swing(number: Size) -> Site { :member(swing(number)) }
@@ -21,6 +22,10 @@ fn small_park(strengths: [Size]) -> Park {
   network.reach(:trunk(:well), carousel_post)
   network.reach(carousel_post, on_swing(5))
   Park { frames, vines: network, rng: random.new(0) }
+}
+
+pub fn swap_wood(edit park: Park, id: MemberId, wood: Wood) {
+  frame.swap_wood(edit park.frames[id.ride], id.at, wood)
 }
 
 const sound: List<Size> = [10, 10, 7, 12, 7]

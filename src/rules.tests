@@ -75,6 +75,28 @@ fn is_in_the_air(members: [Member], member: Member) -> Bool {
     and member.rests_on.all(below => members[below].fell_in is not none)
 }
 
+// All that the end of a week may tell the player about a ride's wood.
+pub data Outcome {
+  falls: List<Fall>,
+  fell_in: List<Collapse?>,
+  sagging: List<MemberId>,
+  opens: Bool,
+}
+
+pub fn plain_week(game: Park, ride: Ride) -> Outcome {
+  var members = copy game.frames[ride].members
+  ids = ride.member_ids()
+  opens = weakest_link(members, 10, _ => 0) is none and ids.all(id => {
+    members[id.at].fell_in is none
+      and (members[id.at].kind == :post or not game.vines.has(:member(id)))
+  })
+
+  falls = plain_settle(ride, edit members, game.vines)
+  loads = plain_loads(members, 6, at => game.vines.stems.get(:member(ids[at])) else 0)
+  sagging = ids.filter(id => loads[id.at] > 0 and members[id.at].wood.strength - loads[id.at] <= 1)
+  Outcome { falls, fell_in: members.map(member => member.fell_in), sagging, opens }
+}
+
 // The "load now" of every member in the park.
 pub fn loads_now(game: Park) -> Map<MemberId, Int> {
   var loads = Map<MemberId, Int>()
@@ -142,9 +164,9 @@ fn check_week(edit game: Park) -> WeekReport {
     members = before.frames[ride].members
     ids = ride.member_ids()
 
-    var settled = copy members
-    expect news.falls == plain_settle(ride, edit settled, before.vines)
-    expect ids.map(id => game.member(id).fell_in) == settled.map(member => member.fell_in)
+    expected = plain_week(before, ride)
+    expect news.falls == expected.falls and news.sagging == expected.sagging
+    expect ids.map(id => game.member(id).fell_in) == expected.fell_in
 
     // The report accounts for each member that fell, once.
     fell = ids.filter(id => members[id.at].fell_in is none and game.member(id).fell_in is not none)
@@ -152,13 +174,8 @@ fn check_week(edit game: Park) -> WeekReport {
       news.falls.flat_map(fall => fall.dragged_down.map(id => id.at) + [fall.collapse.member])
     expect reported.sorted() == fell.map(id => id.at)
 
-    is_fit = weakest_link(members, 10, _ => 0) is none and ids.all(id => {
-      members[id.at].fell_in is none
-        and (members[id.at].kind == :post or not before.vines.has(:member(id)))
-    })
-
-    expect game.is_open(ride) == is_fit
-    if is_fit {
+    expect game.is_open(ride) == expected.opens
+    if expected.opens {
       takings += ride.visitors - 2 * members.count(member => member.is_propped)
     }
   }

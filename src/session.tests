@@ -2,6 +2,8 @@ import random
 import ./rides { MemberId, Ride }
 import ./rules
 
+pub fn playing(take park: Park) -> Session { Session { seed: 0, park, par: 0 } }
+
 // Types each line, and returns the last reply.
 fn Session.type_in(edit self, lines: Str) -> List<Text> {
   var reply = List<Text>()
@@ -125,7 +127,7 @@ fn Session.check_warnings(edit self, order: Order) {
 
 test "any order that raises another member's load says how that ride stands" (seed: u32) {
   set_time_limit(120s)
-  var session = Session { seed, park: Park(random.new(seed)), par: 0 }, rng = random.new(seed)
+  var session = playing(Park(random.new(seed))), rng = random.new(seed)
   while not session.is_over() {
     for _ in 0..6 {
       advice = if rng.chance(0.5) { foreman.next_order(session.park) } else { none }

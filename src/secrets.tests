@@ -1,0 +1,118 @@
+// Types the same lines into two parks that differ only in strengths that the player doesn't know.
+// Any difference in the replies would give those away.
+import random { Rng }
+import ./commands
+import ./foreman
+import ./park { Order, Park }
+import ./rides { MemberId, Ride }
+import ./rules
+import ./session
+import ./wood { Wood }
+
+// Wood with the same survey, and any strength that the survey allows.
+fn lookalike(wood: Wood, edit rng: Rng) -> Wood {
+  survey = wood.survey else return Wood.weathered(Size(rng.below(30)))
+  strength = rng.between(survey.at_least, survey.at_most)
+  var other = Wood.weathered(survey.at_most).inspected()
+  for _ in survey.at_least..survey.at_most {
+    other = other.after_week_of_rot(weakens: other.strength > strength)
+  }
+
+  expect other.survey == survey
+  other
+}
+
+// Draws each member's strength again, and keeps the change if `stays_hidden` allows it.
+fn twin_of(game: Park, edit rng: Rng, stays_hidden: fn(Park, MemberId) -> Bool) -> Park {
+  var twin = copy game
+  for id in Ride.all.flat_map(ride => ride.member_ids()) {
+    park.swap_wood(edit twin, id, lookalike(game.member(id).wood, edit rng))
+    if not stays_hidden(twin, id) { park.swap_wood(edit twin, id, game.member(id).wood) }
+  }
+
+  twin
+}
+
+// Types the lines in both parks, and returns the reply to the first.
+fn expect_same_replies(game: Park, twin: Park, lines: [Text]) -> Text {
+  var first = session.playing(game), second = session.playing(twin), replies = List<Text>()
+  for line in lines {
+    reply = first.respond(line).join("\n")
+    expect second.respond(line).join("\n") == reply
+    replies.push(reply)
+  }
+
+  replies[0]
+}
+
+fn looks() -> List<Text> { Ride.all.map(ride => "look {ride.letter}") + ["park"] }
+
+// An inspection that's carried out reveals what's standing on its own ride, and nothing else.
+fn check_order(game: Park, order: Order, edit rng: Rng) -> Text {
+  is_done = game.refusal(order) is none
+  twin = twin_of(game, edit rng, (_, id) => {
+    not (is_done and order == :inspect(id.ride) and game.member(id).is_standing())
+  })
+
+  expect_same_replies(game, twin, [commands.spell(order)] + looks())
+}
+
+// The twin has the same snaps, sags and openings. The plain model judges that, since the game's own
+// report might say too much.
+fn check_week(game: Park, edit rng: Rng) -> Text {
+  outcomes = Map.of(Ride.all, ride => (ride, rules.plain_week(game, ride)))
+  twin =
+    twin_of(game, edit rng, (other, id) => rules.plain_week(other, id.ride) == outcomes[id.ride])
+  traces = rng.sample(game.vines.stems.keys(), 4).map(site => "trace {site.label()}")
+  expect_same_replies(game, twin, ["next", "vines", "hint"] + looks() + traces)
+}
+
+// The foreman gets rides open, and the random orders knock them down. Returns the replies to the
+// orders, and the weekly reports.
+fn check_season(seed: u32, skill: F64) -> Text {
+  var game = Park(random.new(seed)), rng = random.new(seed), transcript = ""
+  while game.ending() is none {
+    for _ in 0..4 {
+      advice = if rng.chance(skill) { foreman.next_order(game) } else { none }
+      order = advice else rules.random_order(game, edit rng)
+      transcript.add(check_order(game, order, edit rng))
+      _ = game.carry_out(order) catch _ { continue }
+    }
+
+    transcript.add(check_week(game, edit rng))
+    _ = game.end_week()
+  }
+
+  transcript
+}
+
+test "no reply in a season depends on a hidden strength" (seed: u32, skill: u8) {
+  set_time_limit(120s)
+  _ = check_season(seed, F64(skill % 5) / 4.0)
+}
+
+test "those seasons reach each kind of reply that could give one away" {
+  set_time_limit(120s)
+  transcript = List.filled_by(8, seed => check_season(u32(seed), F64(seed + 1) / 8.0)).join("")
+  phrases = [
+    "taps its way",
+    "would tell you nothing new",
+    "wedges a prop",
+    "fits new timber",
+    "DANGER",
+    "Risky: nobody",
+    "will hold",
+    "SNAPPED",
+    "down with it came",
+    "sagging",
+    "OPENED",
+    "HAD TO CLOSE",
+    "can't carry riders",
+    "OVERLOADED",
+    "may be overloaded",
+    "may be too weak",
+    "THE FAIRGROUND IS OPEN",
+    "THE SEASON IS OVER",
+  ]
+  expect phrases.filter(phrase => not transcript.contains(phrase)) == []
+}
