@@ -18,6 +18,9 @@ pub type Grips = Map<Int, Size>
 // A member that snapped, and the figures at that moment.
 pub data Collapse { member: Size, load: Size, strength: Size } where load > strength
 
+// A member that snapped, and the others that it left with nothing to rest on, from the top down.
+pub data Fall { collapse: Collapse, dragged_down: List<Size> }
+
 pub data Member {
   kind: Kind,
   rests_on: List<Size>,  // This is empty for a post that stands on the ground.
@@ -173,12 +176,12 @@ pub spec fn is_traced(before: [Member], after: [Member], at: Int) -> Bool {
 }
 
 // Snaps the highest overloaded member, if there is one, and drops all that it alone held up.
-fn Frame.snap_next(edit self, grips: Grips) -> Collapse? {
+fn Frame.snap_next(edit self, grips: Grips) -> Fall? {
   claim @members.size == (old @members).size
   claim match result {
     none => self == old self
       and every at in 0..@members.size { not is_overloaded(@members, grips, at) }
-    some(collapse) => is_overloaded(old @members, grips, collapse.member)
+    some(Fall { collapse, .. }) => is_overloaded(old @members, grips, collapse.member)
       and collapse.load == load_on(old @members, grips, false, collapse.member)
       and collapse.strength == (old @members)[collapse.member].wood.strength
       and @members[collapse.member].fell_in == collapse
@@ -186,18 +189,20 @@ fn Frame.snap_next(edit self, grips: Grips) -> Collapse? {
 
   claim every at in 0..@members.size {
     @members[at] == (old @members)[at]
-      or (is_traced(old @members, @members, at) and @members[at].fell_in == result)
+      or (is_traced(old @members, @members, at) and @members[at].fell_in == result?.collapse)
   }
 
   collapse = try @first_overload(grips)
   @members[collapse.member].fell_in = collapse
+  var dragged_down = List<Size>()
   for at in reverse 0..collapse.member {
     if @members[at].is_standing() and not has_footing(@members, @members[at]) {
       @members[at].fell_in = collapse
+      dragged_down.insert(0, at)
     }
   }
 
-  collapse
+  Fall { collapse, dragged_down }
 }
 
 fn Frame.first_overload(self, grips: Grips) -> Collapse? {
@@ -218,12 +223,13 @@ fn Frame.first_overload(self, grips: Grips) -> Collapse? {
 
 // Lets overloaded members snap, one at a time, until what's left can stand. Each collapse shifts
 // weight onto other members, which may snap in turn.
-pub fn Frame.settle(edit self, grips: Grips) -> List<Collapse> {
+pub fn Frame.settle(edit self, grips: Grips) -> List<Fall> {
   claim @members.size == (old @members).size
   claim every at in 0..@members.size { not is_overloaded(@members, grips, at) }
   claim every at in 0..@members.size {
     @members[at] == (old @members)[at]
-      or (is_traced(old @members, @members, at) and result.any(c => @members[at].fell_in == c))
+      or (is_traced(old @members, @members, at)
+        and result.any(fall => @members[at].fell_in == fall.collapse))
   }
 
   claim self == old self or any at in 0..@members.size { is_overloaded(old @members, grips, at) }
@@ -237,9 +243,9 @@ pub fn Frame.settle(edit self, grips: Grips) -> List<Collapse> {
     opening_is_heaviest(@members, grips, at, at)
   }
 
-  var collapses = List<Collapse>()
-  while @snap_next(grips) is some(collapse) { collapses.push(collapse) }
-  collapses
+  var falls = List<Fall>()
+  while @snap_next(grips) is some(fall) { falls.push(fall) }
+  falls
 }
 
 // The members that are within this much of snapping sag, for all to see.

@@ -32,6 +32,10 @@ test "a frame stands unaided only if every member can carry its share of the rid
 
 fn standing(frame: Frame) -> List<Bool> { frame.members.map(member => member.is_standing()) }
 
+fn fall(member: Size, load: Size, strength: Size, dragged_down: List<Size> = []) -> Fall {
+  Fall { collapse: Collapse { member, load, strength }, dragged_down }
+}
+
 test "a member that carries exactly its strength holds" {
   var frame = arch(6, 5, 5)
   expect frame.settle(Map()) == []
@@ -40,17 +44,17 @@ test "a member that carries exactly its strength holds" {
 
 test "a beam hangs on by one post if that's strong enough" {
   var frame = arch(6, 4, 8)
-  expect frame.settle(Map()) == [Collapse { member: 1, load: 5, strength: 4 }]
+  expect frame.settle(Map()) == [fall(member: 1, load: 5, strength: 4)]
   expect standing(frame) == [true, false, true]
   expect not frame.stands_unaided()
 }
 
 test "one snapped post can overload the other, and bring the beam down" {
   var frame = arch(6, 4, 7)
-  second = Collapse { member: 2, load: 8, strength: 7 }
-  expect frame.settle(Map()) == [Collapse { member: 1, load: 5, strength: 4 }, second]
+  second = fall(member: 2, load: 8, strength: 7, dragged_down: [0])
+  expect frame.settle(Map()) == [fall(member: 1, load: 5, strength: 4), second]
   expect standing(frame) == [false, false, false]
-  expect frame.members[0].fell_in == second
+  expect frame.members[0].fell_in == second.collapse
 }
 
 test "a vine holds up a frame that would fall without it" {
@@ -60,7 +64,7 @@ test "a vine holds up a frame that would fall without it" {
 
 test "a beam that snaps first spares the posts under it" {
   var frame = arch(5, 2, 2)
-  expect frame.settle(Map()) == [Collapse { member: 0, load: 6, strength: 5 }]
+  expect frame.settle(Map()) == [fall(member: 0, load: 6, strength: 5)]
   expect standing(frame) == [false, true, true]
 }
 
@@ -81,7 +85,7 @@ test "a fallen frame is rebuilt from the ground up" {
   frame.prop(0)
   frame.rot(1, weakens: true)
   frame.rebuild(0, 10)
-  expect frame.settle(Map())[0] == Collapse { member: 1, load: 5, strength: 3 }
+  expect frame.settle(Map())[0] == fall(member: 1, load: 5, strength: 3)
   expect not frame.can_support(0)
 
   for at in [2, 1, 0] { frame.rebuild(at, 10) }

@@ -1,6 +1,6 @@
 // The state of a game.
 import random { Rng }
-import ./frame { Collapse, Frame, Grips, Member, needs_no_vines }
+import ./frame { Fall, Frame, Grips, Member, needs_no_vines }
 import ./growth { Frames }
 import ./rides { MemberId, Ride }
 import ./ruin

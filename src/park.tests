@@ -1,6 +1,7 @@
 import random
 import ./commands
 import ./foreman
+import ./frame { Collapse }
 import ./reports
 import ./screens
 import ./wood { Wood }
@@ -133,7 +134,7 @@ test "a post sags under a vine, and snaps when a cut elsewhere withers it" {
 test "a report says which snap brought down each member" {
   var park = small_park([10, 10, 4, 10, 20])
   falls = swing_report(edit park).falls
-  expect falls.map(fall => (fall.collapse.member, fall.dragged_down)) == [(2, []), (3, [swing(1)])]
+  expect falls.map(fall => (fall.collapse.member, fall.dragged_down)) == [(2, []), (3, [0])]
 }
 
 test "a fall tears the stem on it, and withers what that fed" {

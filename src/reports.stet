@@ -115,7 +115,8 @@ fn damage(report: RideReport) -> List<Text> {
   for fall in report.falls {
     lines.push(snapped(report.ride, fall.collapse))
     if not fall.dragged_down.is_empty() {
-      lines.push("  and down with it came {labels(fall.dragged_down)}")
+      ids = fall.dragged_down.map(at => MemberId { ride: report.ride, at })
+      lines.push("  and down with it came {labels(ids)}")
     }
   }
 

@@ -1,8 +1,8 @@
 // Plays whole games at random, and checks each step against a plain reading of the rules.
 import random
 import ./foreman
-import ./frame { Collapse, Member }
-import ./park { Fall, Order, Park, WeekReport }
+import ./frame { Collapse, Fall, Member }
+import ./park { Order, Park, WeekReport }
 import ./reports
 import ./rides { MemberId, Ride }
 import ./vines { Site, Vines }
@@ -57,13 +57,13 @@ fn plain_settle(ride: Ride, edit members: List<Member>, network: Vines) -> List<
   while weakest_link(members, 6, at => grip_on[at]) is some((at, load)) {
     collapse = Collapse { member: Size(at), load: Size(load), strength: members[at].wood.strength }
     members[at].fell_in = collapse
-    var dropped = List<MemberId>()
+    var dropped = List<Size>()
     while ids.find_where(id => is_in_the_air(members, members[id.at])) is some(loose) {
       members[loose].fell_in = collapse
-      dropped.push(ids[loose])
+      dropped.push(loose)
     }
 
-    falls.push(Fall { collapse, dragged_down: dropped.sorted_by(id => id.at) })
+    falls.push(Fall { collapse, dragged_down: dropped.sorted() })
   }
 
   falls
@@ -143,7 +143,7 @@ fn check_printed_falls(before: Park, report: WeekReport) {
       Collapse { member, load, strength } = fall.collapse
       name = "{news.ride.letter}{member + 1}"
       expected.push("{name} SNAPPED: it carried {load}, and its strength was {strength}")
-      names = fall.dragged_down.map(id => "{news.ride.letter}{id.at + 1}")
+      names = fall.dragged_down.map(at => "{news.ride.letter}{at + 1}")
       if not names.is_empty() { expected.push("and down with it came {names.join(" ")}") }
     }
   }
@@ -170,8 +170,7 @@ fn check_week(edit game: Park) -> WeekReport {
 
     // The report accounts for each member that fell, once.
     fell = ids.filter(id => members[id.at].fell_in is none and game.member(id).fell_in is not none)
-    reported =
-      news.falls.flat_map(fall => fall.dragged_down.map(id => id.at) + [fall.collapse.member])
+    reported = news.falls.flat_map(fall => fall.dragged_down + [fall.collapse.member])
     expect reported.sorted() == fell.map(id => id.at)
 
     expect game.is_open(ride) == expected.opens

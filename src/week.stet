@@ -16,9 +16,6 @@ pub type Verdict =
   | blocked(beams: List<MemberId>)
   | too_weak
 
-// A member that snapped, and the others that it left with nothing to rest on.
-pub data Fall { collapse: Collapse, dragged_down: List<MemberId> }
-
 pub data RideReport { ride: Ride, verdict: Verdict, falls: List<Fall>, sagging: List<MemberId> }
 
 pub data WeekReport {
@@ -62,15 +59,7 @@ fn run_ride(ride: Ride, edit frame: Frame, network: Vines) -> RideReport {
   claim if result.verdict is :open(_) { needs_no_vines(old frame.members) and frame == old frame }
 
   grips = growth.grips_on(network, ride)
-  stood = ride.member_ids().filter(id => frame.members[id.at].is_standing())
-  collapses = frame.settle(grips)
-  falls = collapses.map(collapse => Fall {
-    collapse,
-    dragged_down: stood.filter(
-      id => id.at != collapse.member and frame.members[id.at].fell_in == collapse
-    ),
-  })
-
+  falls = frame.settle(grips)
   RideReport {
     ride,
     verdict: verdict_on(ride, frame, network),
