@@ -175,16 +175,65 @@ pub spec fn is_traced(before: [Member], after: [Member], at: Int) -> Bool {
     and (at == collapse.member or not has_footing(after, after[at]))
 }
 
+// Whether the collapse is that of the first overloaded member, with its real load and strength.
+pub spec fn is_next_to_snap(members: [Member], grips: Grips, collapse: Collapse) -> Bool {
+  is_overloaded(members, grips, collapse.member)
+    and collapse.load == load_on(members, grips, false, collapse.member)
+    and collapse.strength == members[collapse.member].wood.strength
+    and every at in 0..collapse.member { not is_overloaded(members, grips, at) }
+}
+
+// Whether the member needs supports, and they're all down.
+pub spec fn has_lost_supports(members: [Member], at: Size) -> Bool {
+  at < members.size and members[at].rests_on.size > 0 and every below in members[at].rests_on {
+    below >= members.size or not members[below].is_standing()
+  }
+}
+
+pub spec fn is_named(fall: Fall, at: Int) -> Bool {
+  at == fall.collapse.member or fall.dragged_down.any(other => other == at)
+}
+
+// The frame as a reader of the report would picture it, with just the members that it names down.
+pub spec fn after_fall(members: [Member], fall: Fall) -> [Member] {
+  claim result.size == members.size
+
+  range_list(0, members.size).map(at => {
+    if is_named(fall, at) { Member { ..members[at], fell_in: fall.collapse } } else { members[at] }
+  })
+}
+
+pub spec fn after_falls(members: [Member], falls: [Fall]) -> [Member] {
+  claim result.size == members.size
+
+  last = falls.last() else return members
+  after_fall(after_falls(members, falls[..falls.size - 1]), last)
+}
+
+// Whether the snap is real, and each member that it's said to drag down stood until then, and is
+// left with nothing to rest on.
+pub spec fn is_true_fall(members: [Member], grips: Grips, fall: Fall) -> Bool {
+  is_next_to_snap(members, grips, fall.collapse) and every at in fall.dragged_down {
+    at < fall.collapse.member
+      and members[at].is_standing()
+      and has_lost_supports(after_fall(members, fall), at)
+  }
+}
+
+// Whether each fall is true of the frame that the earlier ones left, and none is still to come.
+pub spec fn is_true_account(members: [Member], grips: Grips, falls: [Fall]) -> Bool {
+  (every at, fall in falls { is_true_fall(after_falls(members, falls[..at]), grips, fall) })
+    and every at in 0..members.size { not is_overloaded(after_falls(members, falls), grips, at) }
+}
+
 // Snaps the highest overloaded member, if there is one, and drops all that it alone held up.
 fn Frame.snap_next(edit self, grips: Grips) -> Fall? {
   claim @members.size == (old @members).size
   claim match result {
     none => self == old self
       and every at in 0..@members.size { not is_overloaded(@members, grips, at) }
-    some(Fall { collapse, .. }) => is_overloaded(old @members, grips, collapse.member)
-      and collapse.load == load_on(old @members, grips, false, collapse.member)
-      and collapse.strength == (old @members)[collapse.member].wood.strength
-      and @members[collapse.member].fell_in == collapse
+    some(fall) =>
+      is_true_fall(old @members, grips, fall) and @members == after_fall(old @members, fall)
   }
 
   claim every at in 0..@members.size {
@@ -196,21 +245,36 @@ fn Frame.snap_next(edit self, grips: Grips) -> Fall? {
   @members[collapse.member].fell_in = collapse
   var dragged_down = List<Size>()
   for at in reverse 0..collapse.member {
+    invariant @members.size == (old @members).size
+    invariant every other in 0..@members.size {
+      @members[other]
+        == if other == collapse.member or dragged_down.has(other) {
+          Member { ..(old @members)[other], fell_in: collapse }
+        } else {
+          (old @members)[other]
+        }
+    }
+
+    invariant every other in dragged_down {
+      at <= other < collapse.member
+        and (old @members)[other].is_standing()
+        and has_lost_supports(@members, other)
+    }
+
     if @members[at].is_standing() and not has_footing(@members, @members[at]) {
       @members[at].fell_in = collapse
       dragged_down.insert(0, at)
     }
   }
 
+  prove @members == after_fall(old @members, Fall { collapse, dragged_down })
   Fall { collapse, dragged_down }
 }
 
 fn Frame.first_overload(self, grips: Grips) -> Collapse? {
   claim match result {
     none => every at in 0..@members.size { not is_overloaded(@members, grips, at) }
-    some(collapse) => is_overloaded(@members, grips, collapse.member)
-      and collapse.load == load_on(@members, grips, false, collapse.member)
-      and collapse.strength == @members[collapse.member].wood.strength
+    some(collapse) => is_next_to_snap(@members, grips, collapse)
   }
 
   for at, load in @loads_at_rest(grips) {
@@ -224,6 +288,8 @@ fn Frame.first_overload(self, grips: Grips) -> Collapse? {
 // Lets overloaded members snap, one at a time, until what's left can stand. Each collapse shifts
 // weight onto other members, which may snap in turn.
 pub fn Frame.settle(edit self, grips: Grips) -> List<Fall> {
+  claim is_true_account(old @members, grips, result)
+  claim @members == after_falls(old @members, result)
   claim @members.size == (old @members).size
   claim every at in 0..@members.size { not is_overloaded(@members, grips, at) }
   claim every at in 0..@members.size {
@@ -244,7 +310,15 @@ pub fn Frame.settle(edit self, grips: Grips) -> List<Fall> {
   }
 
   var falls = List<Fall>()
-  while @snap_next(grips) is some(fall) { falls.push(fall) }
+  while @snap_next(grips) is some(fall) {
+    invariant @members == after_falls(old @members, falls)
+    invariant every at, earlier in falls {
+      is_true_fall(after_falls(old @members, falls[..at]), grips, earlier)
+    }
+
+    falls.push(fall)
+  }
+
   falls
 }
 
