@@ -226,6 +226,12 @@ pub spec fn is_true_account(members: [Member], grips: Grips, falls: [Fall]) -> B
     and every at in 0..members.size { not is_overloaded(after_falls(members, falls), grips, at) }
 }
 
+// Whether the same members are down in both, each from the same snap.
+pub spec fn has_same_wreckage(members: [Member], others: [Member]) -> Bool {
+  members.size == others.size
+    and every at in 0..members.size { members[at].fell_in == others[at].fell_in }
+}
+
 // Snaps the highest overloaded member, if there is one, and drops all that it alone held up.
 fn Frame.snap_next(edit self, grips: Grips) -> Fall? {
   claim @members.size == (old @members).size

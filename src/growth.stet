@@ -100,8 +100,17 @@ pub fn grow(edit vines: Vines, frames: Frames, edit rng: Rng) -> List<Site> {
 
 // How the vines hold up one ride.
 pub fn grips_on(vines: Vines, ride: Ride) -> Grips {
+  claim every at: Size {
+    result.get(at) == vines.stems.get(:member(MemberId { ride, at }))
+  }
+
   var grips = Grips()
   for site, grip in vines.stems {
+    invariant every at: Size {
+      stem = Site.member(MemberId { ride, at })
+      grips.get(at) == if _rest.has(stem) { none } else { vines.stems.get(stem) }
+    }
+
     if site is :member(id) and id.ride == ride { grips[id.at] = grip }
   }
 

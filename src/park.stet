@@ -1,6 +1,8 @@
 // The state of a game.
 import random { Rng }
-import ./frame { Fall, Frame, Grips, Member, needs_no_vines }
+import ./frame {
+  Fall, Frame, Grips, Member, after_falls, has_same_wreckage, is_true_account, needs_no_vines,
+}
 import ./growth { Frames }
 import ./rides { MemberId, Ride }
 import ./ruin
@@ -24,6 +26,7 @@ pub type Park {
   rng: Rng,
 }
   claim @cash >= 0 and 0 <= @days_left <= days_per_week
+  claim @frames.keys() == Ride.all
 
 pub fn Park.new(take rng: Rng) -> Park {
   ruin.Ruin { frames, vines } = ruin.generate(edit rng)

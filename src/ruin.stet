@@ -22,6 +22,8 @@ const starting_margin = 3
 
 // Draws parks until it finds one in which every ride is blocked, and would fall without its vines.
 pub fn generate(edit rng: Rng) -> Ruin {
+  claim result.frames.keys() == Ride.all
+
   loop {
     vines = overgrow(edit rng)
     frames = Map.of(Ride.all, ride => (ride, decay(ride, vines, edit rng)))

@@ -56,6 +56,8 @@ fn verdict_on(ride: Ride, frame: Frame, network: Vines) -> Verdict {
 
 fn run_ride(ride: Ride, edit frame: Frame, network: Vines) -> RideReport {
   claim result.ride == ride
+  claim is_true_account(old frame.members, growth.grips_on(network, ride), result.falls)
+  claim frame.members == after_falls(old frame.members, result.falls)
   claim if result.verdict is :open(_) { needs_no_vines(old frame.members) and frame == old frame }
 
   grips = growth.grips_on(network, ride)
@@ -71,6 +73,13 @@ fn run_ride(ride: Ride, edit frame: Frame, network: Vines) -> RideReport {
 // Every ride settles with the vines as the player left them. A stem that's torn by a fall, or
 // withers because of one, is first missed a week later, which leaves time to react.
 fn run_rides(edit frames: Frames, network: Vines) -> List<RideReport> {
+  claim frames.keys() == (old frames).keys() and result.map(report => report.ride) == frames.keys()
+  claim every report in result {
+    members = (old frames)[report.ride].members
+    is_true_account(members, growth.grips_on(network, report.ride), report.falls)
+      and frames[report.ride].members == after_falls(members, report.falls)
+  }
+
   claim every report in result {
     if report.verdict is :open(_) {
       (old frames).get(report.ride) is some(frame) and needs_no_vines(frame.members)
@@ -82,7 +91,26 @@ fn run_rides(edit frames: Frames, network: Vines) -> List<RideReport> {
   reports
 }
 
+fn rot_wood(edit frames: Frames, network: Vines, edit rng: Rng) {
+  claim frames.keys() == (old frames).keys()
+  claim every ride, frame in frames { has_same_wreckage(frame.members, (old frames)[ride].members) }
+
+  for site, _ in network.stems {
+    if site is :member(id) { frames[id.ride].rot(id.at, weakens: rng.chance(rot_chance)) }
+  }
+}
+
 pub fn Park.end_week(edit self) -> WeekReport {
+  claim result.rides.map(report => report.ride) == Ride.all
+
+  // Every snap in the report really happened, under the load that it gives, and the members that
+  // fall this week are just those that it names.
+  claim every report in result.rides {
+    members = (old @frames)[report.ride].members
+    is_true_account(members, growth.grips_on(old @vines, report.ride), report.falls)
+      and has_same_wreckage(@frames[report.ride].members, after_falls(members, report.falls))
+  }
+
   // A ride only takes visitors if it stands, with them aboard, without help from vines.
   claim every report in result.rides {
     if report.verdict is :open(_) {
@@ -96,13 +124,7 @@ pub fn Park.end_week(edit self) -> WeekReport {
   takings = gate_money + reports.sum(report => report.visitors())
   torn = @vines.stems.keys().filter(site => site is :member(id) and not @member(id).is_standing())
   withered = @vines.sever(torn)
-
-  for site, _ in @vines.stems {
-    if site is :member(id) {
-      @frames[id.ride].rot(id.at, weakens: @rng.chance(rot_chance))
-    }
-  }
-
+  rot_wood(edit @frames, @vines, edit @rng)
   sprouted = growth.grow(edit @vines, @frames, edit @rng)
   report = WeekReport { week: @week, rides: reports, takings, withered, sprouted }
   @cash += takings
