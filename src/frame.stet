@@ -341,6 +341,11 @@ pub fn Frame.sagging(self, grips: Grips) -> List<Size> {
 }
 
 pub fn Frame.inspect(edit self) {
+  claim @members.size == (old @members).size
+  claim every at, member in old @members {
+    @members[at] == Member { ..member, wood: member.wood.inspected() }
+  }
+
   for at in 0..@members.size { @members[at].wood = @members[at].wood.inspected() }
 }
 

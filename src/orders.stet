@@ -63,6 +63,23 @@ pub fn Park.refusal(self, order: Order) -> Refusal? {
   none
 }
 
+// Whether a member is as an order should leave it: the work is done, and nothing else has changed.
+pub spec fn is_as_ordered(order: Order, id: MemberId, before: Member, after: Member) -> Bool {
+  strength = after.wood.strength
+  is_surveyed = after.wood.survey == Survey { at_least: strength, at_most: strength }
+  if order == :inspect(id.ride) {
+    is_surveyed
+      and strength == before.wood.strength
+      and after == Member { ..before, wood: after.wood }
+  } else if order == :prop(id) {
+    after == Member { ..before, is_propped: true }
+  } else if order == :timber(id) {
+    is_surveyed and after == Member { ..before, wood: after.wood, is_propped: false, fell_in: none }
+  } else {
+    after == before
+  }
+}
+
 // Returns the stems that wither as a result.
 pub fn Park.carry_out(edit self, order: Order) -> List<Site> {
   spec price = (old self).job_for(order)
@@ -80,6 +97,15 @@ pub fn Park.carry_out(edit self, order: Order) -> List<Site> {
   }
 
   claim order is :cut(_) or identical(@vines, old @vines)
+
+  claim if succeeds {
+    every ride, frame in old @frames {
+      members = @frames[ride].members
+      members.size == frame.members.size and every at, before in frame.members {
+        is_as_ordered(order, MemberId { ride, at }, before, members[at])
+      }
+    }
+  }
 
   if @refusal(order) is some(reason) { fail reason }
   job = @job_for(order)

@@ -7,6 +7,7 @@ import ./growth { Frames }
 import ./rides { MemberId, Ride }
 import ./ruin
 import ./vines { Site, Vines }
+import ./wood { Survey }
 
 part orders, week
 
@@ -27,6 +28,14 @@ pub type Park {
 }
   claim @cash >= 0 and 0 <= @days_left <= days_per_week
   claim @frames.keys() == Ride.all
+  // Nothing falls until the week ends, whatever the crew does.
+  claim every method except [end_week] {
+    every ride, frame in old @frames {
+      every at, member in frame.members {
+        if member.is_standing() { @frames[ride].members[at].is_standing() }
+      }
+    }
+  }
 
 pub fn Park.new(take rng: Rng) -> Park {
   ruin.Ruin { frames, vines } = ruin.generate(edit rng)
