@@ -104,7 +104,7 @@ fn step_toward_opening(park: Park, ride: Ride) -> Order? {
   loads = frame.loads_to_open()
   weak = ids.first_where(id => loads[id.at] > least_strength(park, id))
   if weak is some(id) { return strengthen(park, id, loads[id.at]) }
-  cut_with_care(park, :member(try growth.blocked_beams(park.vines, ride).last()))
+  cut_with_care(park, :member(try growth.blocked_beams(park.vines, ride, frame).last()))
 }
 
 fn strengthen(park: Park, id: MemberId, load: Size) -> Order? {

@@ -1,6 +1,6 @@
 // Where vines can spread, and how they grow in a week.
 import random { Rng }
-import ./frame { Frame, Grips }
+import ./frame { Frame, Grips, Member }
 import ./rides { MemberId, Piece, Ride }
 import ./vines { Root, Site, Vines }
 
@@ -118,7 +118,20 @@ pub fn grips_on(vines: Vines, ride: Ride) -> Grips {
 }
 
 // The riders use the beams, so a vine on one is in their way.
-pub fn blocked_beams(vines: Vines, ride: Ride) -> List<MemberId> {
-  plan = ride.plan()
-  ride.member_ids().filter(id => plan[id.at].kind == :beam and vines.has(:member(id)))
+pub spec fn is_blocked(vines: Vines, members: [Member], id: MemberId) -> Bool {
+  id.at < members.size and members[id.at].kind == :beam and vines.stems.has(:member(id))
+}
+
+pub fn blocked_beams(vines: Vines, ride: Ride, frame: Frame) -> List<MemberId> {
+  claim every id: MemberId {
+    result.has(id) == (id.ride == ride and is_blocked(vines, frame.members, id))
+  }
+
+  var beams = List<MemberId>()
+  for at, member in frame.members {
+    id = MemberId { ride, at }
+    if member.kind == :beam and vines.has(:member(id)) { beams.push(id) }
+  }
+
+  beams
 }

@@ -28,7 +28,7 @@ pub fn generate(edit rng: Rng) -> Ruin {
     vines = overgrow(edit rng)
     frames = Map.of(Ride.all, ride => (ride, decay(ride, vines, edit rng)))
     is_tangled = frames.all((ride, frame) => {
-      not growth.blocked_beams(vines, ride).is_empty() and falls_without_vines(frame)
+      not growth.blocked_beams(vines, ride, frame).is_empty() and falls_without_vines(frame)
     })
 
     if is_tangled { return Ruin { frames, vines } }

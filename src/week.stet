@@ -43,12 +43,18 @@ pub fn Park.ending(self) -> Ending? {
   if @week > season_weeks { :out_of_time } else { none }
 }
 
+// Whether a ride is whole, can carry its riders with no help from vines, and has none on a beam.
+pub spec fn is_ready(ride: Ride, members: [Member], network: Vines) -> Bool {
+  needs_no_vines(members) and every at: Size {
+    not growth.is_blocked(network, members, MemberId { ride, at })
+  }
+}
+
 fn verdict_on(ride: Ride, frame: Frame, network: Vines) -> Verdict {
-  claim (result is :open(_))
-    == (needs_no_vines(frame.members) and growth.blocked_beams(network, ride).is_empty())
+  claim (result is :open(_)) == is_ready(ride, frame.members, network)
 
   if not frame.members.all(member => member.is_standing()) { return :has_fallen_members }
-  beams = growth.blocked_beams(network, ride)
+  beams = growth.blocked_beams(network, ride, frame)
   if not beams.is_empty() { return :blocked(beams) }
   if not frame.stands_unaided() { return :too_weak }
   :open(ride.visitors - visitors_lost_per_prop * frame.members.count(member => member.is_propped))
@@ -58,6 +64,7 @@ fn run_ride(ride: Ride, edit frame: Frame, network: Vines) -> RideReport {
   claim result.ride == ride
   claim is_true_account(old frame.members, growth.grips_on(network, ride), result.falls)
   claim frame.members == after_falls(old frame.members, result.falls)
+  claim (result.verdict is :open(_)) == is_ready(ride, old frame.members, network)
   claim if result.verdict is :open(_) { needs_no_vines(old frame.members) and frame == old frame }
 
   grips = growth.grips_on(network, ride)
@@ -81,9 +88,8 @@ fn run_rides(edit frames: Frames, network: Vines) -> List<RideReport> {
   }
 
   claim every report in result {
-    if report.verdict is :open(_) {
-      (old frames).get(report.ride) is some(frame) and needs_no_vines(frame.members)
-    }
+    (report.verdict is :open(_))
+      == is_ready(report.ride, (old frames)[report.ride].members, network)
   }
 
   var reports = List<RideReport>()
@@ -117,6 +123,20 @@ pub fn Park.end_week(edit self) -> WeekReport {
       (old @frames).get(report.ride) is some(frame) and needs_no_vines(frame.members)
     }
   }
+
+  // Every ride that's ready opens, and no other does.
+  claim every report in result.rides {
+    (report.verdict is :open(_))
+      == is_ready(report.ride, (old @frames)[report.ride].members, old @vines)
+  }
+
+  claim every ride: Ride {
+    @is_open(ride) == is_ready(ride, (old @frames)[ride].members, old @vines)
+  }
+
+  // The player wins just when every ride was ready.
+  claim (@ending() == :reopened)
+    == every ride: Ride { is_ready(ride, (old @frames)[ride].members, old @vines) }
 
   claim @cash == old @cash + gate_money + result.rides.sum(report => report.visitors())
 
