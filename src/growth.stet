@@ -23,8 +23,17 @@ fn rides_near(root: Root) -> List<Ride> {
   }
 }
 
+pub spec fn is_on_wreckage(frames: Frames, site: Site) -> Bool {
+  site is :member(id)
+    and frames.get(id.ride) is some(frame)
+    and id.at < frame.members.size
+    and not frame.members[id.at].is_standing()
+}
+
 // The standing members that a stem could spread to.
 pub fn within_reach(frames: Frames, site: Site) -> List<MemberId> {
+  claim every id in result { not is_on_wreckage(frames, :member(id)) }
+
   nearby = match site {
     :trunk(root) => rides_near(root).flat_map(ride => {
       ride.member_ids().filter(id => frames[ride].members[id.at].rests_on.is_empty())
@@ -72,10 +81,23 @@ fn edge_posts(ride: Ride, side: Side) -> List<MemberId> {
   })
 }
 
+// Whether every stem from `before` is still alive, and the new ones are just those in `sprouted`.
+pub spec fn has_sprouted(before: Vines, after: Vines, sprouted: [Site]) -> Bool {
+  every site: Site {
+    after.stems.has(site) == (before.stems.has(site) or sprouted.has(site))
+      and not (before.stems.has(site) and sprouted.has(site))
+  }
+}
+
 // Grows the vines for a week, and returns the sites that have a new stem.
 pub fn grow(edit vines: Vines, frames: Frames, edit rng: Rng) -> List<Site> {
+  claim has_sprouted(old vines, vines, result)
+  claim every site in result { not is_on_wreckage(frames, site) }
+
   var sprouted = List<Site>()
   for site in vines.stems.keys() {
+    invariant has_sprouted(old vines, vines, sprouted)
+
     if rng.chance(thicken_chance) { vines.thicken(site) }
     if not rng.chance(spread_chance) { continue }
 
@@ -89,6 +111,8 @@ pub fn grow(edit vines: Vines, frames: Frames, edit rng: Rng) -> List<Site> {
   }
 
   for root in Root.all {
+    invariant has_sprouted(old vines, vines, sprouted)
+
     if not vines.has(:trunk(root)) and rng.chance(regrow_chance) {
       vines.grow_trunk(root)
       sprouted.push(:trunk(root))

@@ -3,7 +3,7 @@ import random { Rng }
 import ./frame {
   Fall, Frame, Grips, Member, after_falls, has_same_wreckage, is_true_account, needs_no_vines,
 }
-import ./growth { Frames }
+import ./growth { Frames, is_on_wreckage }
 import ./rides { MemberId, Ride }
 import ./ruin
 import ./vines { Site, Vines }
@@ -28,6 +28,8 @@ pub type Park {
 }
   claim @cash >= 0 and 0 <= @days_left <= days_per_week
   claim @frames.keys() == Ride.all
+  // No stem lives on a member that's down.
+  claim every site, _ in @vines.stems { not is_on_wreckage(@frames, site) }
   // Nothing falls until the week ends, whatever the crew does.
   claim every method except [end_week] {
     every ride, frame in old @frames {

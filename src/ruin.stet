@@ -23,6 +23,7 @@ const starting_margin = 3
 // Draws parks until it finds one in which every ride is blocked, and would fall without its vines.
 pub fn generate(edit rng: Rng) -> Ruin {
   claim result.frames.keys() == Ride.all
+  claim every _, frame in result.frames { frame.members.all(member => member.is_standing()) }
 
   loop {
     vines = overgrow(edit rng)

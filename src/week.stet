@@ -97,6 +97,15 @@ fn run_rides(edit frames: Frames, network: Vines) -> List<RideReport> {
   reports
 }
 
+fn stems_on_wreckage(frames: Frames, network: Vines) -> List<Site> {
+  claim every site: Site {
+    result.has(site) == (network.has(site) and is_on_wreckage(frames, site))
+  }
+
+  network.stems.keys()
+    .filter(site => site is :member(id) and not frames[id.ride].members[id.at].is_standing())
+}
+
 fn rot_wood(edit frames: Frames, network: Vines, edit rng: Rng) {
   claim frames.keys() == (old frames).keys()
   claim every ride, frame in frames { has_same_wreckage(frame.members, (old frames)[ride].members) }
@@ -104,6 +113,17 @@ fn rot_wood(edit frames: Frames, network: Vines, edit rng: Rng) {
   for site, _ in network.stems {
     if site is :member(id) { frames[id.ride].rot(id.at, weakens: rng.chance(rot_chance)) }
   }
+}
+
+// The stems whose members stood `before`, and are down `after`.
+pub spec fn torn_stems(network: Vines, before: Frames, after: Frames) -> [Site] {
+  network.stems.keys()
+    .filter(site => is_on_wreckage(after, site) and not is_on_wreckage(before, site))
+}
+
+// Whether the stem was alive, wasn't torn, and still has a chain of such stems to a root.
+pub spec fn survives(network: Vines, torn: [Site], site: Site) -> Bool {
+  vines.is_fed(network.stems, network.joins, torn, site)
 }
 
 pub fn Park.end_week(edit self) -> WeekReport {
@@ -138,13 +158,56 @@ pub fn Park.end_week(edit self) -> WeekReport {
   claim (@ending() == :reopened)
     == every ride: Ride { is_ready(ride, (old @frames)[ride].members, old @vines) }
 
+  // The stems that are lost are just those that a fall tore, and those that this left without a
+  // root. A new shoot may take the place of one.
+  claim every site: Site {
+    torn_now = torn_stems(old @vines, old @frames, @frames)
+    survived = survives(old @vines, torn_now, site)
+    @vines.has(site) == (survived or result.sprouted.has(site))
+      and not (survived and result.sprouted.has(site))
+      and result.withered.has(site)
+        == ((old @vines).has(site) and not survived and not torn_now.has(site))
+  }
+
+  // A week in which nothing falls kills no stem, whatever rots or grows.
+  claim if result.rides.all(report => report.falls.is_empty()) {
+    every site, _ in old @vines.stems { @vines.has(site) and not result.sprouted.has(site) }
+  }
+
   claim @cash == old @cash + gate_money + result.rides.sum(report => report.visitors())
 
   reports = run_rides(edit @frames, @vines)
   takings = gate_money + reports.sum(report => report.visitors())
-  torn = @vines.stems.keys().filter(site => site is :member(id) and not @member(id).is_standing())
+  spec settled = @frames
+  torn = stems_on_wreckage(@frames, @vines)
   withered = @vines.sever(torn)
+  prove every site, _ in @vines.stems { not is_on_wreckage(@frames, site) }
   rot_wood(edit @frames, @vines, edit @rng)
+  prove every site: Site {
+    is_on_wreckage(@frames, site) == is_on_wreckage(settled, site)
+  }
+
+  prove every site: Site {
+    torn.has(site) == torn_stems(old @vines, old @frames, @frames).has(site)
+  }
+
+  prove every site: Site {
+    survives(old @vines, torn, site)
+      == survives(old @vines, torn_stems(old @vines, old @frames, @frames), site)
+  } by {
+    vines.only_the_cut_stems_matter(
+      old @vines.stems,
+      old @vines.joins,
+      torn,
+      torn_stems(old @vines, old @frames, @frames),
+    )
+  }
+
+  prove if reports.all(report => report.falls.is_empty()) {
+    every ride, frame in settled { frame.members == (old @frames)[ride].members }
+  }
+
+  prove if reports.all(report => report.falls.is_empty()) { torn.is_empty() }
   sprouted = growth.grow(edit @vines, @frames, edit @rng)
   report = WeekReport { week: @week, rides: reports, takings, withered, sprouted }
   @cash += takings
