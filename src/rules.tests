@@ -152,11 +152,26 @@ fn check_printed_falls(before: Park, report: WeekReport) {
   expect printed.filter(line => line.contains("SNAPPED") or line.contains("down with")) == expected
 }
 
+// It also says which rides took visitors, and names each stem that withered.
+fn check_printed_news(before: Park, report: WeekReport) {
+  printed = reports.week(before, report)
+  for ride in Ride.all {
+    lines = printed.filter(line => line.starts_with("  {ride.title}  "))
+    expect lines.map(line => line.ends_with(" visitors")) == [plain_week(before, ride).opens]
+  }
+
+  named = printed
+    .filter(line => Ride.all.any(ride => line.starts_with("    {ride.title}: ")))
+    .flat_map(line => line.cut(':').1?.words().map(word => "{word}") else [])
+  expect named.sorted() == report.withered.map(site => site.label()).sorted()
+}
+
 fn check_week(edit game: Park) -> WeekReport {
   before = copy game
   report = game.end_week()
   expect report.rides.map(news => news.ride) == Ride.all
   check_printed_falls(before, report)
+  check_printed_news(before, report)
 
   var takings = 20
   for news in report.rides {

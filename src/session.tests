@@ -37,6 +37,16 @@ test "a player who types every hint wins in par, however much they look around" 
   expect reply.last() == "That's just what the foreman had reckoned on."
 }
 
+test "any park that's dealt stands through an idle week, and its hints win in par" (seed: u64) {
+  set_time_limit(120s)
+  var session = Session(seed), idle = copy session.park
+  expect idle.end_week().rides.all(report => report.falls.is_empty())
+
+  while not session.is_over() { _ = session.follow_hints() }
+  expect session.park.ending() == :reopened and session.park.week - 1 == session.par
+  expect session.par <= 20
+}
+
 fn park_198_with_two_days_left() -> Session {
   var session = Session(198)
   _ = session.type_in("inspect S, prop S1, cut S2, prop S2, prop S5, inspect C, next")
@@ -143,6 +153,25 @@ test "any order that raises another member's load says how that ride stands" (se
 fn Session.row_of(edit self, id: MemberId) -> Text {
   table = @respond("look {id.ride.letter}").last() else panic("a look ends with a table")
   table.lines()[id.at + 1]
+}
+
+test "the strength that's shown is exact after an inspection, and stays true" (seed: u32) {
+  var session = playing(Park(random.new(seed)))
+  ride = Ride.all[seed % 5]
+  _ = session.respond("inspect {ride.letter}")
+  for week in 0..8 {
+    table = session.respond("look {ride.letter}").last() else panic("a look ends with a table")
+    lines = table.lines()
+    for id in ride.member_ids().filter(id => session.park.member(id).is_standing()) {
+      // The figures are aligned with the end of the last heading.
+      cell = lines[id.at + 1][..lines[0].trim_end().size].words().last() else panic("it has a name")
+      range = cell.split('-').map(figure => figure.to_int() else panic("{cell} isn't a range"))
+      expect range[0] <= session.park.member(id).wood.strength <= range[range.size - 1]
+      if week == 0 { expect range.size == 1 }
+    }
+
+    _ = session.respond("next")
+  }
 }
 
 test "new timber isn't marked as sagged, but wood that's only been propped is" {
