@@ -318,6 +318,8 @@ pub fn Frame.settle(edit self, grips: Grips) -> List<Fall> {
   var falls = List<Fall>()
   while @snap_next(grips) is some(fall) {
     invariant @members == after_falls(old @members, falls)
+
+    // A later fall can't make an earlier one untrue, since each is judged as of its own moment.
     invariant every at, earlier in falls {
       is_true_fall(after_falls(old @members, falls[..at]), grips, earlier)
     }

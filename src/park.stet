@@ -9,7 +9,7 @@ import ./ruin
 import ./vines { Site, Vines }
 import ./wood { Survey }
 
-part orders, week
+part orders, week, proofs/week
 
 pub const season_weeks = 20
 pub const starting_cash = 200

@@ -178,36 +178,18 @@ pub fn Park.end_week(edit self) -> WeekReport {
 
   reports = run_rides(edit @frames, @vines)
   takings = gate_money + reports.sum(report => report.visitors())
+
   spec settled = @frames
   torn = stems_on_wreckage(@frames, @vines)
+  prove if reports.all(report => report.falls.is_empty()) { torn.is_empty() } by {
+    prove every ride, frame in settled { frame.members == (old @frames)[ride].members }
+  }
+
   withered = @vines.sever(torn)
-  prove every site, _ in @vines.stems { not is_on_wreckage(@frames, site) }
   rot_wood(edit @frames, @vines, edit @rng)
-  prove every site: Site {
-    is_on_wreckage(@frames, site) == is_on_wreckage(settled, site)
-  }
+  proof found_stems_are_torn(old @vines, old @frames, settled, @frames, torn)
+  prove every site, _ in @vines.stems { not is_on_wreckage(@frames, site) }
 
-  prove every site: Site {
-    torn.has(site) == torn_stems(old @vines, old @frames, @frames).has(site)
-  }
-
-  prove every site: Site {
-    survives(old @vines, torn, site)
-      == survives(old @vines, torn_stems(old @vines, old @frames, @frames), site)
-  } by {
-    vines.only_the_cut_stems_matter(
-      old @vines.stems,
-      old @vines.joins,
-      torn,
-      torn_stems(old @vines, old @frames, @frames),
-    )
-  }
-
-  prove if reports.all(report => report.falls.is_empty()) {
-    every ride, frame in settled { frame.members == (old @frames)[ride].members }
-  }
-
-  prove if reports.all(report => report.falls.is_empty()) { torn.is_empty() }
   sprouted = growth.grow(edit @vines, @frames, edit @rng)
   report = WeekReport { week: @week, rides: reports, takings, withered, sprouted }
   @cash += takings

@@ -1,0 +1,24 @@
+// Lemmas about the end of a week.
+part of park
+
+// No stem was on wreckage before, and rot brings nothing down. So the stems that are found on
+// wreckage once the frames have settled are just those that this week's falls tore.
+proof fn found_stems_are_torn(
+  network: Vines,
+  before: Frames,
+  settled: Frames,
+  after: Frames,
+  found: [Site],
+) {
+  require every site, _ in network.stems { not is_on_wreckage(before, site) }
+  require every site: Site { is_on_wreckage(after, site) == is_on_wreckage(settled, site) }
+  require every site: Site {
+    found.has(site) == (network.stems.has(site) and is_on_wreckage(settled, site))
+  }
+
+  spec torn = torn_stems(network, before, after)
+  claim every site: Site { found.has(site) == torn.has(site) }
+  claim every site: Site {
+    survives(network, found, site) == survives(network, torn, site)
+  }
+}
