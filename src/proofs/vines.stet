@@ -71,14 +71,6 @@ proof fn growth_keeps_fed(stems: Stems, joins: [Join], more_stems: Stems, more_j
   }
 }
 
-// The order of the stems in a cut makes no difference.
-pub proof fn only_the_cut_stems_matter(stems: Stems, joins: [Join], cut: [Site], same: [Site]) {
-  require every site: Site { cut.has(site) == same.has(site) }
-  claim every site: Site {
-    is_fed(stems, joins, cut, site) == is_fed(stems, joins, same, site)
-  }
-}
-
 // Every stem along a survivor's lifeline survives too, so the lifeline is still there afterward.
 proof fn survivor_is_fed(
   stems: Stems,
