@@ -1,6 +1,9 @@
 # Notes
 
 ## Open questions
+- Rule 5 is taken to cover the replies during a game. The par in the welcome comes from the foreman's
+  playing the real park through, so it does depend on hidden strengths, though it names no member.
+  Should the rule allow for that?
 - "The foreman's own orders never leave a member at risk" is taken as rule 7. A member that rot or
   the player put at risk may stay so, and may snap, as long as he adds nothing to its load.
 - The spec doesn't say what it takes for a vine to block a ride. Here only a vine on a beam does, so
@@ -32,6 +35,7 @@
 - A week ends in this order: frames settle, rides open or stay shut, falls tear vines, wood rots, and
   vines grow. So a stem lost to a fall is first missed a week later, and a new shoot on a beam can be
   cut before it costs any takings.
+- A fall tears the stem on each member that it brings down, and no vine grows on a fallen member.
 - Roots can't be cut. A trunk that's been cut may grow back in any week.
 - Vines spread to the members that they touch, and leap between the outer posts of neighboring rides.
   A stem that meets another may graft to it.

@@ -42,27 +42,58 @@ The trace shows that the Swingboats' vines grow from a stem on the Carousel, and
 snap without them. A prop under the beam above it takes enough weight off both.
 
 ## What's proved
-- Severing stems withers exactly those that no longer have a chain of living stems to a root. No stem
-  ever lives without a root, and none dies except when something is severed.
-- Members only fall when a frame settles. Each one that falls either snapped under more than its
-  strength, or lost all its supports, and it records the snap that brought it down. A frame with
-  nothing overloaded doesn't change.
-- A ride only takes visitors if it's whole and can carry them with no vines. A frame like that doesn't
-  collapse when it settles, whatever vines are on it.
+These hold for every park, and at every point of a season.
+
+**Vines**
+- A cut withers exactly the stems that no longer have a chain of living stems to a root. No other
+  order harms a vine.
+- The end of a week loses exactly the stems on members that fell in it, and those that this leaves
+  without a root. The report lists just the latter as withered, and just the new stems as shoots.
+- Rot and growth kill no stem, so a week in which nothing falls loses none.
+- No stem ever lives without a root, or on a member that's down.
+
+**Falls**
+- Nothing falls until the week ends. No order makes a member fall.
+- The week's report covers each ride once, and the members that fall are exactly those that it names.
+- Each snap in it is that of the lowest-numbered overloaded member. Its figures are that member's
+  strength, and the load that it carried after the earlier falls, with the vines as you left them.
+- Each member that's said to come down with a snap stood until then, and lost all its supports.
+  Nothing is left in the air, and the snaps only stop once nothing is overloaded.
+
+**Opening**
+- A ride opens if, and only if, it's whole, has no vine on a beam, and can carry its riders with no
+  help from vines. Nothing falls on a ride that opens.
+- You win in just the week when that's true of all five.
+
+**Orders**
 - An order that's refused changes nothing. One that's carried out costs its job's price, and money and
   days never go below zero.
+- An order that's carried out does its work, and changes no other member: an inspection records the
+  exact strengths of its ride, a prop goes in, or new timber stands with its strength known.
 - A member's true strength is always within the range that its last inspection now gives.
+
+### Where the proofs stop
+- They're about the park and the week's report as data. Reading a command and printing a reply are
+  only tested.
+- They take the game's figures as given: the weights, what a prop takes, the prices, and each ride's
+  shape.
+- They cover calls that return. That the game never crashes or hangs is only tested.
 
 ## What's checked as it runs
 - Before you're given a park, the foreman plays it through, and it's only used if he wins in time.
 
 ## What's only tested
-- Which stems a fall tears, how much each vine carries for its ride, which beams are blocked, which
-  job an order counts as, and how many visitors come. Random seasons compare these, and the rules
-  above, with a plain model.
-- How the vines grow, where wood rots, and that every ride starts out leaning on its vines.
-- Reading commands and all that's printed, including that no screen or hint gives away a hidden
-  strength.
+- That no reply gives away a hidden strength. Random seasons type each order and each week's end into
+  two parks that differ only in what you don't know, and compare the replies, the board and every
+  ride's screen, and each week a hint and some traces. The two parks have the same snaps, sags and
+  openings. The foreman's par isn't compared (see NOTES.md).
+- That the printed report gives each fall, opening and withered stem, and that the strengths on screen
+  are true. The rest of what's read and printed is tested by examples.
+- Which members sag, which job an order counts as, and how many visitors come. Random seasons compare
+  these, and every fall, opening and lost stem, with a plain model that has its own figures.
+- Which orders are refused, how strong new timber is, and the reason that's given for a shut ride.
+- Where the vines grow and wood rots, and that every ride starts out standing, but leaning on its
+  vines.
 - That the foreman's hints, from any point in a week, add no load to a member that he leaves at risk,
   and that typing them all wins in his par.
 - That any order that raises another member's load says how that ride stands, and that only wood that
