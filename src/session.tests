@@ -185,3 +185,17 @@ test "new timber isn't marked as sagged, but wood that's only been propped is" {
   expect session.row_of(c7).ends_with(" 25")
   expect session.row_of(c4).ends_with("sagged, propped")
 }
+
+test "a prop that fell with its member doesn't count toward opening" {
+  var session = Session(7)
+  _ = session.type_in("inspect C, prop C2, cut well, cut lake, next")
+  expect session.row_of(MemberId { ride: :carousel, at: 1 }).words().list()[..3]
+    == ["C2", "post", "7"]
+}
+
+test "nor does it hide that the wood below is too weak" {
+  var session = Session(11895)
+  _ = session.type_in("next, next, next, inspect H, prop C6, prop W11, cut H6, prop H5, next")
+  expect not session.park.member(MemberId { ride: :helter_skelter, at: 4 }).is_standing()
+  expect session.row_of(MemberId { ride: :helter_skelter, at: 6 }).contains("too weak to open")
+}
