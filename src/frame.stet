@@ -37,6 +37,8 @@ pub type Frame { pub readonly members: List<Member> }
   claim every member in @members {
     if member.is_standing() { has_footing(@members, member) }
   }
+  // A prop goes down with its member, so no figure can count on it afterward.
+  claim every member in @members { member.is_standing() or not member.is_propped }
 
 fn runs_downward(members: [Member]) -> Bool {
   every at in 0..members.size { members[at].rests_on.all(below => at < below < members.size) }

@@ -110,6 +110,16 @@ pub fn loads_now(game: Park) -> Map<MemberId, Int> {
   loads
 }
 
+// What each member would have to carry with riders aboard, once all that's down was rebuilt.
+pub fn loads_once_rebuilt(game: Park, ride: Ride) -> List<Int> {
+  var frame = copy game.frames[ride]
+  for at in reverse 0..frame.members.size {
+    if not frame.members[at].is_standing() and frame.can_support(at) { frame.rebuild(at, 0) }
+  }
+
+  plain_loads(frame.members, 10, _ => 0)
+}
+
 fn price(game: Park, order: Order) -> (Int, Int) {
   match order {
     :inspect(_) | :prop(_) => (15, 1)

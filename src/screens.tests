@@ -81,3 +81,42 @@ test "just the wood that sagged in the last report is marked, whatever the crew 
     }
   }
 }
+
+// What a member's row has under a heading. The figures are aligned with the heading's end.
+fn cell(table: [Str], id: MemberId, heading: Str) -> Text {
+  start = table[0].cut_text(heading).0.size
+  table[id.at + 1][start..start + heading.size].trim()
+}
+
+fn check_loads(game: Park) {
+  now = rules.loads_now(game)
+  for ride in Ride.all {
+    table = look(game, ride).last() else panic("a look ends with a table")
+    rows = table.lines()
+    to_open = rules.loads_once_rebuilt(game, ride)
+    for id in ride.member_ids() {
+      member = game.member(id)
+      expect cell(rows, id, "Load now") == if member.is_standing() { "{now[id]}" } else { "" }
+      expect cell(rows, id, "Load to open") == "{to_open[id.at]}"
+
+      is_in_doubt = member.wood.survey is some(survey) and to_open[id.at] > survey.at_least
+      expect rows[id.at + 1].contains("too weak to open") == (member.is_standing() and is_in_doubt)
+    }
+  }
+}
+
+test "the loads on screen are what members carry now, and will once the ride is rebuilt" (
+  seed: u32,
+) {
+  set_time_limit(120s)
+  var game = Park(random.new(seed)), rng = random.new(seed)
+  for _ in 0..12 {
+    for _ in 0..6 {
+      _ = game.carry_out(rules.random_order(game, edit rng)) catch _ { continue }
+    }
+
+    check_loads(game)
+    _ = game.end_week()
+    check_loads(game)
+  }
+}
