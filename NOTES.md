@@ -30,6 +30,8 @@
 ## Other rules
 - A member's load is split evenly, rounding up, among its supports that still stand. With none left,
   it falls, even if it has a prop or a vine.
+- A prop is lost when its member falls. "Load to open" is what a member will carry once all that's
+  down on its ride has been rebuilt.
 - When several members of a ride are overloaded, the one with the lowest number snaps first, and the
   loads are then worked out again.
 - A week ends in this order: frames settle, rides open or stay shut, falls tear vines, wood rots, and

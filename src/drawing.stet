@@ -62,14 +62,14 @@ fn Canvas.draw_beam(edit self, piece: Piece, beam: Outlook) {
 
   middle = left + span / 2
   @write(row, middle - 2, "[{beam.id.label()}]")
-  if beam.member.is_standing() and beam.member.is_propped { @write(row + 1, middle - 1, `/\`) }
+  if beam.member.is_propped { @write(row + 1, middle - 1, `/\`) }
 }
 
 fn Canvas.draw_post(edit self, piece: Piece, post: Outlook) {
   row = piece.tier * tier_height
   x = margin + piece.left * column_width
   stroke = if not post.member.is_standing() { "." } else if post.grip is none { "|" } else { "&" }
-  if post.member.is_standing() and post.member.is_propped { @write(row + 3, x - 1, `/ \`) }
+  if post.member.is_propped { @write(row + 3, x - 1, `/ \`) }
   @write(row + 1, x, stroke)
   @write(row + 2, x - 1, post.id.label())
   @write(row + 3, x, stroke)

@@ -31,6 +31,11 @@ pub data Member {
 
 pub fn Member.is_standing(self) -> Bool { @fell_in is none }
 
+// The member once it's down. Its prop is lost with it.
+fn Member.fallen(self, collapse: Collapse) -> Member {
+  Member { ..self, fell_in: collapse, is_propped: false }
+}
+
 pub type Frame { pub readonly members: List<Member> }
   claim runs_downward(@members)
   // Nothing is left hanging in the air.
@@ -169,7 +174,7 @@ pub spec fn is_traced(before: [Member], after: [Member], at: Int) -> Bool {
     and after.size == before.size
     and before[at].is_standing()
     and after[at].fell_in is some(collapse)
-    and after[at] == Member { ..before[at], fell_in: collapse }
+    and after[at] == Member { ..before[at], fell_in: collapse, is_propped: false }
     and collapse.member < before.size
     and before[collapse.member].is_standing()
     and after[collapse.member].fell_in == collapse
@@ -201,7 +206,11 @@ pub spec fn after_fall(members: [Member], fall: Fall) -> [Member] {
   claim result.size == members.size
 
   range_list(0, members.size).map(at => {
-    if is_named(fall, at) { Member { ..members[at], fell_in: fall.collapse } } else { members[at] }
+    if is_named(fall, at) {
+      Member { ..members[at], fell_in: fall.collapse, is_propped: false }
+    } else {
+      members[at]
+    }
   })
 }
 
@@ -250,14 +259,14 @@ fn Frame.snap_next(edit self, grips: Grips) -> Fall? {
   }
 
   collapse = try @first_overload(grips)
-  @members[collapse.member].fell_in = collapse
+  @members[collapse.member] = @members[collapse.member].fallen(collapse)
   var dragged_down = List<Size>()
   for at in reverse 0..collapse.member {
     invariant @members.size == (old @members).size
     invariant every other in 0..@members.size {
       @members[other]
         == if other == collapse.member or dragged_down.has(other) {
-          Member { ..(old @members)[other], fell_in: collapse }
+          (old @members)[other].fallen(collapse)
         } else {
           (old @members)[other]
         }
@@ -270,7 +279,7 @@ fn Frame.snap_next(edit self, grips: Grips) -> Fall? {
     }
 
     if @members[at].is_standing() and not has_footing(@members, @members[at]) {
-      @members[at].fell_in = collapse
+      @members[at] = @members[at].fallen(collapse)
       dragged_down.insert(0, at)
     }
   }
@@ -357,7 +366,11 @@ pub fn Frame.rot(edit self, at: Size, weakens: Bool) {
   @members[at].wood = @members[at].wood.after_week_of_rot(weakens)
 }
 
-pub fn Frame.prop(edit self, at: Size) { @members[at].is_propped = true }
+pub fn Frame.prop(edit self, at: Size) {
+  proved require @members[at].is_standing()
+
+  @members[at].is_propped = true
+}
 
 // Whether the member has the ground, or a standing member, to rest on.
 pub fn Frame.can_support(self, at: Size) -> Bool { has_footing(@members, @members[at]) }
