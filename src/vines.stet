@@ -26,9 +26,12 @@ pub type Join = (Site, Site)
 pub type Vines { pub readonly stems: Stems = Map(), pub readonly joins: List<Join> = [] }
   // No stem lives on without a root.
   claim every site, _ in @stems { is_fed(@stems, @joins, [], site) }
-  // Stems only die when something is severed.
+  // No join outlives either of its stems, so one that grows back can't be fed by an old join.
+  claim every join in @joins { @stems.has(join.0) and @stems.has(join.1) }
+  // Stems only die, and only come apart, when something is severed.
   claim every method except [sever] {
-    every site, _ in old @stems { @stems.has(site) }
+    (every site, _ in old @stems { @stems.has(site) })
+      and every join in old @joins { @joins.has(join) }
   }
 
 pub fn Vines.new() -> Vines { Vines {} }
@@ -123,10 +126,20 @@ pub fn Vines.sever(edit self, cut: [Site]) -> List<Site> {
     result.has(site) == ((old self).has(site) and not @has(site) and not cut.has(site))
   }
 
+  // The stems that are left are joined just as they were.
+  claim every join: Join {
+    @joins.has(join) == ((old @joins).has(join) and @has(join.0) and @has(join.1))
+  }
+
   withered = @withered_by(cut)
   fed = @still_fed(cut)
   @stems.retain((site, _) => fed.has(site))
   @joins.retain(((a, b)) => fed.has(a) and fed.has(b))
+  prove every site: Site { @stems.has(site) == fed.has(site) }
+  prove every join in old @joins {
+    if @stems.has(join.0) and @stems.has(join.1) { @joins.has(join) }
+  }
+
   prove every site, _ in @stems { is_fed(@stems, @joins, [], site) } by {
     survivor_is_fed(old @stems, old @joins, cut, @stems, @joins, site)
   }

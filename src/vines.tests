@@ -39,6 +39,14 @@ test "a stem that grows back doesn't inherit the old one's joins" {
   expect vines.withered_by([stem(3)]) == [stem(1)]
 }
 
+test "nor its join to a stem beyond it, which a graft kept alive" {
+  var vines = two_vines()
+  vines.reach(stem(2), stem(3))
+  _ = vines.sever([stem(1)])
+  vines.reach(stem(0), stem(1))
+  expect vines.withered_by([:trunk(:well)]) == [stem(0), stem(1)]
+}
+
 test "a stem thickens up to the limit" {
   var vines = two_vines()
   for _ in 0..10 { vines.thicken(stem(0)) }
