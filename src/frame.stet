@@ -216,6 +216,9 @@ pub spec fn after_fall(members: [Member], fall: Fall) -> [Member] {
 
 pub spec fn after_falls(members: [Member], falls: [Fall]) -> [Member] {
   claim result.size == members.size
+  claim every at, member in result {
+    if member.is_standing() { member == members[at] }
+  }
 
   last = falls.last() else return members
   after_fall(after_falls(members, falls[..falls.size - 1]), last)

@@ -109,6 +109,11 @@ fn stems_on_wreckage(frames: Frames, network: Vines) -> List<Site> {
 fn rot_wood(edit frames: Frames, network: Vines, edit rng: Rng) {
   claim frames.keys() == (old frames).keys()
   claim every ride, frame in frames { has_same_wreckage(frame.members, (old frames)[ride].members) }
+  claim every ride, frame in frames {
+    every at, member in frame.members {
+      member == Member { ..(old frames)[ride].members[at], wood: member.wood }
+    }
+  }
 
   for site, _ in network.stems {
     if site is :member(id) { frames[id.ride].rot(id.at, weakens: rng.chance(rot_chance)) }
@@ -135,6 +140,15 @@ pub fn Park.end_week(edit self) -> WeekReport {
     members = (old @frames)[report.ride].members
     is_true_account(members, growth.grips_on(old @vines, report.ride), report.falls)
       and has_same_wreckage(@frames[report.ride].members, after_falls(members, report.falls))
+  }
+
+  // A member that's left standing keeps its prop. Only its wood can have changed.
+  claim every ride, frame in @frames {
+    every at, member in frame.members {
+      if member.is_standing() {
+        member == Member { ..(old @frames)[ride].members[at], wood: member.wood }
+      }
+    }
   }
 
   // A ride only takes visitors if it stands, with them aboard, without help from vines.
