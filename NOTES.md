@@ -1,11 +1,22 @@
 # Notes
 
 ## Open questions
+- Should `timber` warn when the new member is itself overloaded? It speaks of the ride only if another
+  member's load rises, as the owner asked. In park 109, after `prop H8`, `cut well`, `next`,
+  `cut lake` and `next`, the order `timber H8` leaves it carrying 28 with a strength of 26.
+  Only `park` and `look` say so, and it snaps that week, taking seven members with it. The reply could
+  give the DANGER line here too.
 - Rule 5 is taken to cover the replies during a game. The par in the welcome comes from the foreman's
   playing the real park through, so it does depend on hidden strengths, though it names no member.
-  Should the rule allow for that?
+  With a sound Roller Coaster, the par of parks 0 to 9 would be 1 to 8 weeks lower. Should the rule
+  allow for that, or should the par be kept until the end?
 - "The foreman's own orders never leave a member at risk" is taken as rule 7. A member that rot or
-  the player put at risk may stay so, and may snap, as long as he adds nothing to its load.
+  the player put at risk may stay so, and may snap, as long as he adds nothing to its load. So
+  typing every hint still sees a snap in about 1 park in 70, as in week 5 of park 84, where R12 rots
+  through before he inspects its ride. Should he inspect what sags?
+- The foreman can run out of ideas, and say `next` with a whole week and plenty of money. Typing
+  every hint, that happens in about 1 park in 400. In park 813 he idles for five weeks, and wins in
+  the last. No rule forbids it. Should he try harder, or say that he's stuck?
 - The spec doesn't say what it takes for a vine to block a ride. Here only a vine on a beam does, so
   a ride can open with vines on its posts, as long as it doesn't need them.
 - "Stands without help from vines" is taken to mean with its riders aboard, and props may help.

@@ -51,6 +51,7 @@ These hold for every park, and at every point of a season.
   without a root. The report lists just the latter as withered, and just the new stems as shoots.
 - Rot and growth kill no stem, so a week in which nothing falls loses none.
 - No stem ever lives without a root, or on a member that's down.
+- Two stems that are joined stay so until one of them dies, and the join goes with it.
 
 **Falls**
 - Nothing falls until the week ends. No order makes a member fall.
@@ -59,6 +60,7 @@ These hold for every park, and at every point of a season.
   strength, and the load that it carried after the earlier falls, with the vines as you left them.
 - Each member that's said to come down with a snap stood until then, and lost all its supports.
   Nothing is left in the air, and the snaps only stop once nothing is overloaded.
+- The end of a week takes the props from just the members that fall. No fallen member has one.
 
 **Opening**
 - A ride opens if, and only if, it's whole, has no vine on a beam, and can carry its riders with no
@@ -87,11 +89,12 @@ These hold for every park, and at every point of a season.
   two parks that differ only in what you don't know, and compare the replies, the board and every
   ride's screen, and each week a hint and some traces. The two parks have the same snaps, sags and
   openings. The foreman's par isn't compared (see NOTES.md).
-- That the printed report gives each fall, opening and withered stem, and that the strengths on screen
-  are true. The rest of what's read and printed is tested by examples.
+- That the printed report gives each fall, opening and withered stem, and that the strengths and loads
+  on screen are true. The rest of what's read and printed is tested by examples.
 - Which members sag, which job an order counts as, and how many visitors come. Random seasons compare
   these, and every fall, opening and lost stem, with a plain model that has its own figures.
-- Which orders are refused, how strong new timber is, and the reason that's given for a shut ride.
+- Which orders are refused, how strong new timber is, the reason that's given for a shut ride, and that
+  the season ends after 20 weeks.
 - Where the vines grow and wood rots, and that every ride starts out standing, but leaning on its
   vines.
 - That the foreman's hints, from any point in a week, add no load to a member that he leaves at risk,
