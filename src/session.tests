@@ -86,6 +86,16 @@ test "new timber that overloads another member is warned of" {
   ]
 }
 
+test "so is new timber that's overloaded itself" {
+  var session = Session(109)
+  expect session.type_in("prop H8, cut well, next, cut lake, next, timber H8") == [
+    "The crew fits new timber at H8, of strength 26.",
+    "DANGER: H8 has to carry 28, and its strength is 26.",
+    "Risky: nobody has inspected the Helter-skelter.",
+    "You have $175 and 4 days of work left.",
+  ]
+}
+
 fn middle_of_reply_in_park_7(lines: Str) -> List<Text> {
   var session = Session(7)
   reply = session.type_in(lines)
