@@ -1,6 +1,8 @@
 import random
 import ./rides { MemberId, Ride }
 import ./rules
+import ./vines
+import ./wood { Wood }
 
 pub fn playing(take park: Park) -> Session { Session { seed: 0, park, par: 0 } }
 
@@ -136,13 +138,23 @@ fn Session.check_warnings(edit self, order: Order) {
   after = rules.loads_now(@park)
   var warnings = List<Text>()
   for ride in Ride.all {
-    if ride.member_ids().any(id => order != :timber(id) and after[id] > before[id]) {
-      warnings.append(plain_warnings(@park, ride, after))
-    }
+    is_strained = ride.member_ids().any(id => {
+      after[id] > if order == :timber(id) { @park.member(id).wood.strength } else { before[id] }
+    })
+
+    if is_strained { warnings.append(plain_warnings(@park, ride, after)) }
   }
 
   expect warnings.filter(line => not reply.has(line)) == []
   if order is :timber(_) { expect reply[1..reply.size - 1] == warnings }
+
+  // Whatever the rule for speaking of a ride, no order may doom a member in silence.
+  for id, load in after {
+    survey = @park.member(id).wood.survey else continue
+    if load > before[id] and load > survey.at_most {
+      expect reply.any(line => line.starts_with("DANGER: {id.label()} "))
+    }
+  }
 }
 
 test "any order that raises another member's load says how that ride stands" (seed: u32) {
@@ -157,6 +169,52 @@ test "any order that raises another member's load says how that ride stands" (se
 
     _ = session.respond("next")
   }
+}
+
+// Cuts a trunk each week, and tries every cut and timber on what's left.
+// Returns how often a new member was overloaded, though no other member's load rose.
+fn check_warnings_among_wreckage(seed: u32) -> Int {
+  var game = Park(random.new(seed)), rng = random.new(seed), lone_overloads = 0
+  ids = Ride.all.flat_map(ride => ride.member_ids())
+
+  // When some wood snaps and the rest holds, a frame is left lopsided.
+  for id in ids {
+    park.swap_wood(edit game, id, Wood.weathered(if rng.chance(0.2) { 4 } else { 40 }))
+  }
+
+  for root in vines.Root.all {
+    _ = game.carry_out(:cut(:trunk(root)))
+    for id in rng.sample(ids, 2) {
+      _ = game.carry_out(:prop(id)) catch _ { continue }
+    }
+
+    _ = game.carry_out(:inspect(Ride.all[rng.below(5)])) catch _ { [] }
+    _ = game.end_week()
+
+    before = rules.loads_now(game)
+    cuts = game.vines.stems.keys().map(site => Order.cut(site))
+    for order in cuts + ids.map(id => Order.timber(id)) {
+      if game.refusal(order) is not none { continue }
+      var session = playing(game)
+      session.check_warnings(order)
+
+      :timber(id) = order else continue
+      after = rules.loads_now(session.park)
+      is_alone = ids.all(other => other == id or after[other] <= before[other])
+      if is_alone and after[id] > session.park.member(id).wood.strength { lone_overloads += 1 }
+    }
+  }
+
+  lone_overloads
+}
+
+test "every cut and timber among wreckage warns of what it overloads" (seed: u32) {
+  set_time_limit(120s)
+  _ = check_warnings_among_wreckage(seed)
+}
+
+test "that wreckage has places where only the new timber is overloaded" {
+  expect List.filled_by(40, seed => check_warnings_among_wreckage(u32(seed))).sum() >= 5
 }
 
 // The member's line in its ride's table.
