@@ -1,11 +1,6 @@
 # Notes
 
 ## Open questions
-- Should `timber` warn when the new member is itself overloaded? It speaks of the ride only if another
-  member's load rises, as the owner asked. In park 109, after `prop H8`, `cut well`, `next`,
-  `cut lake` and `next`, the order `timber H8` leaves it carrying 28 with a strength of 26.
-  Only `park` and `look` say so, and it snaps that week, taking seven members with it. The reply could
-  give the DANGER line here too.
 - Rule 5 is taken to cover the replies during a game. The par in the welcome comes from the foreman's
   playing the real park through, so it does depend on hidden strengths, though it names no member.
   With a sound Roller Coaster, the par of parks 0 to 9 would be 1 to 8 weeks lower. Should the rule
@@ -37,6 +32,8 @@
    `next` carries more than it did when I began. A member is at risk when its load now is more than
    the least that its strength is known to be, which is 0 if it was never inspected.
 8. Typing every hint from the start wins, in exactly the foreman's par.
+9. If a cut or new timber puts more on a member than I know it can bear, the reply says DANGER. That's
+   a load above the most that its strength could be. A load that it may or may not bear is Risky.
 
 ## Other rules
 - A member's load is split evenly, rounding up, among its supports that still stand. With none left,
@@ -55,8 +52,9 @@
 - Every ride starts out whole, blocked, and unable to stand without its vines.
 - New timber is 5 stronger than its place needs with riders aboard and no props. Its strength is
   known without an inspection.
-- If new timber raises the load now of any other member, the reply gives the lines that a cut gives
-  about that ride: DANGER, Risky, or that it will hold. The work is done either way.
+- If new timber's own load now is more than its strength, or it raises the load now of any other
+  member, the reply gives the lines that a cut gives about that ride, once: DANGER, Risky, or that it
+  will hold. The work is done either way.
 - A member that sagged is marked until the next report, or until it's replaced. A prop leaves the
   mark.
 - An inspection that would reveal nothing is refused. Days that aren't used are lost.

@@ -52,12 +52,13 @@ pub fn preview_of_cut(game: Park, site: Site) -> List<Text> {
   ["If the crew spends {days} cutting {site.label()}:"] + effects_of_cut(game, site, withered, left)
 }
 
-// What's known of the ride, if new timber has raised the load on any of its other members.
+// What's known of the ride, if new timber is overloaded or has raised the load on another member.
 pub fn effects_of_timber(before: Park, after: Park, id: MemberId) -> List<Text> {
   loads_before = before.loads_now(id.ride)
   outlooks = outlook.of_ride(after, id.ride, after.vines)
   adds_load = outlooks.any(other => other.id != id and other.load_now > loads_before[other.id.at])
-  if adds_load { strain(id.ride, outlooks) } else { [] }
+  is_overloaded = outlooks[id.at].concerns().has(:overloaded)
+  if adds_load or is_overloaded { strain(id.ride, outlooks) } else { [] }
 }
 
 fn strain(ride: Ride, outlooks: [Outlook]) -> List<Text> {
