@@ -71,6 +71,15 @@ test "the foreman doesn't make a cut that overloads more than he can mend" {
   expect not session.follow_hints().contains("SNAPPED")
 }
 
+test "the foreman inspects a ride whose unknown wood has sagged" {
+  var session = Session(84)
+  _ = session.type_in("inspect S, prop S4, cut S2, timber S4, prop S5, next")
+  _ = session.type_in("inspect C, cut well, prop C4, timber C5, next")
+  _ = session.type_in("prop C8, cut C8, timber C8, inspect H, prop H3, next")
+  expect session.respond("hint") == ["The foreman sucks his teeth, and suggests: inspect R"]
+  while not session.is_over() { expect not session.follow_hints().contains("SNAPPED") }
+}
+
 test "new timber that overloads another member is warned of" {
   var session = Session(7)
   expect session.type_in("inspect S, inspect C, prop S2, cut C6, next, timber S2") == [
