@@ -1,3 +1,4 @@
+import ./rules
 import ./vines { Root }
 
 test "the foreman's advice reopens the park in par" {
@@ -25,8 +26,67 @@ test "care usually wins, and hacking through the trunks usually loses" {
 }
 
 test "the parks that players have reported are still dealt" {
-  seed = u64(each(7, 9, 198, 203))
+  seed = u64(each(7, 9, 84, 109, 153, 198, 203, 813))
   dealt = inherit(seed).park
   first_draw = Park(random.stream(seed, 0))
   expect dealt.frames == first_draw.frames and dealt.vines == first_draw.vines
+}
+
+// The first ride on the board with a member that's marked as sagged and has "?" for its strength.
+fn ride_with_unknown_sag(game: Park) -> Ride? {
+  Ride.all.first_where(ride => ride.member_ids().any(id => {
+    game.sagged.has(id) and game.member(id).is_standing() and game.member(id).wood.survey is none
+  }))
+}
+
+// Whether the order could help to make the member safe. It has to be work on the member's ride, or
+// on one whose vines depend on that ride's, and new timber has to be better than what it replaces.
+fn could_help(game: Park, order: Order, weak: MemberId) -> Bool {
+  ride = match order {
+    :inspect(inspected) => inspected
+    :prop(id) | :timber(id) | :cut(:member(id)) => id.ride
+    :cut(:trunk(_)) => return false
+  }
+
+  if order is :timber(id)
+      and game.member(id).wood.survey?.at_least == ride.as_built().members[id.at].wood.strength {
+    return false
+  }
+
+  fed_from_there = game.vines.withered_by(weak.ride.member_ids().map(id => Site.member(id)))
+  ride == weak.ride or fed_from_there.any(site => site is :member(id) and id.ride == ride)
+}
+
+// Follows the hints for the rest of the week.
+fn check_sags_are_heeded(edit game: Park) {
+  loop {
+    hint = next_order(game)
+    can_inspect = game.days_left >= 1 and game.cash >= 15
+    if can_inspect and ride_with_unknown_sag(game) is some(ride) and hint != :inspect(ride) {
+      expect hint is some(order) and rules.loads_now(game).any((id, load) => {
+        game.member(id).wood.survey is some(survey)
+          and load > survey.at_least
+          and could_help(game, order, id)
+      })
+    }
+
+    obey(edit game, hint else return)
+  }
+}
+
+test "wherever he takes over, only a rescue comes before inspecting unknown wood that sagged" (
+  seed: u32,
+  meddling: u8,
+) {
+  set_time_limit(120s)
+  var game = Park(random.new(seed)), rng = random.new(seed)
+  for _ in 0..rng.below(8) { _ = game.end_week() }  // Neglected wood rots until it sags.
+  while game.ending() is none {
+    for _ in 0..rng.below(Int(meddling % 7) + 1) {
+      _ = game.carry_out(rules.random_order(game, edit rng)) catch _ { continue }
+    }
+
+    check_sags_are_heeded(edit game)
+    _ = game.end_week()
+  }
 }

@@ -6,6 +6,7 @@ import ./park { Order, Park, WeekReport }
 import ./reports
 import ./rides { MemberId, Ride }
 import ./vines { Site, Vines }
+import ./wood { Wood }
 
 // Those of the stems that still lead back to a trunk, by spreading out from the trunks.
 fn rooted(network: Vines, is_gone: fn(Site) -> Bool) -> Set<Site> {
@@ -229,6 +230,16 @@ pub fn random_order(game: Park, edit rng: random.Rng) -> Order {
     :cut(sites[rng.below(sites.size)]),
   ]
   orders[rng.below(4)]
+}
+
+// Some of its wood snaps at a touch and the rest holds, which leaves frames lopsided.
+pub fn patchy_park(seed: u32, edit rng: random.Rng) -> Park {
+  var game = Park(random.new(seed))
+  for id in Ride.all.flat_map(ride => ride.member_ids()) {
+    park.swap_wood(edit game, id, Wood.weathered(if rng.chance(0.2) { 4 } else { 40 }))
+  }
+
+  game
 }
 
 // The foreman gets rides open, and the random orders knock them down.

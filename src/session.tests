@@ -2,7 +2,6 @@ import random
 import ./rides { MemberId, Ride }
 import ./rules
 import ./vines
-import ./wood { Wood }
 
 pub fn playing(take park: Park) -> Session { Session { seed: 0, park, par: 0 } }
 
@@ -183,14 +182,8 @@ test "any order that raises another member's load says how that ride stands" (se
 // Cuts a trunk each week, and tries every cut and timber on what's left.
 // Returns how often a new member was overloaded, though no other member's load rose.
 fn check_warnings_among_wreckage(seed: u32) -> Int {
-  var game = Park(random.new(seed)), rng = random.new(seed), lone_overloads = 0
+  var rng = random.new(seed), game = rules.patchy_park(seed, edit rng), lone_overloads = 0
   ids = Ride.all.flat_map(ride => ride.member_ids())
-
-  // When some wood snaps and the rest holds, a frame is left lopsided.
-  for id in ids {
-    park.swap_wood(edit game, id, Wood.weathered(if rng.chance(0.2) { 4 } else { 40 }))
-  }
-
   for root in vines.Root.all {
     _ = game.carry_out(:cut(:trunk(root)))
     for id in rng.sample(ids, 2) {
