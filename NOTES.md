@@ -5,10 +5,6 @@
   playing the real park through, so it does depend on hidden strengths, though it names no member.
   With a sound Roller Coaster, the par of parks 0 to 9 would be 1 to 8 weeks lower. Should the rule
   allow for that, or should the par be kept until the end?
-- "The foreman's own orders never leave a member at risk" is taken as rule 7. A member that rot or
-  the player put at risk may stay so, and may snap, as long as he adds nothing to its load. So
-  typing every hint still sees a snap in about 1 park in 70, as in week 5 of park 84, where R12 rots
-  through before he inspects its ride. Should he inspect what sags?
 - The foreman can run out of ideas, and say `next` with a whole week and plenty of money. Typing
   every hint, that happens in about 1 park in 400. In park 813 he idles for five weeks, and wins in
   the last. No rule forbids it. Should he try harder, or say that he's stuck?
@@ -60,4 +56,7 @@
 - An inspection that would reveal nothing is refused. Days that aren't used are lost.
 - The foreman only puts a member at risk if his next hints will make it safe that week, without
   waiting on an inspection. Otherwise he strengthens that member first, or does something else.
+- While a standing member is marked as sagged, its strength shows as "?", and there's the day and the
+  money, the foreman's hint is to inspect its ride, or the first such ride on the board. Only steps
+  toward making safe an inspected member that's at risk come before that.
 - The same seed and the same orders give the same game. Looking and asking for hints change nothing.

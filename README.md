@@ -99,6 +99,7 @@ These hold for every park, and at every point of a season.
   vines.
 - That the foreman's hints, from any point in a week, add no load to a member that he leaves at risk,
   and that typing them all wins in his par.
+- That he inspects a ride whose unknown wood has sagged, before anything but rescuing a member at risk.
 - That any order that raises another member's load, or leaves new timber overloaded, says how that ride
   stands, with DANGER for each member that's known to be overloaded.
 - That only wood that sagged is marked so.

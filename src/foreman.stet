@@ -25,7 +25,7 @@ pub fn inherit(seed: u64) -> Inheritance {
 pub fn next_order(park: Park) -> Order? {
   rescues = Ride.all.filter_map(ride => rescue(park, ride))
   repairs = Ride.all.filter_map(ride => step_toward_opening(park, ride))
-  for goal in rescues + best_safe_cut(park) + repairs {
+  for goal in rescues + inspections_of_sags(park) + best_safe_cut(park) + repairs {
     if safe_step_toward(park, goal) is some(order) { return order }
   }
 
@@ -85,6 +85,12 @@ fn rescue(park: Park, ride: Ride) -> Order? {
   })
 
   strengthen(park, id, loads[id.at])
+}
+
+// A sag is the only warning that wood of unknown strength gives before it snaps.
+fn inspections_of_sags(park: Park) -> List<Order> {
+  unknown = park.sagged.filter(id => park.member(id).wood.survey is none)
+  Ride.all.filter(ride => unknown.any(id => id.ride == ride)).map(ride => Order.inspect(ride))
 }
 
 // The cut that clears the most stems without putting anything at risk, if it clears several.
