@@ -57,17 +57,21 @@ fn could_help(game: Park, order: Order, weak: MemberId) -> Bool {
   ride == weak.ride or fed_from_there.any(site => site is :member(id) and id.ride == ride)
 }
 
+fn is_rescue(game: Park, order: Order) -> Bool {
+  rules.loads_now(game).any((id, load) => {
+    game.member(id).wood.survey is some(survey)
+      and load > survey.at_least
+      and could_help(game, order, id)
+  })
+}
+
 // Follows the hints for the rest of the week.
 fn check_sags_are_heeded(edit game: Park) {
   loop {
     hint = next_order(game)
     can_inspect = game.days_left >= 1 and game.cash >= 15
-    if can_inspect and ride_with_unknown_sag(game) is some(ride) and hint != :inspect(ride) {
-      expect hint is some(order) and rules.loads_now(game).any((id, load) => {
-        game.member(id).wood.survey is some(survey)
-          and load > survey.at_least
-          and could_help(game, order, id)
-      })
+    if can_inspect and ride_with_unknown_sag(game) is some(ride) {
+      expect hint == :inspect(ride) or (hint is some(order) and is_rescue(game, order))
     }
 
     obey(edit game, hint else return)
