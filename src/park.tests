@@ -195,6 +195,19 @@ test "the foreman inspects a ride before he rebuilds on its old wood" {
   expect hint(park) == "timber S1"
 }
 
+test "replacing timber that's already new is no rescue, and doesn't put off inspecting a sag" {
+  var park = small_park([7, 10, 7, 12, 7])
+  park.frames[:wheel] = Frame(Ride.wheel.members(at => if at is 8 | 11 { 0 } else { 40 }))
+  _ = park.end_week()
+  expect park.sagged == [swing(1)]
+
+  // With W9 and W12 down, W13 has more to carry than new timber and a prop can bear.
+  w13 = MemberId { ride: :wheel, at: 12 }
+  _ = park.carry_out(:timber(w13))
+  expect park.loads_now(:wheel)[w13.at] > park.member(w13).wood.strength + 6
+  expect hint(park) == "inspect S"
+}
+
 fn all_that_is_free(park: Park) -> List<Text> {
   screens.board(park)
     + screens.look(park, :swingboats)
