@@ -59,4 +59,5 @@
 - While a standing member is marked as sagged, its strength shows as "?", and there's the day and the
   money, the foreman's hint is to inspect its ride, or the first such ride on the board. Only steps
   toward making safe an inspected member that's at risk come before that.
+- The foreman never replaces wood that's known to be as strong as new timber.
 - The same seed and the same orders give the same game. Looking and asking for hints change nothing.
