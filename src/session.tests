@@ -79,6 +79,15 @@ test "the foreman inspects a ride whose unknown wood has sagged" {
   while not session.is_over() { expect not session.follow_hints().contains("SNAPPED") }
 }
 
+test "the foreman owns up when he's stuck, but not when he's done some work" {
+  var session = Session(813)
+  while session.park.week < 10 { _ = session.follow_hints() }
+  expect session.hinted_line() == "cut R17"
+  expect session.type_in("cut R17, hint") == ["The foreman sucks his teeth, and suggests: next"]
+  expect session.park.days_left == 5
+  expect session.type_in("next, hint") == ["The foreman is out of ideas, and suggests: next"]
+}
+
 test "new timber that overloads another member is warned of" {
   var session = Session(7)
   expect session.type_in("inspect S, inspect C, prop S2, cut C6, next, timber S2") == [
