@@ -4,6 +4,7 @@ import ./foreman
 import ./frame { Collapse }
 import ./reports
 import ./screens
+import ./session
 import ./wood { Wood }
 
 fn swing(number: Size) -> MemberId { MemberId { ride: :swingboats, at: number - 1 } }
@@ -206,6 +207,27 @@ test "replacing timber that's already new is no rescue, and doesn't put off insp
   _ = park.carry_out(:timber(w13))
   expect park.loads_now(:wheel)[w13.at] > park.member(w13).wood.strength + 6
   expect hint(park) == "inspect S"
+}
+
+test "the foreman is out of ideas just when he'd waste a whole week with $180 in hand" {
+  days_left = each(0..=6)
+  cash = each(0, 15, 179, 180, 181, 733)
+  has_work = each(false, true)
+  var park = Park { ..small_park(sound), vines: Vines(), days_left, cash }
+  for ride in Ride.all {
+    if ride != :coaster or not has_work { park.frames[ride].inspect() }
+  }
+
+  expected = if has_work and days_left >= 1 and cash >= 15 {
+    "The foreman sucks his teeth, and suggests: inspect R"
+  } else if days_left == 6 and cash >= 180 {
+    "The foreman is out of ideas, and suggests: next"
+  } else {
+    "The foreman sucks his teeth, and suggests: next"
+  }
+
+  var game = session.playing(park)
+  expect game.respond("hint") == [expected]
 }
 
 fn all_that_is_free(park: Park) -> List<Text> {
