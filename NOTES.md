@@ -5,9 +5,6 @@
   playing the real park through, so it does depend on hidden strengths, though it names no member.
   With a sound Roller Coaster, the par of parks 0 to 9 would be 1 to 8 weeks lower. Should the rule
   allow for that, or should the par be kept until the end?
-- The foreman can run out of ideas, and say `next` with a whole week and plenty of money. Typing
-  every hint, that happens in about 1 park in 400. In park 813 he idles for five weeks, and wins in
-  the last. No rule forbids it. Should he try harder, or say that he's stuck?
 - The spec doesn't say what it takes for a vine to block a ride. Here only a vine on a beam does, so
   a ride can open with vines on its posts, as long as it doesn't need them.
 - "Stands without help from vines" is taken to mean with its riders aboard, and props may help.
@@ -60,4 +57,6 @@
   money, the foreman's hint is to inspect its ride, or the first such ride on the board. Only steps
   toward making safe an inspected member that's at risk come before that.
 - The foreman never replaces wood that's known to be as strong as new timber.
+- When the foreman would say `next` with all six days unused and at least $180 in hand, the whole hint
+  is "The foreman is out of ideas, and suggests: next".
 - The same seed and the same orders give the same game. Looking and asking for hints change nothing.

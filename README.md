@@ -41,6 +41,9 @@ In park 7, this opens the Swingboats in the first week:
 The trace shows that the Swingboats' vines grow from a stem on the Carousel, and that post S5 would
 snap without them. A prop under the beam above it takes enough weight off both.
 
+`hint` asks the foreman. He's careful but not clever, and can get stuck where you needn't. When he
+says that he's out of ideas, look for orders of your own before you end the week.
+
 ## What's proved
 These hold for every park, and at every point of a season.
 
@@ -100,6 +103,7 @@ These hold for every park, and at every point of a season.
 - That the foreman's hints, from any point in a week, add no load to a member that he leaves at risk,
   and that typing them all wins in his par.
 - That he inspects a ride whose unknown wood has sagged, before anything but rescuing a member at risk.
+- That he says when he's out of ideas.
 - That any order that raises another member's load, or leaves new timber overloaded, says how that ride
   stands, with DANGER for each member that's known to be overloaded.
 - That only wood that sagged is marked so.

@@ -2,7 +2,7 @@
 import random
 import ./frame { prop_capacity }
 import ./growth
-import ./park { Job, Order, Park }
+import ./park { Job, Order, Park, days_per_week }
 import ./rides { MemberId, Ride }
 import ./vines { Site }
 
@@ -30,6 +30,14 @@ pub fn next_order(park: Park) -> Order? {
   }
 
   none
+}
+
+// With this much in hand, he can't be said to be saving up.
+const ample_cash = 180
+
+// Whether only a lack of ideas, and not of days or money, could make him end the week now.
+pub fn has_no_excuse(park: Park) -> Bool {
+  park.days_left == days_per_week and park.cash >= ample_cash
 }
 
 // The goal itself if it's safe, or else an order that strengthens what it would leave at risk.

@@ -39,7 +39,12 @@ pub fn Session.respond(edit self, line: Str) -> List<Text> {
 }
 
 fn Session.hint(self) -> Text {
-  line = foreman.next_order(@park).map(order => commands.spell(order)) else "next"
+  advice = foreman.next_order(@park)
+  if advice is none and foreman.has_no_excuse(@park) {
+    return "The foreman is out of ideas, and suggests: next"
+  }
+
+  line = advice.map(order => commands.spell(order)) else "next"
   "The foreman sucks his teeth, and suggests: {line}"
 }
 
