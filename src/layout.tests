@@ -1,5 +1,14 @@
 // Checks that what the game prints fits a terminal of 80 columns.
+import random
+import ./commands
+import ./foreman
+import ./frame { Collapse, Fall }
+import ./park { Park, RideReport, WeekReport }
+import ./reports
+import ./rides { Ride }
+import ./rules
 import ./session { Session }
+import ./vines { Site }
 
 fn first_reply(seed: u64, line: Str) -> Text {
   var game = Session(seed)
@@ -24,4 +33,63 @@ test "a member's notes go on in their own column" {
 test "a long sentence goes on at the next line" {
   expect first_reply(7, "cut").lines()
     == ["Name one stem by the member it's on, such as C4, or a trunk: well, lake or", "railway."]
+}
+
+fn too_wide(reply: [Text]) -> List<Text> {
+  reply.join("\n").lines().filter(line => line.size > 80).map(line => "{line}")
+}
+
+test "the welcome, the help and the reply to each mistake fit" {
+  var game = Session(u64.max_value())
+  expect too_wide(game.opening()) == []
+  for line in ["help", "dance", "next 5", "inspect", "prop", "cut", "trace", "quit"] {
+    expect too_wide(game.respond(line)) == []
+  }
+}
+
+test "every reply in a season fits, but for the drawn vine trees" (seed: u32, skill: u8) {
+  set_time_limit(120s)
+  var state = Park(random.new(seed)), game = session.playing(state), rng = random.new(seed)
+  while not game.is_over() {
+    var lines: List<Text> = ["hint"]
+    for _ in 0..4 {
+      advice = if rng.below(4) < skill % 5 { foreman.next_order(state) } else { none }
+      order = advice else rules.random_order(state, edit rng)
+      if order is :cut(site) { lines.push("trace {site.label()}") }
+      lines.push(commands.spell(order))
+      _ = state.carry_out(order) catch _ { continue }
+    }
+
+    _ = state.end_week()
+    for line in lines + Ride.all.map(ride => "look {ride.letter}") + ["park", "next"] {
+      expect too_wide(game.respond(line)) == []
+    }
+
+    map = game.respond("vines")
+    grafts = map.find_where(line => line.contains("Grafts")) else continue
+    expect too_wide(map[grafts..]) == []
+  }
+}
+
+test "a report fits with every member in every list, and leaves none out" {
+  game = Park(random.new(0))
+  ids = Ride.all.flat_map(ride => ride.member_ids())
+  sites = ids.map(id => Site.member(id))
+  collapse = Collapse { member: 0, load: 100, strength: 99 }
+  news = Ride.all.map(ride => RideReport {
+    ride,
+    verdict: :blocked(ride.member_ids().filter(id => game.member(id).kind == :beam)),
+    falls: [Fall { collapse, dragged_down: ride.member_ids()[1..].map(id => id.at) }],
+    sagging: ride.member_ids(),
+  })
+
+  report = WeekReport { week: 20, rides: news, takings: 215, withered: sites, sprouted: sites }
+  lines = reports.week(game, report)
+  expect too_wide(lines) == []
+
+  text = lines.join("\n")
+  for id in ids {
+    mentions = text.words().filter(word => word == id.label()).size
+    expect mentions == if game.member(id).kind == :beam { 5 } else { 4 }
+  }
 }
