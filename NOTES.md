@@ -59,4 +59,7 @@
 - The foreman never replaces wood that's known to be as strong as new timber.
 - When the foreman would say `next` with all six days unused and at least $180 in hand, the whole hint
   is "The foreman is out of ideas, and suggests: next".
+- No line is over 80 columns, except in the drawn vine trees. A longer one breaks between words, with
+  nothing left out. A member's figures stay on its row, and its notes go on in the notes' column. Other
+  lists go on under their first item.
 - The same seed and the same orders give the same game. Looking and asking for hints change nothing.

@@ -107,4 +107,5 @@ These hold for every park, and at every point of a season.
 - That any order that raises another member's load, or leaves new timber overloaded, says how that ride
   stands, with DANGER for each member that's known to be overloaded.
 - That only wood that sagged is marked so.
+- That every line fits in 80 columns, except in the drawn vine trees.
 - That careful play usually wins, and cutting all the trunks at once usually loses.

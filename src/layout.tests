@@ -10,6 +10,24 @@ import ./rules
 import ./session { Session }
 import ./vines { Site }
 
+// Puts back together the lines that go on at this column.
+pub fn unwrapped(text: Str, column: Size) -> List<Text> {
+  text.replace("\n" + " ".repeat(column), " ").lines().map(line => "{line}")
+}
+
+expect wrap("open  ", "") == ["open"]
+
+test "wrapping keeps every word, and only breaks where it has to" (indent: u8, sizes: List<u8>) {
+  lead = ">".repeat(indent % 60)
+  text = (sizes + [0]).map(size => "x".repeat(size % 20 + 1)).join(" ")
+  lines = wrap(lead, text)
+  expect too_wide(lines) == []
+  expect unwrapped(lines.join("\n"), lead.size) == [lead + text]
+  for at in 1..lines.size {
+    expect lines[at - 1].size + 1 + lines[at].trim().cut(' ').0.size > 80
+  }
+}
+
 fn first_reply(seed: u64, line: Str) -> Text {
   var game = Session(seed)
   game.respond(line).join("\n")

@@ -1,5 +1,6 @@
 // What the player is told after an order, at the end of a week, and at the end of the game.
 import ./frame { Collapse }
+import ./layout
 import ./outlook { Outlook }
 import ./park { Ending, Park, Refusal, RideReport, WeekReport }
 import ./rides { MemberId, Ride }
@@ -84,7 +85,7 @@ pub fn week(before: Park, report: WeekReport) -> List<Text> {
     lines.push(
       "  {ride.ride.title.pad_end(16)}{verdict(ride, was_open: before.is_open(ride.ride))}"
     )
-    for line in damage(ride) { lines.push("{" ".repeat(18)}{line}") }
+    lines.append(damage(ride))
   }
 
   if not report.withered.is_empty() {
@@ -93,7 +94,8 @@ pub fn week(before: Park, report: WeekReport) -> List<Text> {
   }
 
   if not report.sprouted.is_empty() {
-    lines.push("  New shoots: {report.sprouted.map(site => site.label()).join(" ")}")
+    shoots = report.sprouted.map(site => site.label())
+    lines.append(layout.wrap("  New shoots: ", shoots.join(" ")))
   }
 
   from_rides = report.takings - park.gate_money
@@ -112,16 +114,20 @@ fn verdict(report: RideReport, was_open: Bool) -> Text {
 }
 
 fn damage(report: RideReport) -> List<Text> {
+  margin = " ".repeat(18)
   var lines = List<Text>()
   for fall in report.falls {
-    lines.push(snapped(report.ride, fall.collapse))
+    lines.push(margin + snapped(report.ride, fall.collapse))
     if not fall.dragged_down.is_empty() {
       ids = fall.dragged_down.map(at => MemberId { ride: report.ride, at })
-      lines.push("  and down with it came {labels(ids)}")
+      lines.append(layout.wrap("{margin}  and down with it came ", labels(ids)))
     }
   }
 
-  if not report.sagging.is_empty() { lines.push("sagging: {labels(report.sagging)}") }
+  if not report.sagging.is_empty() {
+    lines.append(layout.wrap("{margin}sagging: ", labels(report.sagging)))
+  }
+
   lines
 }
 
@@ -145,9 +151,10 @@ pub fn ending(game: Park, how: Ending, par: Int) -> List<Text> {
         "The foreman mutters that it could have been done in {par}."
       },
     ]
-    :out_of_time => [
-      "THE SEASON IS OVER",
-      "You had {Ride.all.count(ride => game.is_open(ride))} of the {Ride.all.size} rides open. The gates are chained, and the vines have all winter.",
-    ]
+    :out_of_time => {
+      open = Ride.all.count(ride => game.is_open(ride))
+      farewell = "You had {open} of the {Ride.all.size} rides open. The gates are chained, and the vines have all winter."
+      ["THE SEASON IS OVER"] + layout.wrap("", farewell)
+    }
   }
 }

@@ -2,6 +2,7 @@
 import random
 import ./foreman
 import ./frame { Collapse, Fall, Member }
+import ./layout
 import ./park { Order, Park, WeekReport }
 import ./reports
 import ./rides { MemberId, Ride }
@@ -159,7 +160,9 @@ fn check_printed_falls(before: Park, report: WeekReport) {
     }
   }
 
-  printed = reports.week(before, report).map(line => "{line.trim()}")
+  // A long list of fallen members goes on at column 42.
+  text = reports.week(before, report).join("\n")
+  printed = layout.unwrapped(text, 42).map(line => "{line.trim()}")
   expect printed.filter(line => line.contains("SNAPPED") or line.contains("down with")) == expected
 }
 

@@ -1,6 +1,7 @@
 // The views of the park that the player can ask for. None of them changes anything.
 import unicode
 import ./drawing
+import ./layout
 import ./outlook { Concern, Outlook }
 import ./park { Park }
 import ./rides { MemberId, Ride }
@@ -15,28 +16,28 @@ pub fn purse(park: Park) -> Text {
 pub fn board(game: Park) -> List<Text> {
   var lines: List<Text> = ["WEEK {game.week} OF {park.season_weeks}: {purse(game)}"]
   for ride in Ride.all {
-    for at, remark in remarks_on(game, ride) {
+    for at, (remark, ids) in remarks_on(game, ride) {
       name = if at == 0 { "{ride.letter}  {ride.title}" } else { "" }
-      lines.push("  {name.pad_end(19)}{remark}")
+      colon = if ids.is_empty() { "" } else { ": " }
+      lines.append(layout.wrap("  {name.pad_end(19)}{remark}{colon}", labels(ids)))
     }
   }
 
   lines
 }
 
-fn remarks_on(park: Park, ride: Ride) -> List<Text> {
+// Each remark comes with the members that it lists, if any.
+fn remarks_on(park: Park, ride: Ride) -> List<(Text, List<MemberId>)> {
   outlooks = outlook.of_ride(park, ride, park.vines)
-  var remarks = List<Text>()
+  var remarks = List<(Text, List<MemberId>)>()
   for concern in Concern.all {
     ids = outlooks.filter(member => member.concerns().has(concern)).map(member => member.id)
     if ids.is_empty() { continue }
-    remarks.push(
-      if concern == :not_inspected { concern.words } else { "{concern.words}: {labels(ids)}" }
-    )
+    remarks.push((concern.words, if concern == :not_inspected { [] } else { ids }))
   }
 
   if remarks.is_empty() {
-    return [if park.is_open(ride) { "open" } else { "ready to open" }]
+    return [(if park.is_open(ride) { "open" } else { "ready to open" }, [])]
   }
 
   remarks
@@ -45,33 +46,49 @@ fn remarks_on(park: Park, ride: Ride) -> List<Text> {
 // A drawing of one ride, and the figures for each of its members.
 pub fn look(park: Park, ride: Ride) -> List<Text> {
   members = outlook.of_ride(park, ride, park.vines)
-  heading: List<Text> = ["", "Vine grip", "Load now", "Load to open", "Strength"]
-  rows = [heading] + members.map(member => row(park, member))
-  table = unicode.format_table(rows, [:left, :right, :right, :right, :right])
   title: List<Text> = ["{ride.title.upper_ascii()}, for {ride.visitors} visitors a week", ""]
-  title + drawing.draw(ride, members) + ["  {drawing.key}", "", table.trim_end()]
+  title + drawing.draw(ride, members) + ["  {drawing.key}", "", member_table(park, members)]
 }
 
-fn row(park: Park, outlook: Outlook) -> List<Text> {
-  Outlook { id, member, grip, load_now, load_to_open } = outlook
-  name = "{id.label().pad_end(3)} {member.kind.name}"
-  if member.fell_in is some(collapse) {
-    culprit = MemberId { ride: id.ride, at: collapse.member }
-    cause = if culprit == id { "snapped" } else { "fell when {culprit.label()} snapped" }
-    figures = "load {collapse.load}, strength {collapse.strength}"
-    return [name, "", "", "{load_to_open}", "", "{cause} ({figures})"]
+fn member_table(park: Park, members: [Outlook]) -> Text {
+  heading: List<Text> = ["", "Vine grip", "Load now", "Load to open", "Strength"]
+  cells = [heading] + members.map(member => figures(member))
+  table = unicode.format_table(cells, [:left, :right, :right, :right, :right])
+  rows = table.lines()
+  notes_column = rows[0].size + 2
+
+  var lines: List<Text> = [rows[0]]
+  for at, member in members {
+    lines.append(layout.wrap(rows[at + 1].pad_end(notes_column), notes_on(park, member)))
   }
 
-  var notes =
-    outlook.concerns().filter(concern => concern != :not_inspected).map(concern => concern.words)
-  if park.sagged.has(id) { notes.push("sagged") }
-  if member.is_propped { notes.push("propped") }
+  lines.join("\n")
+}
+
+fn figures(outlook: Outlook) -> List<Text> {
+  Outlook { id, member, grip, load_now, load_to_open } = outlook
+  name = "{id.label().pad_end(3)} {member.kind.name}"
+  if not member.is_standing() { return [name, "", "", "{load_to_open}", ""] }
   [
     name,
     grip.map(strength => "{strength}") else "",
     "{load_now}",
     "{load_to_open}",
     outlook.known_strength(),
-    notes.join(", "),
   ]
+}
+
+fn notes_on(park: Park, outlook: Outlook) -> Text {
+  Outlook { id, member, .. } = outlook
+  if member.fell_in is some(collapse) {
+    culprit = MemberId { ride: id.ride, at: collapse.member }
+    cause = if culprit == id { "snapped" } else { "fell when {culprit.label()} snapped" }
+    return "{cause} (load {collapse.load}, strength {collapse.strength})"
+  }
+
+  var notes =
+    outlook.concerns().filter(concern => concern != :not_inspected).map(concern => concern.words)
+  if park.sagged.has(id) { notes.push("sagged") }
+  if member.is_propped { notes.push("propped") }
+  notes.join(", ")
 }

@@ -1,5 +1,6 @@
 import random
 import ./rules
+import ./wood { Wood }
 
 fn inspected_carousel() -> Park {
   var game = Park(random.new(3))
@@ -23,6 +24,18 @@ test "the board lists what's known to be wrong with each ride" {
     """
 }
 
+test "a long list on the board goes on indented" {
+  var game = Park(random.new(3))
+  for id in Ride.coaster.member_ids() {
+    park.swap_wood(edit game, id, Wood.weathered(0).inspected())
+  }
+
+  expect board(game).last_items(2) == [
+    "                     too weak to open: R1 R2 R3 R4 R5 R6 R7 R8 R9 R10 R11 R12",
+    "                                       R13 R14 R15 R16 R17",
+  ]
+}
+
 test "a ride is drawn with its props and its wreckage, and says why each part fell" {
   var game = inspected_carousel()
   for at in [4, 5] { _ = game.carry_out(:prop(MemberId { ride: :carousel, at })) }
@@ -39,12 +52,14 @@ test "a ride is drawn with its props and its wreckage, and says why each part fe
     `   C6          C7          C8`,
     `   /|\          |           |`,
   ]
-  expect lines[16].lines()[..6].join("\n") == """
+  expect lines[16].lines()[..8].join("\n") == """
               Vine grip  Load now  Load to open  Strength
     C1  beam                    6            10        10
-    C2  post                                  7            fell when C4 snapped (load 11, strength 8)
+    C2  post                                  7            fell when C4 snapped
+                                                           (load 11, strength 8)
     C3  post                    8             7         9  sagged
-    C4  beam                                 17            snapped (load 11, strength 8)
+    C4  beam                                 17            snapped (load 11,
+                                                           strength 8)
     C5  beam                    8            11        18  propped
     """
 }
@@ -56,10 +71,15 @@ test "vines are drawn, and wood that hasn't been inspected has no figure" {
     == "S1  beam          2         4            10         ?  blocked by vine"
 }
 
+// A ride's table, with each member's notes put back on one row.
+pub fn table_rows(screen: [Text]) -> List<Text> {
+  layout.unwrapped(screen.last() else panic("a look ends with a table"), 55)
+}
+
 fn marked_as_sagged(game: Park) -> List<MemberId> {
   Ride.all.flat_map(ride => {
-    table = look(game, ride).last() else panic("a look ends with a table")
-    ride.member_ids().filter(id => table.lines()[id.at + 1].contains("sagged"))
+    rows = table_rows(look(game, ride))
+    ride.member_ids().filter(id => rows[id.at + 1].contains("sagged"))
   })
 }
 
@@ -83,7 +103,7 @@ test "just the wood that sagged in the last report is marked, whatever the crew 
 }
 
 // What a member's row has under a heading. The figures are aligned with the heading's end.
-fn cell(table: [Str], id: MemberId, heading: Str) -> Text {
+fn cell(table: [Text], id: MemberId, heading: Str) -> Text {
   start = table[0].cut_text(heading).0.size
   table[id.at + 1][start..start + heading.size].trim()
 }
@@ -91,8 +111,7 @@ fn cell(table: [Str], id: MemberId, heading: Str) -> Text {
 fn check_loads(game: Park) {
   now = rules.loads_now(game)
   for ride in Ride.all {
-    table = look(game, ride).last() else panic("a look ends with a table")
-    rows = table.lines()
+    rows = table_rows(look(game, ride))
     to_open = rules.loads_once_rebuilt(game, ride)
     for id in ride.member_ids() {
       member = game.member(id)

@@ -2,6 +2,7 @@
 import ./commands { Command }
 import ./foreman
 import ./guide
+import ./layout
 import ./park { Order, Park }
 import ./reports
 import ./screens
@@ -21,7 +22,7 @@ pub fn Session.opening(self) -> List<Text> {
 }
 
 pub fn Session.respond(edit self, line: Str) -> List<Text> {
-  command = commands.parse(line) catch mistake { return [mistake.message] }
+  command = commands.parse(line) catch mistake { return layout.wrap("", mistake.message) }
   match command {
     :order(order) => @give(order)
     :board => screens.board(@park)

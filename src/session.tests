@@ -230,8 +230,7 @@ test "that wreckage has places where only the new timber is overloaded" {
 
 // The member's line in its ride's table.
 fn Session.row_of(edit self, id: MemberId) -> Text {
-  table = @respond("look {id.ride.letter}").last() else panic("a look ends with a table")
-  table.lines()[id.at + 1]
+  screens.table_rows(@respond("look {id.ride.letter}"))[id.at + 1]
 }
 
 test "the strength that's shown is exact after an inspection, and stays true" (seed: u32) {
@@ -239,8 +238,7 @@ test "the strength that's shown is exact after an inspection, and stays true" (s
   ride = Ride.all[seed % 5]
   _ = session.respond("inspect {ride.letter}")
   for week in 0..8 {
-    table = session.respond("look {ride.letter}").last() else panic("a look ends with a table")
-    lines = table.lines()
+    lines = screens.table_rows(session.respond("look {ride.letter}"))
     for id in ride.member_ids().filter(id => session.park.member(id).is_standing()) {
       // The figures are aligned with the end of the last heading.
       cell = lines[id.at + 1][..lines[0].trim_end().size].words().last() else panic("it has a name")

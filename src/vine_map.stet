@@ -1,4 +1,5 @@
 // Draws the vines as a family tree for each root.
+import ./layout
 import ./vines { Root, Site, Vines }
 
 // Hangs each stem from a neighbor that's on its shortest way to a root.
@@ -65,7 +66,7 @@ pub fn draw(network: Vines) -> List<Text> {
   grafts = network.joins.filter(((a, b)) => parent_of.get(a) != b and parent_of.get(b) != a)
   if not grafts.is_empty() {
     pairs = grafts.map(((a, b)) => "{a.label()}={b.label()}")
-    lines.push("  Grafts, which carry sap both ways: {pairs.join(" ")}")
+    lines.append(layout.wrap("  Grafts, which carry sap both ways: ", pairs.join(" ")))
   }
 
   lines
