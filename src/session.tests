@@ -276,3 +276,11 @@ test "nor does it hide that the wood below is too weak" {
   expect not session.park.member(MemberId { ride: :helter_skelter, at: 4 }).is_standing()
   expect session.row_of(MemberId { ride: :helter_skelter, at: 6 }).contains("too weak to open")
 }
+
+test "the Helter-skelter can be named without its hyphen" {
+  var spelled = Session(7), lettered = Session(7)
+  expect spelled.respond("look Helter Skelter") == lettered.respond("look H")
+  expect spelled.respond("inspect helter skelter") == lettered.respond("inspect H")
+  expect spelled.respond("look helter")
+    == ["Name one ride, by its name or its letter: S, C, H, W or R."]
+}
