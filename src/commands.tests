@@ -6,6 +6,24 @@ test "case and spacing don't matter" {
   expect parse(each("inspect w", "inspect wheel", "inspect Big  Wheel")) == :order(:inspect(:wheel))
 }
 
+test "wherever a ride is named, each of its names will do, in capitals or not" {
+  (ride, names) = each(
+    (Ride.swingboats, "S,Swingboats"),
+    (Ride.carousel, "C,Carousel"),
+    (Ride.helter_skelter, "H,Helter-skelter,Helter Skelter,Helter \t skelter,helter_skelter"),
+    (Ride.wheel, "W,Big Wheel,Wheel"),
+    (Ride.coaster, "R,Roller Coaster,Coaster"),
+  )
+  for name in names.split(',') {
+    for typed in ["{name}", name.lower_ascii(), name.upper_ascii()] {
+      expect parse("look {typed}") == :look(ride)
+      expect parse("inspect {typed}") == :order(:inspect(ride))
+    }
+  }
+}
+
+expect parse("look {each("helter", "skelter", "helter skelter h")}") fails :no_ride
+
 test "a member has to exist" {
   expect parse("prop c8") == :order(:prop(MemberId { ride: :carousel, at: 7 }))
   name = each("", "c", "c0", "c9", "c-1", "c4 c5", "x1", "well", "c99999999999999999999")
