@@ -62,4 +62,5 @@
 - No line is over 80 columns, except in the drawn vine trees. A longer one breaks between words, with
   nothing left out. A member's figures stay on its row, and its notes go on in the notes' column. Other
   lists go on under their first item.
+- Wherever a ride is named, `helter skelter` will do without its hyphen, in capitals or not.
 - The same seed and the same orders give the same game. Looking and asking for hints change nothing.

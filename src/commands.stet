@@ -61,7 +61,8 @@ fn alone(command: Command, target: Str) -> Command {
 
 fn parse_ride(name: Str) -> Ride {
   Ride.all.first_where(ride => {
-    [ride.letter, ride.title, ride.name].any(known => known.equals_no_case_ascii(name))
+    names: List<Text> = [ride.letter, ride.title, ride.title.replace("-", " "), ride.name]
+    names.any(known => known.equals_no_case_ascii(name))
   }) else fail Mistake.no_ride
 }
 
