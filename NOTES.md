@@ -1,16 +1,7 @@
 # Notes
 
 ## Open questions
-- Rule 5 is taken to cover the replies during a game. The par in the welcome comes from the foreman's
-  playing the real park through, so it does depend on hidden strengths, though it names no member.
-  With a sound Roller Coaster, the par of parks 0 to 9 would be 1 to 8 weeks lower. Should the rule
-  allow for that, or should the par be kept until the end?
-- The spec doesn't say what it takes for a vine to block a ride. Here only a vine on a beam does, so
-  a ride can open with vines on its posts, as long as it doesn't need them.
-- "Stands without help from vines" is taken to mean with its riders aboard, and props may help.
-- The spec gives no ending. Here the player wins by opening every ride in the same week, before the
-  season is over.
-- The spec doesn't ask for saved games, and there are none. A seed brings back the same park.
+None.
 
 ## Rules that must always hold
 1. A vine that's cut off from all its roots withers, and no other vine does.
@@ -19,7 +10,8 @@
 4. I pay the listed price for work that's done, nothing for an order that's refused, and never more
    money or days than I have.
 5. What an inspection tells me is true. Short of a sag, a snap or a ride's weekly verdict, nothing
-   else gives away the strength of old wood.
+   else gives away the strength of old wood. The par may depend on hidden strengths, since it names
+   no member.
 6. The park that I inherit is standing, and careful play can reopen it within the season.
 7. Wherever in a week I begin to type the foreman's hints, no member that's at risk when he says
    `next` carries more than it did when I began. A member is at risk when its load now is more than
@@ -29,6 +21,9 @@
    a load above the most that its strength could be. A load that it may or may not bear is Risky.
 
 ## Other rules
+- Only a vine on a beam blocks a ride. It can open with vines on its posts, as long as it doesn't need
+  them, and props may help it to stand.
+- The player wins by opening every ride in the same week, before the season is over.
 - A member's load is split evenly, rounding up, among its supports that still stand. With none left,
   it falls, even if it has a prop or a vine.
 - A prop is lost when its member falls. "Load to open" is what a member will carry once all that's

@@ -91,7 +91,7 @@ These hold for every park, and at every point of a season.
 - That no reply gives away a hidden strength. Random seasons type each order and each week's end into
   two parks that differ only in what you don't know, and compare the replies, the board and every
   ride's screen, and each week a hint and some traces. The two parks have the same snaps, sags and
-  openings. The foreman's par isn't compared (see NOTES.md).
+  openings. The foreman's par isn't compared, since it may depend on hidden strengths.
 - That the printed report gives each fall, opening and withered stem, and that the strengths and loads
   on screen are true. The rest of what's read and printed is tested by examples.
 - Which members sag, which job an order counts as, and how many visitors come. Random seasons compare
