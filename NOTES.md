@@ -19,6 +19,10 @@ None.
 8. Typing every hint from the start wins, in exactly the foreman's par.
 9. If a cut or new timber puts more on a member than I know it can bear, the reply says DANGER. That's
    a load above the most that its strength could be. A load that it may or may not bear is Risky.
+10. What a plan shows is what `go` does. No step is ever refused, and the result is that of typing its
+    orders one by one.
+11. Until `go`, planning costs nothing, and changes nothing in the park, now or in later weeks.
+12. A plan gives away no strength that I haven't learned.
 
 ## Other rules
 - Only a vine on a beam blocks a ride. It can open with vines on its posts, as long as it doesn't need
@@ -59,3 +63,15 @@ None.
   lists go on under their first item.
 - Wherever a ride is named, `helter skelter` will do without its hyphen, in capitals or not.
 - The same seed and the same orders give the same game. Looking and asking for hints change nothing.
+- Each step of a plan is judged and priced as if those before it were done, within this week's days and
+  money. A line adds all its steps or none. One that can't be read is refused for that, before any step
+  is judged. Otherwise the refusal names the first step that's an inspection or would be refused.
+- A plan shows its steps, the stems that would wither without being cut, the warnings and then the
+  board's rows for each ride that it touches, and the money and days left, all as at its end. It touches
+  a ride if a member gets a prop or timber, or loses its stem.
+- `plan look` needs a ride. It shows the strength of planned timber, which doesn't depend on old wood.
+- An order that's done takes the first step that matches it out of the plan. After any order that's
+  done, and after `plan drop`, the rest are judged again in order, and each that would be refused goes.
+  Each step that goes is named, in the plan's order, unless I dropped it by number.
+- A plan holds back no money or days. `park`, `look`, `vines`, `trace` and `hint` ignore it, so the
+  foreman may suggest `next` while a plan has it refused. `quit` always quits.
