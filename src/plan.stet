@@ -42,3 +42,32 @@ pub fn Plan.add(edit self, park: Park, steps: [Order]) {
 
   @steps.extend(steps)
 }
+
+// Removes the step at `index`, and returns the others that can't be done without it.
+pub fn Plan.drop(edit self, park: Park, index: Size) -> List<Order> {
+  require index < @steps.size
+
+  _ = @steps.remove(index)
+  @judge_again(park, done_at: none)
+}
+
+// Brings the plan up to date with a park where the order has just been done, and returns the steps
+// that go.
+pub fn Plan.catch_up(edit self, park: Park, done: Order) -> List<Order> {
+  @judge_again(park, done_at: @steps.find(done))
+}
+
+fn Plan.judge_again(edit self, park: Park, done_at: Size?) -> List<Order> {
+  var trial = copy park, kept = List<Order>(), dropped = List<Order>()
+  for at, step in @steps {
+    if at == done_at or trial.refusal(step) is not none {
+      dropped.push(step)
+    } else {
+      _ = trial.carry_out(step) catch _ { panic("it had no refusal") }
+      kept.push(step)
+    }
+  }
+
+  @steps = kept
+  dropped
+}
