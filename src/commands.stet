@@ -10,9 +10,12 @@ pub type Command =
   | vines
   | trace(Site)
   | hint
+  | plan(PlanCommand)
   | next
   | help
   | quit
+
+pub type PlanCommand = show | add(List<Order>)
 
 pub table Mistake | message: Str {
   unknown_command | "That's not a command. Type help to see them."
@@ -20,28 +23,51 @@ pub table Mistake | message: Str {
   no_ride         | "Name one ride, by its name or its letter: S, C, H, W or R."
   no_member       | "Name one post or beam of a ride, such as C4."
   no_site         | "Name one stem by the member it's on, such as C4, or a trunk: well, lake or railway."
+  no_step         | "Plan cuts, props or timber, with commas between, such as: plan prop S2, cut C6"
 }
 
 pub fn parse(line: Str) -> Command {
-  lower = line.lower_ascii()
-  words = lower.words().list()
-  [verb, ..] = words else fail Mistake.unknown_command
-  target = words[1..].join(" ")
+  (verb, target) = verb_and_target(line.lower_ascii())
   match verb {
-    "inspect" => :order(:inspect(parse_ride(target)))
-    "cut" => :order(:cut(parse_site(target)))
-    "prop" => :order(:prop(find_member(target) else fail Mistake.no_member))
-    "timber" => :order(:timber(find_member(target) else fail Mistake.no_member))
     "park" => alone(:board, target)
     "look" => if target.is_empty() { :board } else { :look(parse_ride(target)) }
     "vines" => alone(:vines, target)
     "trace" => :trace(parse_site(target))
     "hint" => alone(:hint, target)
+    "plan" => :plan(parse_plan(target))
     "next" => alone(:next, target)
     "help" | "?" => alone(:help, target)
     "quit" => alone(:quit, target)
-    else => fail Mistake.unknown_command
+    else => :order(parse_order(verb, target) else fail Mistake.unknown_command)
   }
+}
+
+// The first word, and the rest with one space between each.
+fn verb_and_target(text: Str) -> (Text, Text) {
+  words = text.words().list()
+  [verb, ..] = words else return ("", "")
+  (verb, words[1..].join(" "))
+}
+
+// Returns none if the verb isn't that of an order.
+fn parse_order(verb: Str, target: Str) -> Order? {
+  match verb {
+    "inspect" => :inspect(parse_ride(target))
+    "cut" => :cut(parse_site(target))
+    "prop" => :prop(find_member(target) else fail Mistake.no_member)
+    "timber" => :timber(find_member(target) else fail Mistake.no_member)
+    else => none
+  }
+}
+
+// Reads what follows the word "plan".
+fn parse_plan(text: Str) -> PlanCommand {
+  if text.is_empty() { :show } else { :add(text.split(',').map(step => parse_step(step))) }
+}
+
+fn parse_step(text: Str) -> Order {
+  (verb, target) = verb_and_target(text)
+  parse_order(verb, target) else fail Mistake.no_step
 }
 
 // The line that gives an order.

@@ -45,3 +45,13 @@ test "every order can be spelled so that it reads back" {
   for id in ride.member_ids() { orders.extend([:cut(:member(id)), :prop(id), :timber(id)]) }
   for order in orders { expect parse(spell(order)) == :order(order) }
 }
+
+test "a plan's steps have commas between them, with or without spaces" {
+  expect parse(
+    each("plan prop C4, cut lake", "PLAN\tprop c4,cut Lake", " plan prop c4 , cut lake ")
+  ) == :plan(:add([:prop(c4), :cut(:trunk(:lake))]))
+  expect parse(
+    "plan {each("next", "plan", ",", "prop S1,", ",prop S1", "prop S1,,prop S2")}"
+  ) fails :no_step
+  expect parse("plan prop S1 prop S2") fails :no_member
+}

@@ -15,7 +15,7 @@ pub fn welcome(seed: u64, par: Int) -> Text {
     """
 }
 
-fn price(job: Job) -> Text {
+pub fn price(job: Job) -> Text {
   days = job.days.with_noun("day", "days")
   if job.dollars == 0 { days } else { "{days}, ${job.dollars}" }
 }

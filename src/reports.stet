@@ -1,8 +1,12 @@
-// What the player is told after an order, at the end of a week, and at the end of the game.
+// What the player is told after an order, of a plan, at the end of a week, and at the end of the
+// game.
+import ./commands
 import ./frame { Collapse }
+import ./guide
 import ./layout
 import ./outlook { Outlook }
-import ./park { Ending, Park, Refusal, RideReport, WeekReport }
+import ./park { Ending, Order, Park, Refusal, RideReport, WeekReport }
+import ./plan { BadStep, Plan, Rehearsal }
 import ./rides { MemberId, Ride }
 import ./screens { labels }
 import ./vines { Site, Vines }
@@ -29,12 +33,17 @@ fn by_ride(sites: [Site]) -> List<Text> {
   })
 }
 
+fn withering(sites: [Site]) -> List<Text> {
+  if sites.is_empty() {
+    ["Nothing else withers."]
+  } else {
+    ["These stems wither:"] + by_ride(sites)
+  }
+}
+
 // What a cut withers, and what's known of the rides that lose its help. `left` is what survives.
 pub fn effects_of_cut(game: Park, cut: Site, withered: [Site], left: Vines) -> List<Text> {
-  var lines: List<Text> = [
-    if withered.is_empty() { "Nothing else withers." } else { "These stems wither:" },
-  ]
-  lines.append(by_ride(withered))
+  var lines = withering(withered)
   for ride in Ride.all {
     if ride.member_ids().any(id => cut == :member(id) or withered.has(:member(id))) {
       lines.append(strain(ride, outlook.of_ride(game, ride, left)))
@@ -77,6 +86,47 @@ fn strain(ride: Ride, outlooks: [Outlook]) -> List<Text> {
   if is_unknown { lines.push("Risky: nobody has inspected the {ride.title}.") }
   if lines.is_empty() { lines.push("The {ride.title} will hold.") }
   lines
+}
+
+pub const no_plan = "There's no plan."
+
+// The steps, and how things would stand after the last of them.
+pub fn preview_of_plan(game: Park, plan: Plan) -> List<Text> {
+  if plan.steps.is_empty() { return [no_plan] }
+
+  Rehearsal { park: after, jobs, withered } = plan.rehearse(game)
+  var lines: List<Text> = ["THE PLAN"]
+  for at, step in plan.steps {
+    lines.push("  {at + 1}. {commands.spell(step)} ({guide.price(jobs[at])})")
+  }
+
+  if not withered.is_empty() { lines.append(withering(withered)) }
+  touched =
+    Ride.all.filter(ride => ride.member_ids().any(id => is_touched(id, plan.steps, withered)))
+  for ride in touched {
+    lines.append(strain(ride, outlook.of_ride(after, ride, after.vines)))
+  }
+
+  for ride in touched { lines.append(screens.board_rows(after, ride)) }
+  lines + ["You would have {screens.purse(after)}."]
+}
+
+fn is_touched(id: MemberId, steps: [Order], withered: [Site]) -> Bool {
+  loses_stem = steps.has(:cut(:member(id))) or withered.has(:member(id))
+  loses_stem or steps.has(:prop(id)) or steps.has(:timber(id))
+}
+
+pub fn bad_step(bad: BadStep) -> List<Text> {
+  reason: Text = match bad.objection {
+    :is_inspection => "An inspection can't be planned. Order it yourself."
+    :refused(why) => refusal(why)
+  }
+
+  ["Can't plan {commands.spell(bad.step)}:", reason]
+}
+
+pub fn dropped_steps(steps: [Order]) -> List<Text> {
+  steps.map(step => "Dropped from the plan: {commands.spell(step)}")
 }
 
 pub fn week(before: Park, report: WeekReport) -> List<Text> {

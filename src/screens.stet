@@ -14,13 +14,16 @@ pub fn purse(park: Park) -> Text {
 
 // Every ride, and what's known to be in the way of opening it.
 pub fn board(game: Park) -> List<Text> {
-  var lines: List<Text> = ["WEEK {game.week} OF {park.season_weeks}: {purse(game)}"]
-  for ride in Ride.all {
-    for at, (remark, ids) in remarks_on(game, ride) {
-      name = if at == 0 { "{ride.letter}  {ride.title}" } else { "" }
-      colon = if ids.is_empty() { "" } else { ": " }
-      lines.append(layout.wrap("  {name.pad_end(19)}{remark}{colon}", labels(ids)))
-    }
+  heading: List<Text> = ["WEEK {game.week} OF {park.season_weeks}: {purse(game)}"]
+  heading + Ride.all.flat_map(ride => board_rows(game, ride))
+}
+
+pub fn board_rows(park: Park, ride: Ride) -> List<Text> {
+  var lines = List<Text>()
+  for at, (remark, ids) in remarks_on(park, ride) {
+    name = if at == 0 { "{ride.letter}  {ride.title}" } else { "" }
+    colon = if ids.is_empty() { "" } else { ": " }
+    lines.append(layout.wrap("  {name.pad_end(19)}{remark}{colon}", labels(ids)))
   }
 
   lines

@@ -1,14 +1,15 @@
 // One game, as a conversation: a line comes in, and some lines go out.
-import ./commands { Command }
+import ./commands { Command, PlanCommand }
 import ./foreman
 import ./guide
 import ./layout
 import ./park { Order, Park }
+import ./plan { Plan }
 import ./reports
 import ./screens
 import ./vine_map
 
-pub type Session { seed: u64, park: Park, par: Int, has_quit: Bool = false }
+pub type Session { seed: u64, park: Park, par: Int, plan: Plan = Plan(), has_quit: Bool = false }
 
 pub fn Session.new(seed: u64) -> Session {
   foreman.Inheritance { park, par } = foreman.inherit(seed)
@@ -30,6 +31,7 @@ pub fn Session.respond(edit self, line: Str) -> List<Text> {
     :vines => vine_map.draw(@park.vines)
     :trace(site) => reports.preview_of_cut(@park, site)
     :hint => [@hint()]
+    :plan(request) => @work_on_plan(request)
     :next => @end_week()
     :help => [guide.help()]
     :quit => {
@@ -63,7 +65,16 @@ fn Session.give(edit self, order: Order) -> List<Text> {
     ] + reports.effects_of_timber(before, @park, id)
   }
 
-  lines + ["You have {screens.purse(@park)}."]
+  lines + ["You have {screens.purse(@park)}."] + reports.dropped_steps(@plan.catch_up(@park, order))
+}
+
+fn Session.work_on_plan(edit self, request: PlanCommand) -> List<Text> {
+  match request {
+    :show => {}
+    :add(steps) => @plan.add(@park, steps) catch bad { return reports.bad_step(bad) }
+  }
+
+  reports.preview_of_plan(@park, @plan)
 }
 
 fn Session.end_week(edit self) -> List<Text> {

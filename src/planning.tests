@@ -1,0 +1,118 @@
+// Plans weeks as a player would, by typing lines and reading the replies.
+import ./session { Session }
+
+// Types the lines, which have semicolons between them, and returns the last reply.
+fn Session.say(edit self, lines: Str) -> Text {
+  var reply = List<Text>()
+  for line in lines.split(';') { reply = @respond(line) }
+  reply.join("\n")
+}
+
+fn after(seed: u64, lines: Str) -> Session {
+  var game = Session(seed)
+  _ = game.say(lines)
+  game
+}
+
+test "a plan shows where it ends, and not a danger that a later step mends" {
+  var game = after(7, "inspect S; inspect C")
+  board = game.say("park")
+  expect game.say("plan cut C6, prop S2") == """
+    THE PLAN
+      1. cut C6 (1 day)
+      2. prop S2 (1 day, $15)
+    These stems wither:
+      Swingboats: S2 S4 S5
+    The Swingboats will hold.
+    The Carousel will hold.
+      S  Swingboats      ready to open
+      C  Carousel        blocked by vine: C4 C5
+                         too weak to open: C3 C6 C7 C8
+    You would have $155 and 2 days of work left.
+    """
+  expect game.say("park") == board
+  expect board.contains("$170 and 4 days") and board.contains("blocked by vine: S2")
+}
+
+test "a line with a step that would be refused adds nothing" {
+  var game = after(7, "inspect S")
+  expect game.say("plan timber S2")
+    == "Can't plan timber S2:\nThere's a vine around S2. Cut that first."
+  expect game.say("plan cut S2, cut S4") == "Can't plan cut S4:\nThere's no living stem at S4."
+  expect game.say("plan") == "There's no plan."
+
+  shown = game.say("PLAN prop s5,cut s2 , timber s2")
+  expect shown == """
+    THE PLAN
+      1. prop S5 (1 day, $15)
+      2. cut S2 (1 day)
+      3. timber S2 (2 days, $50)
+    These stems wither:
+      Swingboats: S4
+    The Swingboats will hold.
+      S  Swingboats      ready to open
+    You would have $120 and 1 day of work left.
+    """
+  expect game.say("plan timber S1")
+    == "Can't plan timber S1:\nThat takes 2 days, and too little of the week is left."
+  expect game.say("plan") == shown
+}
+
+test "an order is done at once, and says which steps it takes out of the plan" {
+  var game = after(7, "inspect S; plan prop S5, cut S2, timber S2"), plain = after(7, "inspect S")
+  expect game.say("timber S2") == plain.say("timber S2")  // It's refused, so its step stays.
+  expect game.say("cut C6") == plain.say("cut C6") + "\nDropped from the plan: cut S2"
+  expect game.say("prop S5") == plain.say("prop S5") + "\nDropped from the plan: prop S5"
+  expect game.say("plan") == """
+    THE PLAN
+      1. timber S2 (2 days, $50)
+    The Swingboats will hold.
+      S  Swingboats      ready to open
+    You would have $120 and 1 day of work left.
+    """
+}
+
+test "a plan only knows what's been inspected, and can't inspect" {
+  var game = Session(7)
+  expect game.say("plan prop S2, cut C6").lines()[5..8] == [
+    "Risky: nobody has inspected the Swingboats.",
+    "Risky: nobody has inspected the Carousel.",
+    "  S  Swingboats      not inspected",
+  ]
+  expect game.say("plan inspect S")
+    == "Can't plan inspect S:\nAn inspection can't be planned. Order it yourself."
+
+  shown = game.say("inspect S; plan")
+  expect shown.starts_with("THE PLAN\n  1. prop S2 (1 day, $15)\n  2. cut C6 (1 day)\nThese")
+  expect shown.contains("The Swingboats will hold.")
+  expect shown.ends_with("You would have $170 and 3 days of work left.")
+}
+
+test "a line that can't be read is explained, and leaves the plan alone" {
+  var game = after(7, "plan prop S2, cut C6; inspect S")
+  shown = game.say("plan")
+  (line, advice) = each(
+    ("plan next", "Plan cuts, props or timber"),
+    ("plan prop S1,", "Plan cuts, props or timber"),
+    ("plan cut Z9", "Name one stem"),
+    ("plan prop S2, cut Z9", "Name one stem"),
+  )
+  expect game.say(line).starts_with(advice)
+  expect game.say("plan") == shown
+}
+
+test "a plan can rebuild from the ground up" {
+  var game = after(109, "prop H8; cut well; next; cut lake; next")
+  expect game.say("plan timber W9")
+    == "Can't plan timber W9:\nW9 has nothing to rest on. Rebuild from the ground up."
+
+  shown = game.say("plan timber W11, timber W9")
+  expect shown.lines()[1..3] == ["  1. timber W11 (3 days, $90)", "  2. timber W9 (3 days, $90)"]
+  expect shown.ends_with("You would have $45 and 0 days of work left.")
+}
+
+test "a plan can't cost more than there is" {
+  var game = after(7, "timber S1; timber S3; timber C1; next")
+  expect game.say("plan timber H1, timber W1")
+    == "Can't plan timber W1:\nThat costs $50, which is more than you have."
+}
