@@ -11,11 +11,12 @@ pub type Command =
   | trace(Site)
   | hint
   | plan(PlanCommand)
+  | go
   | next
   | help
   | quit
 
-pub type PlanCommand = show | add(List<Order>)
+pub type PlanCommand = show | add(List<Order>) | clear
 
 pub table Mistake | message: Str {
   unknown_command | "That's not a command. Type help to see them."
@@ -35,6 +36,7 @@ pub fn parse(line: Str) -> Command {
     "trace" => :trace(parse_site(target))
     "hint" => alone(:hint, target)
     "plan" => :plan(parse_plan(target))
+    "go" => alone(:go, target)
     "next" => alone(:next, target)
     "help" | "?" => alone(:help, target)
     "quit" => alone(:quit, target)
@@ -62,7 +64,12 @@ fn parse_order(verb: Str, target: Str) -> Order? {
 
 // Reads what follows the word "plan".
 fn parse_plan(text: Str) -> PlanCommand {
-  if text.is_empty() { :show } else { :add(text.split(',').map(step => parse_step(step))) }
+  (verb, target) = verb_and_target(text)
+  match verb {
+    "" => :show
+    "clear" if target.is_empty() => :clear
+    else => :add(text.split(',').map(step => parse_step(step)))
+  }
 }
 
 fn parse_step(text: Str) -> Order {

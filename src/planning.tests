@@ -94,6 +94,8 @@ test "a line that can't be read is explained, and leaves the plan alone" {
   (line, advice) = each(
     ("plan next", "Plan cuts, props or timber"),
     ("plan prop S1,", "Plan cuts, props or timber"),
+    ("plan clear 1", "Plan cuts, props or timber"),
+    ("go on", "That command is just the one word."),
     ("plan cut Z9", "Name one stem"),
     ("plan prop S2, cut Z9", "Name one stem"),
   )
@@ -115,4 +117,30 @@ test "a plan can't cost more than there is" {
   var game = after(7, "timber S1; timber S3; timber C1; next")
   expect game.say("plan timber H1, timber W1")
     == "Can't plan timber W1:\nThat costs $50, which is more than you have."
+  expect game.say("go") == "There's no plan."
+}
+
+test "the week waits for go, which gives each step's usual reply" {
+  var game = after(7, "inspect S; inspect C; plan cut C6, prop S2")
+  var plain = after(7, "inspect S; inspect C")
+  expect game.say("next") == "You have a plan. Type go to carry it out, or plan clear."
+
+  reply = game.say("go")
+  expect reply == plain.say("cut C6") + "\n\n" + plain.say("prop S2")
+  expect reply.contains("DANGER: S5")
+  expect game.say("plan") == "There's no plan."
+
+  report = game.say("next")
+  expect report.contains("Swingboats      OPENED, with 23 visitors")
+  expect report.contains("New shoots: C6 H3 W8\n")
+}
+
+test "a plan that's cleared leaves no trace" {
+  var game = after(7, "plan cut well, timber S1"), plain = Session(7)
+  expect game.say("Plan Clear") == "There's no plan."
+  expect game.say("next") == plain.say("next")
+}
+
+test "a plan doesn't stop the player from quitting" {
+  expect after(7, "plan prop S1; quit").is_over()
 }

@@ -32,6 +32,10 @@ pub fn Session.respond(edit self, line: Str) -> List<Text> {
     :trace(site) => reports.preview_of_cut(@park, site)
     :hint => [@hint()]
     :plan(request) => @work_on_plan(request)
+    :go => @go()
+    :next if not @plan.steps.is_empty() => [
+      "You have a plan. Type go to carry it out, or plan clear.",
+    ]
     :next => @end_week()
     :help => [guide.help()]
     :quit => {
@@ -72,9 +76,24 @@ fn Session.work_on_plan(edit self, request: PlanCommand) -> List<Text> {
   match request {
     :show => {}
     :add(steps) => @plan.add(@park, steps) catch bad { return reports.bad_step(bad) }
+    :clear => @plan = Plan()
   }
 
   reports.preview_of_plan(@park, @plan)
+}
+
+fn Session.go(edit self) -> List<Text> {
+  // The plan is emptied first, so that its steps aren't reported as dropped when they're done.
+  steps = replace(edit @plan, Plan()).steps
+  if steps.is_empty() { return [reports.no_plan] }
+
+  var lines = List<Text>()
+  for at, step in steps {
+    if at > 0 { lines.push("") }
+    lines.append(@give(step))
+  }
+
+  lines
 }
 
 fn Session.end_week(edit self) -> List<Text> {
