@@ -16,7 +16,7 @@ pub type Command =
   | help
   | quit
 
-pub type PlanCommand = show | add(List<Order>) | clear
+pub type PlanCommand = show | add(List<Order>) | look(Ride) | drop(number: Int) | clear
 
 pub table Mistake | message: Str {
   unknown_command | "That's not a command. Type help to see them."
@@ -25,6 +25,7 @@ pub table Mistake | message: Str {
   no_member       | "Name one post or beam of a ride, such as C4."
   no_site         | "Name one stem by the member it's on, such as C4, or a trunk: well, lake or railway."
   no_step         | "Plan cuts, props or timber, with commas between, such as: plan prop S2, cut C6"
+  no_number       | "Name one step by its number, such as: plan drop 2"
 }
 
 pub fn parse(line: Str) -> Command {
@@ -67,6 +68,8 @@ fn parse_plan(text: Str) -> PlanCommand {
   (verb, target) = verb_and_target(text)
   match verb {
     "" => :show
+    "look" => :look(parse_ride(target))
+    "drop" => :drop(target.to_int() else fail Mistake.no_number)
     "clear" if target.is_empty() => :clear
     else => :add(text.split(',').map(step => parse_step(step)))
   }

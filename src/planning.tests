@@ -96,6 +96,13 @@ test "a line that can't be read is explained, and leaves the plan alone" {
     ("plan prop S1,", "Plan cuts, props or timber"),
     ("plan clear 1", "Plan cuts, props or timber"),
     ("go on", "That command is just the one word."),
+    ("plan drop 0", "There's no step 0 to drop."),
+    ("plan drop 3", "There's no step 3 to drop."),
+    ("plan drop -9223372036854775808", "There's no step -9223372036854775808 to drop."),
+    ("plan drop 99999999999999999999", "Name one step"),
+    ("plan drop", "Name one step"),
+    ("plan drop 1, 2", "Name one step"),
+    ("plan look", "Name one ride"),
     ("plan cut Z9", "Name one stem"),
     ("plan prop S2, cut Z9", "Name one stem"),
   )
@@ -143,4 +150,49 @@ test "a plan that's cleared leaves no trace" {
 
 test "a plan doesn't stop the player from quitting" {
   expect after(7, "plan prop S1; quit").is_over()
+}
+
+// The figures in a member's row of its ride's screen: any grip, its two loads, and its strength.
+fn figures_of(screen: Str, label: Str) -> Text {
+  heading = screen.lines().first_where(line => line.ends_with("Strength")) else panic("no table")
+  row = screen.lines().first_where(line => line.starts_with("{label} ")) else panic("no {label}")
+  row[..heading.size].words().list()[2..].join(" ")
+}
+
+test "without the step that mended it, a danger shows" {
+  var game = after(7, "inspect S; inspect C; plan cut C6, prop S2")
+  shown = game.say("plan drop 2")
+  expect shown.contains("DANGER: S5 has to carry 5, and its strength is 4.")
+  expect shown.contains("OVERLOADED: S5\n") and shown.contains("too weak to open: S2 S5\n")
+  expect shown.ends_with("You would have $170 and 3 days of work left.")
+  expect figures_of(game.say("plan look S"), "S5") == "5 7 4"
+  expect figures_of(game.say("look S"), "S5") == "2 1 7 4"
+}
+
+test "a drop first names the other steps that go" {
+  var game = after(7, "inspect S; plan prop S5, cut S2, timber S2")
+  expect game.say("plan drop 2") == """
+    Dropped from the plan: timber S2
+    THE PLAN
+      1. prop S5 (1 day, $15)
+    The Swingboats will hold.
+      S  Swingboats      blocked by vine: S2
+                         too weak to open: S2
+    You would have $170 and 4 days of work left.
+    """
+  expect game.say("plan drop 1") == "There's no plan."
+  expect game.say("plan drop 1").starts_with("There's no step 1 to drop.")
+  expect game.say("plan cut S2, timber S2; plan drop 1")
+    == "Dropped from the plan: timber S2\nThere's no plan."
+}
+
+test "plan look shows no strength that isn't known" {
+  var game = after(7, "plan prop S2, cut C6")
+  screen = game.say("plan look S")
+  for number in 1..=5 { expect figures_of(screen, "S{number}").ends_with(" ?") }
+}
+
+test "with no plan, plan look shows a ride as it stands" {
+  var game = Session(7)
+  expect game.say("plan look Helter Skelter") == game.say("look H")
 }

@@ -76,6 +76,15 @@ fn Session.work_on_plan(edit self, request: PlanCommand) -> List<Text> {
   match request {
     :show => {}
     :add(steps) => @plan.add(@park, steps) catch bad { return reports.bad_step(bad) }
+    :look(ride) => return screens.look(@plan.rehearse(@park).park, ride)
+    :drop(number) => {
+      if not 1 <= number <= @plan.steps.size {
+        return ["There's no step {number} to drop. Type plan to see what's planned."]
+      }
+
+      dropped = @plan.drop(@park, number - 1)
+      return reports.dropped_steps(dropped) + reports.preview_of_plan(@park, @plan)
+    }
     :clear => @plan = Plan()
   }
 
