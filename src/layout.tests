@@ -53,7 +53,7 @@ test "a long sentence goes on at the next line" {
     == ["Name one stem by the member it's on, such as C4, or a trunk: well, lake or", "railway."]
 }
 
-fn too_wide(reply: [Text]) -> List<Text> {
+pub fn too_wide(reply: [Text]) -> List<Text> {
   reply.join("\n").lines().filter(line => line.size > 80).map(line => "{line}")
 }
 

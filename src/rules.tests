@@ -122,7 +122,7 @@ pub fn loads_once_rebuilt(game: Park, ride: Ride) -> List<Int> {
   plain_loads(frame.members, 10, _ => 0)
 }
 
-fn price(game: Park, order: Order) -> (Int, Int) {
+pub fn price(game: Park, order: Order) -> (Int, Int) {
   match order {
     :inspect(_) | :prop(_) => (15, 1)
     :cut(site) => (0, if game.vines.stems[site] >= 5 { 2 } else { 1 })

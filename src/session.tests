@@ -129,7 +129,7 @@ test "new timber only speaks of the ride if it raises a load, and only says what
 }
 
 // What can be said of a ride's loads from the surveys alone.
-fn plain_warnings(game: Park, ride: Ride, loads: Map<MemberId, Int>) -> List<Text> {
+pub fn plain_warnings(game: Park, ride: Ride, loads: Map<MemberId, Int>) -> List<Text> {
   loaded = ride.member_ids().filter(id => loads[id] > 0)
   var lines = List<Text>()
   for id in loaded {
