@@ -65,6 +65,13 @@ test "the welcome, the help and the reply to each mistake fit" {
   }
 }
 
+test "so do a plan that withers every vine, and the reply to each mistake in planning" {
+  var game = Session(u64(each(7, 153)))
+  for rest in ["cut well, cut lake, cut railway", "next", "cut", "drop", "drop {Int.min_value()}"] {
+    expect too_wide(game.respond("plan {rest}")) == []
+  }
+}
+
 test "every reply in a season fits, but for the drawn vine trees" (seed: u32, skill: u8) {
   set_time_limit(120s)
   var state = Park(random.new(seed)), game = session.playing(state), rng = random.new(seed)

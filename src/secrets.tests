@@ -57,6 +57,14 @@ fn check_order(game: Park, order: Order, edit rng: Rng) -> Text {
   expect_same_replies(game, twin, [commands.spell(order)] + looks())
 }
 
+// A plan reveals nothing at all, even when it's asked to inspect, or is carried out.
+fn check_plan(game: Park, edit rng: Rng) {
+  twin = twin_of(game, edit rng, (_, _) => true)
+  steps = List.filled_by(6, _ => "plan {commands.spell(rules.random_order(game, edit rng))}")
+  previews = Ride.all.map(ride => "plan look {ride.letter}")
+  _ = expect_same_replies(game, twin, steps + previews + ["plan drop 1", "go", "park"])
+}
+
 // The twin has the same snaps, sags and openings. The plain model judges that, since the game's own
 // report might say too much.
 fn check_week(game: Park, edit rng: Rng) -> Text {
@@ -115,4 +123,17 @@ test "those seasons reach each kind of reply that could give one away" {
     "THE SEASON IS OVER",
   ]
   expect phrases.filter(phrase => not transcript.contains(phrase)) == []
+}
+
+test "no reply about a plan depends on a hidden strength" (seed: u32) {
+  set_time_limit(120s)
+  var game = Park(random.new(seed)), rng = random.new(seed)
+  while game.ending() is none {
+    check_plan(game, edit rng)
+    for _ in 0..2 {
+      _ = game.carry_out(rules.random_order(game, edit rng)) catch _ { continue }
+    }
+
+    _ = game.end_week()
+  }
 }
