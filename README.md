@@ -44,6 +44,26 @@ snap without them. A prop under the beam above it takes enough weight off both.
 `hint` asks the foreman. He's careful but not clever, and can get stuck where you needn't. When he
 says that he's out of ideas, look for orders of your own before you end the week.
 
+### Planning
+Orders can't be taken back, so you can try a week's work out first. All of this is free but `go`.
+
+| Type | To |
+|-|-|
+| `plan prop S2, cut C6` | add cuts, props or timber to the end of your plan, and show it |
+| `plan` | show the steps, what would wither, how the rides would stand, and what you'd have left |
+| `plan look S` | see a ride as it would be after `go` |
+| `plan drop 2` | remove step 2, and any others that can't be done without it |
+| `plan clear` | empty the plan |
+| `go` | carry it out, just as if you'd typed its orders one by one |
+
+Each step is judged and priced as if those before it were done, within this week's days and money. If
+one would be refused, nothing on its line is added. The warnings are about the end of the plan, so a
+danger that a later step mends isn't shown. Inspections can't be planned.
+
+An order without `plan` is still done at once. The first step that matches it leaves the plan, as does
+any that can no longer be done, and the reply names them. `next` is refused while there's a plan.
+`park`, `look`, `vines`, `trace` and `hint` ignore it.
+
 ## What's proved
 These hold for every park, and at every point of a season.
 
@@ -92,6 +112,10 @@ These hold for every park, and at every point of a season.
   two parks that differ only in what you don't know, and compare the replies, the board and every
   ride's screen, and each week a hint and some traces. The two parks have the same snaps, sags and
   openings. The foreman's par isn't compared, since it may depend on hidden strengths.
+- That what a plan shows is what `go` does, and that planning changes nothing before then. Random
+  seasons of planning compare every reply with a plain model that gives orders one by one.
+- That a plan gives away no hidden strength, by typing random plans into two parks that differ only in
+  what you don't know.
 - That the printed report gives each fall, opening and withered stem, and that the strengths and loads
   on screen are true. The rest of what's read and printed is tested by examples.
 - Which members sag, which job an order counts as, and how many visitors come. Random seasons compare

@@ -40,6 +40,19 @@ pub fn help() -> Text {
       next        end the week
       quit        leave the game, which isn't saved
 
+    PLANNING IS FREE, UNTIL YOU SAY GO
+      plan prop S2, cut C6
+                  add cuts, props or timber to this week's plan, and show it
+      plan        show the steps, and how things would stand after the last
+      plan look S
+                  a ride as it would be after the plan
+      plan drop 2
+                  remove step 2, and any others that can't be done without it
+      plan clear  empty the plan
+      go          carry it out. The week can't end while there's a plan
+      An order without "plan" is still done at once. A step that matches it leaves
+      the plan, and so does any that can no longer be done.
+
     HOW THINGS STAND
       Weight, in hundredweight, flows down through beams and posts. A vine or a
       prop takes some off its member, and so off all that's below.

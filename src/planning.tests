@@ -196,3 +196,17 @@ test "with no plan, plan look shows a ride as it stands" {
   var game = Session(7)
   expect game.say("plan look Helter Skelter") == game.say("look H")
 }
+
+test "the help's examples of planning work" {
+  var game = Session(7)
+  help = game.say("help")
+  for (line, start) in [
+    ("plan prop S2, cut C6", "THE PLAN"),
+    ("plan look S", "SWINGBOATS"),
+    ("plan drop 2", "THE PLAN"),
+    ("go", "The crew"),
+    ("plan clear", "There's no plan."),
+  ] {
+    expect help.contains("\n  {line}") and game.say(line).starts_with(start)
+  }
+}
