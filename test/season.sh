@@ -29,3 +29,17 @@ grep -q '^THE FAIRGROUND IS OPEN!$' transcript
 [ "$(grep -c "^That's not a command" output)" = 1 ]
 [ "$(grep -c '^If the crew spends 2 days cutting lake:$' output)" = 5000 ]
 grep -q '^You lock the gates' output
+
+# A plan of two million steps on one line, and then a full week's plan shown again and again.
+{
+  printf 'plan '
+  yes 'prop R17,' | head -n 2000000 | tr '\n' ' '
+  echo 'prop S1'
+  echo 'plan cut well, cut lake, cut railway'
+  yes plan | head -n 5000
+  echo go
+} > input
+"$PROGRAM" --seed 7 < input > output
+[ "$(grep -c "^Can't plan prop R17:$" output)" = 1 ]
+[ "$(grep -c '^You would have \$200 and 0 days of work left.$' output)" = 5001 ]
+[ "$(grep -c '^The crew saws through' output)" = 3 ]
