@@ -97,9 +97,18 @@ These hold for every park, and at every point of a season.
   exact strengths of its ride, a prop goes in, or new timber stands with its strength known.
 - A member's true strength is always within the range that its last inspection now gives.
 
+**Plans**
+- Whatever you've typed, no step of your plan would be refused, and none is an inspection.
+- A line's steps are all added if none is an inspection, and they can all be done after the plan so far.
+  Otherwise none is.
+- The park that a plan's preview is drawn from, and the park after `go`, are both exactly the one that
+  giving its orders one by one would leave. `go` leaves no plan.
+- Adding to a plan, showing it, looking ahead, dropping a step and clearing it change nothing in the
+  park, not even the luck of later weeks.
+
 ### Where the proofs stop
-- They're about the park and the week's report as data. Reading a command and printing a reply are
-  only tested.
+- They're about the park, the plan and the week's report as data. Reading a command and printing a
+  reply are only tested.
 - They take the game's figures as given: the weights, what a prop takes, the prices, and each ride's
   shape.
 - They cover calls that return. That the game never crashes or hangs is only tested.
@@ -112,8 +121,9 @@ These hold for every park, and at every point of a season.
   two parks that differ only in what you don't know, and compare the replies, the board and every
   ride's screen, and each week a hint and some traces. The two parks have the same snaps, sags and
   openings. The foreman's par isn't compared, since it may depend on hidden strengths.
-- That what a plan shows is what `go` does, and that planning changes nothing before then. Random
-  seasons of planning compare every reply with a plain model that gives orders one by one.
+- What's printed of a plan, including its prices, withered stems and warnings, and which steps leave it
+  after an order or a drop. Random seasons of planning compare every reply with a plain model that
+  gives orders one by one.
 - That a plan gives away no hidden strength, by typing random plans into two parks that differ only in
   what you don't know.
 - That the printed report gives each fall, opening and withered stem, and that the strengths and loads

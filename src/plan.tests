@@ -55,7 +55,7 @@ test "dropping a step takes out those that needed it" {
 }
 
 // Plans some steps and then does one order. Returns the steps that go, and those that stay.
-fn after_order(planned: Str, done: Str) -> (List<Order>, List<Order>) {
+fn plan_and_order(planned: Str, done: Str) -> (List<Order>, List<Order>) {
   var game = park_7(), plan = plan_of(game, planned)
   _ = game.carry_out(order(done))
   dropped = plan.catch_up(game, order(done))
@@ -63,16 +63,16 @@ fn after_order(planned: Str, done: Str) -> (List<Order>, List<Order>) {
 }
 
 test "an order takes out only the first step that matches it" {
-  expect after_order("timber S1, prop S3, timber S1", "timber S1")
+  expect plan_and_order("timber S1, prop S3, timber S1", "timber S1")
     == (orders("timber S1"), orders("prop S3, timber S1"))
 }
 
 test "steps go in the plan's order, wherever the matching one is" {
-  expect after_order("cut S2, prop S1, cut C6", "cut C6")
+  expect plan_and_order("cut S2, prop S1, cut C6", "cut C6")
     == (orders("cut S2, cut C6"), orders("prop S1"))
 }
 
 test "a step that goes leaves its days to those after it" {
-  expect after_order("timber S1, prop S1, timber S3, prop S5", "timber C1")
+  expect plan_and_order("timber S1, prop S1, timber S3, prop S5", "timber C1")
     == (orders("timber S3"), orders("timber S1, prop S1, prop S5"))
 }

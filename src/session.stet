@@ -10,6 +10,8 @@ import ./screens
 import ./vine_map
 
 pub type Session { seed: u64, park: Park, par: Int, plan: Plan = Plan(), has_quit: Bool = false }
+  // Whatever has been typed, no step of the plan would be refused.
+  claim plan.can_be_done(@park, @plan.steps)
 
 pub fn Session.new(seed: u64) -> Session {
   foreman.Inheritance { park, par } = foreman.inherit(seed)
@@ -33,9 +35,6 @@ pub fn Session.respond(edit self, line: Str) -> List<Text> {
     :hint => [@hint()]
     :plan(request) => @work_on_plan(request)
     :go => @go()
-    :next if not @plan.steps.is_empty() => [
-      "You have a plan. Type go to carry it out, or plan clear.",
-    ]
     :next => @end_week()
     :help => [guide.help()]
     :quit => {
@@ -56,6 +55,9 @@ fn Session.hint(self) -> Text {
 }
 
 fn Session.give(edit self, order: Order) -> List<Text> {
+  claim identical(@park, plan.after_order(old @park, order) else old @park)
+  claim @plan.steps.size <= (old @plan.steps).size
+
   before = copy @park
   withered = @park.carry_out(order) catch reason { return [reports.refusal(reason)] }
   lines: List<Text> = match order {
@@ -73,6 +75,8 @@ fn Session.give(edit self, order: Order) -> List<Text> {
 }
 
 fn Session.work_on_plan(edit self, request: PlanCommand) -> List<Text> {
+  claim identical(@park, old @park)
+
   match request {
     :show => {}
     :add(steps) => @plan.add(@park, steps) catch bad { return reports.bad_step(bad) }
@@ -92,12 +96,18 @@ fn Session.work_on_plan(edit self, request: PlanCommand) -> List<Text> {
 }
 
 fn Session.go(edit self) -> List<Text> {
+  claim plan.after_orders(old @park, old @plan.steps) is some(after) and identical(@park, after)
+  claim @plan.steps.is_empty()
+
   // The plan is emptied first, so that its steps aren't reported as dropped when they're done.
   steps = replace(edit @plan, Plan()).steps
   if steps.is_empty() { return [reports.no_plan] }
 
   var lines = List<Text>()
   for at, step in steps {
+    invariant plan.after_orders(old @park, steps[..at]) is some(after) and identical(@park, after)
+
+    proof plan.start_can_be_done(old @park, steps, at + 1)
     if at > 0 { lines.push("") }
     lines.append(@give(step))
   }
@@ -106,6 +116,10 @@ fn Session.go(edit self) -> List<Text> {
 }
 
 fn Session.end_week(edit self) -> List<Text> {
+  if not @plan.steps.is_empty() {
+    return ["You have a plan. Type go to carry it out, or plan clear."]
+  }
+
   before = copy @park
   report = reports.week(before, @park.end_week())
   afterward = if @park.ending() is some(how) {
