@@ -105,6 +105,7 @@ fn Session.go(edit self) -> List<Text> {
 
   var lines = List<Text>()
   for at, step in steps {
+    // The park is as the steps so far would leave it, so the next one is never refused.
     invariant plan.after_orders(old @park, steps[..at]) is some(after) and identical(@park, after)
 
     proof plan.start_can_be_done(old @park, steps, at + 1)
