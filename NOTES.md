@@ -1,7 +1,10 @@
 # Notes
 
 ## Open questions
-None.
+- Should `takings` count a ride that will open, when I can't know that yet? The ticket asks for each
+  ride that's set to open, but that row would give away hidden strength for free, against rules 5 and
+  12. So it's left out, and `next` can pay more than the total. In park 7, `prop S2` and `cut C6` with no
+  inspection give a total of $20, and `next` pays $43.
 
 ## Rules that must always hold
 1. A vine that's cut off from all its roots withers, and no other vine does.
@@ -23,6 +26,9 @@ None.
     orders one by one.
 11. Until `go`, planning costs nothing, and changes nothing in the park, now or in later weeks.
 12. A plan gives away no strength that I haven't learned.
+13. `takings` never promises money that doesn't come. If I end the week straight away, I get all of its
+    total.
+14. Asking for the takings costs nothing, and changes nothing, now or in later weeks.
 
 ## Other rules
 - Only a vine on a beam blocks a ride. It can open with vines on its posts, as long as it doesn't need
@@ -73,5 +79,10 @@ None.
 - An order that's done takes the first step that matches it out of the plan. After any order that's
   done, and after `plan drop`, the rest are judged again in order, and each that would be refused goes.
   Each step that goes is named, in the plan's order, unless I dropped it by number.
-- A plan holds back no money or days. `park`, `look`, `vines`, `trace` and `hint` ignore it, so the
-  foreman may suggest `next` while a plan has it refused. `quit` always quits.
+- A plan holds back no money or days. `park`, `look`, `vines`, `trace`, `takings` and `hint` ignore it,
+  so the foreman may suggest `next` while a plan has it refused. `quit` always quits.
+- For `takings`, a ride is set to open if it's whole, has no vine on a beam, and each member is known to
+  bear its load to open. That's known from the low end of the strength on screen, or from a load that the
+  same wood bore when its ride opened, less 1 for each week's end under a vine since, including that
+  one. Nothing is inferred from a shut ride's standing or sagging. Only `takings` learns from openings.
+- `plan takings` is what `takings` would print after `go`, or now if there's no plan.
