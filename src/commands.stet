@@ -9,6 +9,7 @@ pub type Command =
   | look(Ride)
   | vines
   | trace(Site)
+  | takings
   | hint
   | plan(PlanCommand)
   | go
@@ -35,6 +36,7 @@ pub fn parse(line: Str) -> Command {
     "look" => if target.is_empty() { :board } else { :look(parse_ride(target)) }
     "vines" => alone(:vines, target)
     "trace" => :trace(parse_site(target))
+    "takings" => alone(:takings, target)
     "hint" => alone(:hint, target)
     "plan" => :plan(parse_plan(target))
     "go" => alone(:go, target)

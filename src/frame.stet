@@ -157,6 +157,12 @@ pub fn Frame.stands_unaided(self) -> Bool {
   }
 }
 
+// Whether the player can tell that no member is too weak for the ride to open.
+pub fn Frame.is_known_to_bear_riders(self) -> Bool {
+  loads = @loads_to_open()
+  every at in 0..@members.size { @members[at].wood.is_known_to_bear(loads[at]) }
+}
+
 // What each member carries while the ride is empty, and vines help.
 pub fn Frame.loads_at_rest(self, grips: Grips) -> List<Size> { @loads(grips, has_riders: false) }
 

@@ -8,7 +8,7 @@ fn Session.say(edit self, lines: Str) -> Text {
   reply.join("\n")
 }
 
-fn after(seed: u64, lines: Str) -> Session {
+pub fn after(seed: u64, lines: Str) -> Session {
   var game = Session(seed)
   _ = game.say(lines)
   game

@@ -1,5 +1,5 @@
-// What the player is told after an order, of a plan, at the end of a week, and at the end of the
-// game.
+// What the player is told after an order, of a plan, of the takings to come, at the end of a week,
+// and at the end of the game.
 import ./commands
 import ./frame { Collapse }
 import ./guide
@@ -128,6 +128,19 @@ pub fn bad_step(bad: BadStep) -> List<Text> {
 pub fn dropped_steps(steps: [Order]) -> List<Text> {
   steps.map(step => "Dropped from the plan: {commands.spell(step)}")
 }
+
+pub fn takings(game: Park) -> List<Text> {
+  var lines: List<Text> = ["TAKINGS FOR WEEK {game.week}"]
+  for ride in Ride.all {
+    if game.sure_visitors(ride) is some(visitors) { lines.push(takings_row(ride.title, visitors)) }
+  }
+
+  lines.push(takings_row("Sightseers", park.gate_money))
+  total = game.sure_takings()
+  lines + ["That's ${total}, which brings you to ${game.cash + total}."]
+}
+
+fn takings_row(source: Str, dollars: Size) -> Text { "  {source.pad_end(16)}${dollars}" }
 
 pub fn week(before: Park, report: WeekReport) -> List<Text> {
   var lines: List<Text> = ["REPORT FOR WEEK {report.week}"]

@@ -32,6 +32,7 @@ pub fn Session.respond(edit self, line: Str) -> List<Text> {
     :look(ride) => screens.look(@park, ride)
     :vines => vine_map.draw(@park.vines)
     :trace(site) => reports.preview_of_cut(@park, site)
+    :takings => reports.takings(@park)
     :hint => [@hint()]
     :plan(request) => @work_on_plan(request)
     :go => @go()

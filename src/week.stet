@@ -60,6 +60,18 @@ fn verdict_on(ride: Ride, frame: Frame, network: Vines) -> Verdict {
   :open(ride.visitors - visitors_lost_per_prop * frame.members.count(member => member.is_propped))
 }
 
+// A ride's visitors if the week ends now, or none unless the player can be sure that it will open.
+// The verdict alone would give away hidden strengths.
+pub fn Park.sure_visitors(self, ride: Ride) -> Size? {
+  if not @frames[ride].is_known_to_bear_riders() { return none }
+  if verdict_on(ride, @frames[ride], @vines) is :open(visitors) { visitors } else { none }
+}
+
+// The least that comes in if the week ends now.
+pub fn Park.sure_takings(self) -> Size {
+  gate_money + Ride.all.sum(ride => @sure_visitors(ride) else 0)
+}
+
 fn run_ride(ride: Ride, edit frame: Frame, network: Vines) -> RideReport {
   claim result.ride == ride
   claim is_true_account(old frame.members, growth.grips_on(network, ride), result.falls)

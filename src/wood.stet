@@ -25,6 +25,8 @@ pub fn Wood.forecast(self, load: Size) -> Forecast {
   if load <= survey.at_least { :holds } else if load <= survey.at_most { :may_snap } else { :snaps }
 }
 
+pub fn Wood.is_known_to_bear(self, load: Size) -> Bool { @forecast(load) == :holds }
+
 // The wood after a week under a vine. The player can't see whether it weakened, so the survey
 // allows for that either way.
 pub fn Wood.after_week_of_rot(self, weakens: Bool) -> Wood {

@@ -1,0 +1,82 @@
+// Asks for the week's takings as a player would, by typing lines and reading the replies.
+import ./planning { after }
+import ./session { Session }
+
+fn Session.say(edit self, line: Str) -> Text { @respond(line).join("\n") }
+
+fn only_sightseers(week: Int, cash: Int) -> Text {
+  """
+    TAKINGS FOR WEEK {week}
+      Sightseers      $20
+    That's $20, which brings you to ${cash}.
+    """
+}
+
+test "with every ride shut, only the sightseers pay, and asking is free" {
+  var game = Session(7)
+  expect game.say(each("takings", "TAKINGS")) == only_sightseers(week: 1, cash: 220)
+  expect game.say("takings S") == "That command is just the one word."
+  expect game.say("park").contains("$200 and 6 days")
+}
+
+test "a ride that's set to open has a row, and the week then pays the total" {
+  var game = after(7, "inspect S; prop S2; cut C6")
+  expect game.say("takings") == """
+    TAKINGS FOR WEEK 1
+      Swingboats      $23
+      Sightseers      $20
+    That's $43, which brings you to $213.
+    """
+
+  report = game.say("next")
+  expect report.contains("Swingboats      OPENED, with 23 visitors")
+  expect report.contains("New shoots: C6 H3 W8\n") and report.contains("$213 and 6 days")
+}
+
+test "a ride that's too weak has no row" {
+  var game = after(7, "inspect S; prop S5; cut C6")
+  expect game.say("takings") == only_sightseers(week: 1, cash: 190)
+}
+
+test "nor has one that opened last week, but has a new shoot on a beam" {
+  var game = after(109, "inspect S; prop S5; cut S2; inspect C; prop C1")
+  expect game.say("next").contains("Swingboats      OPENED")
+  expect game.say("takings") == only_sightseers(week: 2, cash: 203)
+}
+
+test "nor has one whose wood is unknown, whether or not it will open" {
+  (prop, verdict) = each(("S2", "OPENED"), ("S5", "shut"))
+  var game = after(7, "prop {prop}; cut C6")
+  expect game.say("takings") == only_sightseers(week: 1, cash: 205)
+  expect game.say("next").contains("Swingboats      {verdict}")
+}
+
+test "the takings of a winning week list every ride, and don't end the game" {
+  var game = Session(7)
+  loop {
+    hint = game.say("hint")
+    line = hint.cut_text(": ").1 else panic("a hint ends with a command")
+    if line == "next" and game.say("park").starts_with("WEEK 10 ") { break }
+    _ = game.say(line)
+  }
+
+  expect game.say("takings") == """
+    TAKINGS FOR WEEK 10
+      Swingboats      $23
+      Carousel        $24
+      Helter-skelter  $29
+      Big Wheel       $37
+      Roller Coaster  $52
+      Sightseers      $20
+    That's $185, which brings you to $404.
+    """
+  expect not game.is_over()
+  expect game.say("next").contains("It took you 10 weeks, and you have $404 in the tin.")
+}
+
+test "the last week has its takings too" {
+  var game = Session(7)
+  for _ in 0..19 { _ = game.say("next") }
+  expect game.say("takings") == only_sightseers(week: 20, cash: 600)
+  expect not game.is_over()
+}
