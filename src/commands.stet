@@ -17,7 +17,7 @@ pub type Command =
   | help
   | quit
 
-pub type PlanCommand = show | add(List<Order>) | look(Ride) | drop(number: Int) | clear
+pub type PlanCommand = show | add(List<Order>) | look(Ride) | takings | drop(number: Int) | clear
 
 pub table Mistake | message: Str {
   unknown_command | "That's not a command. Type help to see them."
@@ -27,6 +27,7 @@ pub table Mistake | message: Str {
   no_site         | "Name one stem by the member it's on, such as C4, or a trunk: well, lake or railway."
   no_step         | "Plan cuts, props or timber, with commas between, such as: plan prop S2, cut C6"
   no_number       | "Name one step by its number, such as: plan drop 2"
+  after_takings   | "That command is just the two words: plan takings"
 }
 
 pub fn parse(line: Str) -> Command {
@@ -71,6 +72,7 @@ fn parse_plan(text: Str) -> PlanCommand {
   match verb {
     "" => :show
     "look" => :look(parse_ride(target))
+    "takings" => if target.is_empty() { :takings } else { fail Mistake.after_takings }
     "drop" => :drop(target.to_int() else fail Mistake.no_number)
     "clear" if target.is_empty() => :clear
     else => :add(text.split(',').map(step => parse_step(step)))

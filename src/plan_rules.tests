@@ -190,6 +190,8 @@ fn check_season(seed: u32) -> Text {
     (line, expected) = model.random_turn(edit rng)
     reply = game.respond(line).join("\n")
     expect (line, reply) == (line, expected.join("\n"))
+    expect game.respond("takings") == usual_reply(model.game, "takings")
+    expect game.respond("plan takings") == usual_reply(model.end(), "takings")
     expect game.respond("plan") == model.show()
     if line != "vines" { expect layout.too_wide([reply]) == [] }
     transcript.add("> {line}\n{reply}\n")

@@ -82,6 +82,7 @@ fn Session.work_on_plan(edit self, request: PlanCommand) -> List<Text> {
     :show => {}
     :add(steps) => @plan.add(@park, steps) catch bad { return reports.bad_step(bad) }
     :look(ride) => return screens.look(@plan.rehearse(@park).park, ride)
+    :takings => return reports.takings(@plan.rehearse(@park).park)
     :drop(number) => {
       if not 1 <= number <= @plan.steps.size {
         return ["There's no step {number} to drop. Type plan to see what's planned."]

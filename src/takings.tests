@@ -80,3 +80,34 @@ test "the last week has its takings too" {
   expect game.say("takings") == only_sightseers(week: 20, cash: 600)
   expect not game.is_over()
 }
+
+test "with no plan, plan takings is for things as they stand" {
+  var game = Session(7)
+  expect game.say(each("plan takings", "Plan  TAKINGS")) == only_sightseers(week: 1, cash: 220)
+  expect game.say("plan takings S") == "That command is just the two words: plan takings"
+  expect game.say("park").contains("$200 and 6 days")
+}
+
+test "takings ignores the plan, and plan takings looks past it and leaves it alone" {
+  var game = after(7, "inspect S; prop S2; cut C6; next")
+  shown = game.say("plan prop S1")
+  expect game.say("takings") == """
+    TAKINGS FOR WEEK 2
+      Swingboats      $23
+      Sightseers      $20
+    That's $43, which brings you to $256.
+    """
+
+  planned = game.say("plan takings")
+  expect planned == """
+    TAKINGS FOR WEEK 2
+      Swingboats      $21
+      Sightseers      $20
+    That's $41, which brings you to $239.
+    """
+  expect game.say("plan") == shown
+
+  _ = game.say("go")
+  expect game.say("takings") == planned
+  expect game.say("next").contains("$239 and 6 days")
+}
