@@ -371,6 +371,11 @@ pub fn Frame.inspect(edit self) {
   for at in 0..@members.size { @members[at].wood = @members[at].wood.inspected() }
 }
 
+// Records what an opening shows: that each member can bear its load to open.
+pub fn Frame.note_opening(edit self) {
+  for at, load in @loads_to_open() { @members[at].wood = @members[at].wood.after_bearing(load) }
+}
+
 pub fn Frame.rot(edit self, at: Size, weakens: Bool) {
   @members[at].wood = @members[at].wood.after_week_of_rot(weakens)
 }

@@ -118,6 +118,12 @@ fn stems_on_wreckage(frames: Frames, network: Vines) -> List<Site> {
     .filter(site => site is :member(id) and not frames[id.ride].members[id.at].is_standing())
 }
 
+fn note_openings(edit frames: Frames, reports: [RideReport]) {
+  for report in reports {
+    if report.verdict is :open(_) { frames[report.ride].note_opening() }
+  }
+}
+
 fn rot_wood(edit frames: Frames, network: Vines, edit rng: Rng) {
   claim frames.keys() == (old frames).keys()
   claim every ride, frame in frames { has_same_wreckage(frame.members, (old frames)[ride].members) }
@@ -212,6 +218,7 @@ pub fn Park.end_week(edit self) -> WeekReport {
   }
 
   withered = @vines.sever(torn)
+  note_openings(edit @frames, reports)
   rot_wood(edit @frames, @vines, edit @rng)
   proof found_stems_are_torn(old @vines, old @frames, settled, @frames, torn)
   prove every site, _ in @vines.stems { not is_on_wreckage(@frames, site) }

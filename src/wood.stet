@@ -2,7 +2,13 @@
 
 pub data Survey { at_least: Size, at_most: Size }
 
-pub type Wood { pub readonly strength: Size, pub readonly survey: Survey? }
+pub type Wood {
+  pub readonly strength: Size,
+  pub readonly survey: Survey?,
+  // The least strength that its ride's openings have shown it to have, allowing for rot since.
+  proven_strength: Size = 0,
+}
+  claim @proven_strength <= @strength
   // A survey is never wrong, however old it is.
   claim if @survey is some(survey) { survey.at_least <= @strength <= survey.at_most }
 
@@ -10,7 +16,14 @@ pub type Wood { pub readonly strength: Size, pub readonly survey: Survey? }
 pub fn Wood.weathered(strength: Size) -> Wood { Wood { strength, survey: none } }
 
 pub fn Wood.inspected(self) -> Wood {
-  Wood { strength: @strength, survey: Survey { at_least: @strength, at_most: @strength } }
+  Wood { ..self, survey: Survey { at_least: @strength, at_most: @strength } }
+}
+
+// The wood once the player has seen it bear a load, because its ride opened.
+pub fn Wood.after_bearing(self, load: Size) -> Wood {
+  require load <= @strength
+
+  Wood { ..self, proven_strength: max(@proven_strength, load) }
 }
 
 pub type Forecast = holds | may_snap | snaps | unknown
@@ -25,14 +38,17 @@ pub fn Wood.forecast(self, load: Size) -> Forecast {
   if load <= survey.at_least { :holds } else if load <= survey.at_most { :may_snap } else { :snaps }
 }
 
-pub fn Wood.is_known_to_bear(self, load: Size) -> Bool { @forecast(load) == :holds }
+pub fn Wood.is_known_to_bear(self, load: Size) -> Bool {
+  @forecast(load) == :holds or load <= @proven_strength
+}
 
-// The wood after a week under a vine. The player can't see whether it weakened, so the survey
+// The wood after a week under a vine. The player can't see whether it weakened, so what's known
 // allows for that either way.
 pub fn Wood.after_week_of_rot(self, weakens: Bool) -> Wood {
   Wood {
     strength: if weakens { one_less(@strength) } else { @strength },
     survey: @survey.map(survey => Survey { ..survey, at_least: one_less(survey.at_least) }),
+    proven_strength: one_less(@proven_strength),
   }
 }
 
@@ -52,4 +68,10 @@ test "a forecast is only sure outside the survey's range" {
   wood = Wood.weathered(9).inspected().after_week_of_rot(true)
   expect [8, 9, 10].map(load => wood.forecast(Size(load))) == [:holds, :may_snap, :snaps]
   expect Wood.weathered(9).forecast(1) == :unknown
+}
+
+test "wood is known to bear the most that it has borne, less one for each week under a vine" {
+  wood = Wood.weathered(9).after_bearing(7).after_bearing(3).after_week_of_rot(each(true, false))
+  expect wood.is_known_to_bear(6) and not wood.is_known_to_bear(7)
+  expect wood.forecast(6) == :unknown
 }
