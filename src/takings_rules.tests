@@ -1,0 +1,147 @@
+// Asks for the takings all through random seasons. Each reply is checked against a plain model,
+// against what the week would really pay, and against parks that the player couldn't tell apart.
+import random { Rng }
+import ./commands
+import ./foreman
+import ./layout
+import ./park { Order, Park }
+import ./rides { MemberId, Ride }
+import ./rules
+import ./session { Session }
+import ./wood { Wood }
+
+// `borne` is the strength that openings have shown, as a player might keep it on paper.
+type Model { game: Park, borne: Map<MemberId, Int> = Map() }
+
+fn all_members() -> List<MemberId> { Ride.all.flat_map(ride => ride.member_ids()) }
+
+fn Model.is_set_to_open(self, ride: Ride) -> Bool {
+  loads = rules.loads_once_rebuilt(@game, ride)
+  rules.plain_week(@game, ride).opens and ride.member_ids().all(id => {
+    loads[id.at] <= max(@game.member(id).wood.survey?.at_least else 0, @borne.get(id) else 0)
+  })
+}
+
+fn Model.takings(self) -> List<Text> {
+  var lines: List<Text> = ["TAKINGS FOR WEEK {@game.week}"], total = 20
+  for ride in Ride.all.filter(ride => @is_set_to_open(ride)) {
+    dollars = ride.visitors - 2 * ride.member_ids().count(id => @game.member(id).is_propped)
+    lines.push("  {ride.title.pad_end(16)}${dollars}")
+    total += dollars
+  }
+
+  lines + ["  Sightseers      $20", "That's ${total}, which brings you to ${@game.cash + total}."]
+}
+
+fn Model.end_week(edit self) {
+  for ride in Ride.all.filter(ride => rules.plain_week(@game, ride).opens) {
+    loads = rules.loads_once_rebuilt(@game, ride)
+    for id in ride.member_ids() { @borne[id] = max(@borne.get(id) else 0, loads[id.at]) }
+  }
+
+  sprouted = @game.end_week().sprouted
+  for id, edit strength in @borne {
+    if @game.vines.has(:member(id)) and not sprouted.has(:member(id)) { strength -= 1 }
+  }
+}
+
+// What the foreman would do if he could see into the wood, which opens rides with no inspection.
+fn lucky_order(game: Park) -> Order? {
+  var known = copy game
+  for id in all_members() {
+    park.swap_wood(edit known, id, game.member(id).wood.inspected())
+  }
+
+  foreman.next_order(known)
+}
+
+// Gives an order or ends the week, and returns the line that does the same.
+fn Model.random_turn(edit self, edit rng: Rng) -> Text {
+  choice = if rng.chance(0.85) { lucky_order(@game) } else { rules.random_order(@game, edit rng) }
+  order = choice else {
+    @end_week()
+    return "next"
+  }
+
+  line = commands.spell(order)
+  _ = @game.carry_out(order) catch _ { return line }
+  if order is :timber(id) { @borne[id] = 0 }
+  line
+}
+
+// The money that a reply says the player would have.
+fn promised_cash(reply: [Text]) -> Int {
+  reply.join("\n").cut_last('$').1?.trim_suffix(".").to_int() else panic("it ends with a sum")
+}
+
+// How often a ride had a row thanks to an opening, and how often one that would open had none.
+type Tally { learned: Int = 0, withheld: Int = 0 }
+
+fn check_season(seed: u32) -> Tally {
+  var model = Model { game: Park(random.new(seed)) }, rng = random.new(seed), tally = Tally {}
+  var game = session.playing(model.game), never_asks = session.playing(model.game)
+  while not game.is_over() {
+    reply = game.respond("takings")
+    expect reply == model.takings()
+    expect layout.too_wide(reply) == []
+
+    var ended = copy model.game
+    _ = ended.end_week()
+    expect ended.cash >= promised_cash(reply)
+    if ended.cash > promised_cash(reply) { tally.withheld += 1 }
+    if reply != (Model { game: model.game }).takings() { tally.learned += 1 }
+
+    line = model.random_turn(edit rng)
+    expect game.respond(line) == never_asks.respond(line)
+  }
+
+  tally
+}
+
+test "takings lists what's known to open, is always paid, and changes nothing" (seed: u32) {
+  set_time_limit(120s)
+  _ = check_season(seed)
+}
+
+test "those seasons have rides that are known from openings, and rides that open unforeseen" {
+  set_time_limit(120s)
+  tallies = List.filled_by(4, seed => check_season(u32(seed)))
+  expect tallies.sum(tally => tally.learned) >= 20 and tallies.sum(tally => tally.withheld) >= 20
+}
+
+fn with_weaker_member(game: Park, id: MemberId) -> Session {
+  var twin = copy game
+  park.swap_wood(edit twin, id, Wood.weathered(game.member(id).wood.strength - 1))
+  session.playing(twin)
+}
+
+// Plays the same season in parks that each began with one weaker member, for as long as their
+// other replies are the same. Returns how many were first told apart by a ride that stayed shut.
+fn check_twins(seed: u32) -> Int {
+  var model = Model { game: Park(random.new(seed)) }, rng = random.new(seed), close_calls = 0
+  var game = session.playing(model.game)
+  var twins = rng.sample(all_members(), 20).map(id => with_weaker_member(model.game, id))
+  while not game.is_over() {
+    takings = game.respond("takings")
+    line = model.random_turn(edit rng)
+    reply = game.respond(line).join("\n")
+    for at in reverse 0..twins.size {
+      expect twins[at].respond("takings") == takings
+      other = twins[at].respond(line).join("\n")
+      if other.count(" visitors") != reply.count(" visitors") { close_calls += 1 }
+      if other != reply { _ = twins.remove(at) }
+    }
+  }
+
+  close_calls
+}
+
+test "takings is never the first reply to tell two parks apart" (seed: u32) {
+  set_time_limit(120s)
+  _ = check_twins(seed)
+}
+
+test "some of those parks differ in just whether a ride will open" {
+  set_time_limit(120s)
+  expect List.filled_by(8, seed => check_twins(u32(seed))).sum() >= 5
+}
