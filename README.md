@@ -26,8 +26,8 @@ feeding the vine that carries another.
     tmp/main --seed 7   # the same park every time
 
 Type one command on each line. `help` lists them all, with their prices and the rules. `park`, `look`,
-`vines`, `trace` and `hint` are free. `inspect`, `cut`, `prop` and `timber` use the crew's six days and
-your ticket money, and `next` ends the week. Games aren't saved.
+`vines`, `trace`, `takings` and `hint` are free. `inspect`, `cut`, `prop` and `timber` use the crew's six
+days and your ticket money, and `next` ends the week. Games aren't saved.
 
 In park 7, this opens the Swingboats in the first week:
 
@@ -44,6 +44,19 @@ snap without them. A prop under the beam above it takes enough weight off both.
 `hint` asks the foreman. He's careful but not clever, and can get stuck where you needn't. When he
 says that he's out of ideas, look for orders of your own before you end the week.
 
+### Takings
+`takings` says what comes in if you end the week now. Just before the `next` above, it gives:
+
+    TAKINGS FOR WEEK 1
+      Swingboats      $23
+      Sightseers      $20
+    That's $43, which brings you to $198.
+
+It only counts a ride that's sure to open: one that's whole, has no vine on a beam, and whose wood is
+known to be strong enough. That's known from an inspection, from new timber, or because the wood bore
+as much when its ride opened before, allowing for any rot since. A ride that's in doubt has no row,
+since that would give away its strength. If it opens anyway, you get more than the total.
+
 ### Planning
 Orders can't be taken back, so you can try a week's work out first. All of this is free but `go`.
 
@@ -52,6 +65,7 @@ Orders can't be taken back, so you can try a week's work out first. All of this 
 | `plan prop S2, cut C6` | add cuts, props or timber to the end of your plan, and show it |
 | `plan` | show the steps, what would wither, how the rides would stand, and what you'd have left |
 | `plan look S` | see a ride as it would be after `go` |
+| `plan takings` | see what `takings` would say after `go`, or now if there's no plan |
 | `plan drop 2` | remove step 2, and any others that can't be done without it |
 | `plan clear` | empty the plan |
 | `go` | carry it out, just as if you'd typed its orders one by one |
@@ -62,7 +76,7 @@ danger that a later step mends isn't shown. Inspections can't be planned.
 
 An order without `plan` is still done at once. The first step that matches it leaves the plan, as does
 any that can no longer be done, and the reply names them. `next` is refused while there's a plan.
-`park`, `look`, `vines`, `trace` and `hint` ignore it.
+`park`, `look`, `vines`, `trace`, `takings` and `hint` ignore it.
 
 ## What's proved
 These hold for every park, and at every point of a season.

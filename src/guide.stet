@@ -27,6 +27,9 @@ pub fn help() -> Text {
       look C      a drawing of a ride, and the load on each member
       vines       which stem grows from which
       trace C4    what cutting a stem would wither, and what that would risk
+      takings     what comes in if you end the week now. It leaves out a ride
+                  unless its wood is known to be strong enough, from an inspection
+                  or an earlier opening, so you may get more
       hint        what the foreman would do next. He can be beaten
 
     THE CREW WORKS {park.days_per_week} DAYS A WEEK
@@ -46,6 +49,8 @@ pub fn help() -> Text {
       plan        show the steps, and how things would stand after the last
       plan look S
                   a ride as it would be after the plan
+      plan takings
+                  the week's takings as they would be after the plan
       plan drop 2
                   remove step 2, and any others that can't be done without it
       plan clear  empty the plan

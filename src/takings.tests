@@ -120,3 +120,9 @@ test "takings ignores the plan, and plan takings looks past it and leaves it alo
   expect game.say("takings") == planned
   expect game.say("next").contains("$239 and 6 days")
 }
+
+test "the help explains both commands" {
+  var game = Session(7)
+  help = game.say("help")
+  expect help.contains("\n  takings  ") and help.contains("\n  plan takings\n")
+}
