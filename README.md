@@ -120,9 +120,15 @@ These hold for every park, and at every point of a season.
 - Adding to a plan, showing it, looking ahead, dropping a step and clearing it change nothing in the
   park, not even the luck of later weeks.
 
+**Takings**
+- If the week ends straight away, each ride that's counted in the takings opens with just the visitors
+  that were counted, and your money goes up by at least the total.
+- A ride that's going to open is counted if every member has a strength on screen, and the low end of it
+  covers its load to open.
+
 ### Where the proofs stop
-- They're about the park, the plan and the week's report as data. Reading a command and printing a
-  reply are only tested.
+- They're about the park, the plan, the takings and the week's report as data. Reading a command and
+  printing a reply are only tested.
 - They take the game's figures as given: the weights, what a prop takes, the prices, and each ride's
   shape.
 - They cover calls that return. That the game never crashes or hangs is only tested.
@@ -140,6 +146,10 @@ These hold for every park, and at every point of a season.
   gives orders one by one.
 - That a plan gives away no hidden strength, by typing random plans into two parks that differ only in
   what you don't know.
+- What `takings` and `plan takings` print, which rides are counted because they've opened before, and
+  that asking changes no later reply. Random seasons compare these with a plain model.
+- That `takings` gives away no hidden strength. Random seasons are played in parks that differ in one
+  member's strength, and it's never the first reply to tell them apart.
 - That the printed report gives each fall, opening and withered stem, and that the strengths and loads
   on screen are true. The rest of what's read and printed is tested by examples.
 - Which members sag, which job an order counts as, and how many visitors come. Random seasons compare

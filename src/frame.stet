@@ -157,6 +157,13 @@ pub fn Frame.stands_unaided(self) -> Bool {
   }
 }
 
+// Whether each member's load to open is within the least strength that its survey allows.
+pub spec fn is_surveyed_as_sound(members: [Member]) -> Bool {
+  every at in 0..members.size {
+    members[at].wood.survey is some(survey) and load_on(members, Map(), true, at) <= survey.at_least
+  }
+}
+
 // Whether the player can tell that no member is too weak for the ride to open.
 pub fn Frame.is_known_to_bear_riders(self) -> Bool {
   loads = @loads_to_open()
@@ -373,6 +380,8 @@ pub fn Frame.inspect(edit self) {
 
 // Records what an opening shows: that each member can bear its load to open.
 pub fn Frame.note_opening(edit self) {
+  proved require needs_no_vines(@members)
+
   for at, load in @loads_to_open() { @members[at].wood = @members[at].wood.after_bearing(load) }
 }
 

@@ -1,7 +1,8 @@
 // The state of a game.
 import random { Rng }
 import ./frame {
-  Fall, Frame, Grips, Member, after_falls, has_same_wreckage, is_true_account, needs_no_vines,
+  Fall, Frame, Grips, Member, after_falls, has_same_wreckage, is_surveyed_as_sound, is_true_account,
+  needs_no_vines,
 }
 import ./growth { Frames, is_on_wreckage }
 import ./rides { MemberId, Ride }

@@ -63,6 +63,14 @@ fn verdict_on(ride: Ride, frame: Frame, network: Vines) -> Verdict {
 // A ride's visitors if the week ends now, or none unless the player can be sure that it will open.
 // The verdict alone would give away hidden strengths.
 pub fn Park.sure_visitors(self, ride: Ride) -> Size? {
+  claim if result is not none { is_ready(ride, @frames[ride].members, @vines) }
+
+  // A ride that's ready isn't left out if its surveys show that it's strong enough.
+  claim if is_ready(ride, @frames[ride].members, @vines)
+      and is_surveyed_as_sound(@frames[ride].members) {
+    result is not none
+  }
+
   if not @frames[ride].is_known_to_bear_riders() { return none }
   if verdict_on(ride, @frames[ride], @vines) is :open(visitors) { visitors } else { none }
 }
@@ -104,6 +112,12 @@ fn run_rides(edit frames: Frames, network: Vines) -> List<RideReport> {
       == is_ready(report.ride, (old frames)[report.ride].members, network)
   }
 
+  claim every report in result {
+    if report.verdict is :open(_) {
+      report.verdict == verdict_on(report.ride, (old frames)[report.ride], network)
+    }
+  }
+
   var reports = List<RideReport>()
   for ride, edit frame in frames { reports.push(run_ride(ride, edit frame, network)) }
   reports
@@ -118,19 +132,25 @@ fn stems_on_wreckage(frames: Frames, network: Vines) -> List<Site> {
     .filter(site => site is :member(id) and not frames[id.ride].members[id.at].is_standing())
 }
 
-fn note_openings(edit frames: Frames, reports: [RideReport]) {
-  for report in reports {
-    if report.verdict is :open(_) { frames[report.ride].note_opening() }
+// The wood of each ride that opened has shown its strength, and then what's under a vine rots.
+fn age_wood(edit frames: Frames, reports: [RideReport], network: Vines, edit rng: Rng) {
+  proved require every report in reports {
+    if report.verdict is :open(_) {
+      frames.get(report.ride) is some(frame) and needs_no_vines(frame.members)
+    }
   }
-}
 
-fn rot_wood(edit frames: Frames, network: Vines, edit rng: Rng) {
   claim frames.keys() == (old frames).keys()
   claim every ride, frame in frames { has_same_wreckage(frame.members, (old frames)[ride].members) }
   claim every ride, frame in frames {
     every at, member in frame.members {
       member == Member { ..(old frames)[ride].members[at], wood: member.wood }
     }
+  }
+
+  for ride, edit frame in frames {
+    has_opened = reports.any(report => report.ride == ride and report.verdict is :open(_))
+    if has_opened { frame.note_opening() }
   }
 
   for site, _ in network.stems {
@@ -208,8 +228,16 @@ pub fn Park.end_week(edit self) -> WeekReport {
 
   claim @cash == old @cash + gate_money + result.rides.sum(report => report.visitors())
 
+  // Each ride that was promised opens with just those visitors, and all the promised money comes.
+  claim every report in result.rides {
+    if (old self).sure_visitors(report.ride) is some(visitors) { report.verdict == :open(visitors) }
+  }
+
+  claim @cash >= old @cash + (old self).sure_takings()
+
   reports = run_rides(edit @frames, @vines)
   takings = gate_money + reports.sum(report => report.visitors())
+  proof promises_add_up(old self, reports)
 
   spec settled = @frames
   torn = stems_on_wreckage(@frames, @vines)
@@ -218,8 +246,7 @@ pub fn Park.end_week(edit self) -> WeekReport {
   }
 
   withered = @vines.sever(torn)
-  note_openings(edit @frames, reports)
-  rot_wood(edit @frames, @vines, edit @rng)
+  age_wood(edit @frames, reports, @vines, edit @rng)
   proof found_stems_are_torn(old @vines, old @frames, settled, @frames, torn)
   prove every site, _ in @vines.stems { not is_on_wreckage(@frames, site) }
 

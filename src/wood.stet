@@ -21,7 +21,7 @@ pub fn Wood.inspected(self) -> Wood {
 
 // The wood once the player has seen it bear a load, because its ride opened.
 pub fn Wood.after_bearing(self, load: Size) -> Wood {
-  require load <= @strength
+  proved require load <= @strength
 
   Wood { ..self, proven_strength: max(@proven_strength, load) }
 }
@@ -39,6 +39,8 @@ pub fn Wood.forecast(self, load: Size) -> Forecast {
 }
 
 pub fn Wood.is_known_to_bear(self, load: Size) -> Bool {
+  claim if result { load <= @strength }
+
   @forecast(load) == :holds or load <= @proven_strength
 }
 

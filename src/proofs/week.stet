@@ -22,3 +22,15 @@ proof fn found_stems_are_torn(
     survives(network, found, site) == survives(network, torn, site)
   }
 }
+
+// If each ride pays at least what was promised for it, so do they all together.
+proof fn promises_add_up(park: Park, reports: [RideReport]) {
+  require reports.map(report => report.ride) == Ride.all
+  require every report in reports {
+    (park.sure_visitors(report.ride) else 0) <= report.visitors()
+  }
+
+  claim park.sure_takings() <= gate_money + reports.sum(report => report.visitors())
+
+  sum_le(reports, report => park.sure_visitors(report.ride) else 0, report => report.visitors())
+}
