@@ -43,3 +43,18 @@ grep -q '^You lock the gates' output
 [ "$(grep -c "^Can't plan prop R17:$" output)" = 1 ]
 [ "$(grep -c '^You would have \$200 and 0 days of work left.$' output)" = 5001 ]
 [ "$(grep -c '^The crew saws through' output)" = 3 ]
+
+# Each way to ask for the takings, with two million words after it, and then again and again.
+{
+  printf 'inspect S\nplan prop S2, cut C6\n'
+  for command in takings 'plan takings'; do
+    printf '%s ' "$command"
+    yes Carousel | head -n 2000000 | tr '\n' ' '
+    echo
+    yes "$command" | head -n 5000
+  done
+} > input
+"$PROGRAM" --seed 7 < input > output
+[ "$(grep -c '^That command is just' output)" = 2 ]
+[ "$(grep -c 'which brings you to \$205.$' output)" = 5000 ]
+[ "$(grep -c 'which brings you to \$213.$' output)" = 5000 ]
