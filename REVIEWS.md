@@ -1,0 +1,39 @@
+# Reviews
+
+## 2027-01-06, at 456f449, after `takings` was added
+**No bug found.**
+
+### What I tried
+All of it was typed into the built game.
+- Whole seasons in parks 0 to 3999, mixing hints, random orders, plans and idle weeks: 72,551 weeks,
+  18,114 snaps and 11,873 plans. A separate model, which saw only the screens, checked the loads, prices,
+  refusals, warnings, withering, falls, openings, endings, the foreman's care and the 80 columns.
+- In those seasons, `takings` before every move, against the rule in NOTES.md and what `next` paid. Also
+  `plan takings` and `plan look` against the park after `go`, with steps dropped or done by hand first.
+- Every hint in parks 0 to 1999. Each won in its par, and no reply took over 0.2 s.
+- Capitals, tabs, CR LF, a byte-order mark, NUL, bad UTF-8, no last newline, stray commas, extra words,
+  the same step twice, `go` twice, huge step numbers, and the least and greatest seeds.
+- The game's own output as its input, a 20 MB line, a plan of 100,000 steps, and 100,000 requests for
+  `plan takings`. None took over 0.4 s.
+
+### For the owner to decide
+Each of these could be what you want, but could hurt a player.
+
+1. **Should a sag count toward DANGER?** Park 3: `next` three times, then `cut H3`. H3 has just sagged
+   under a load of 2, so by `help` its strength is at most 3. The cut puts 5 on it, and it snaps at
+   `next`. The cut, `trace H3` and `plan cut H3` warn only "Risky: nobody has inspected the
+   Helter-skelter." Rule 9 holds if "I know" means the strength on screen, which is "?". If it includes
+   what a sag shows, this should say DANGER.
+2. **Should `takings` mention a ride that's in doubt?** This is the open question in NOTES.md, and it
+   comes up in ordinary play. Typing every hint, 301 of 2,000 parks have a week that pays more than its
+   total. In week 9 of park 39, when the foreman says `next`, the Big Wheel has no row, though it opened
+   the week before. The total is $98, and `next` pays $133. In week 14 of park 26, four rides have rows,
+   and `next` wins the game. The reply never says that more may come. Saying so would give away nothing.
+3. **Should the board and the foreman learn from an opening, as `takings` does?** Park 7: `prop S2`,
+   `cut C6`, `next`. The Swingboats opened, and `takings` now promises $23 from them. But the board says
+   "not inspected" and not "open", and the hint is to spend $15 and a day on `inspect S`.
+4. **Should the foreman save a member by propping one above it?** Typing every hint, something snaps in
+   2 of 2,000 parks: R13 in week 9 of park 408, and R10 in week 17 of park 813. The board says "may be
+   overloaded" as each week begins, and `prop R9` in the first or `prop R7` in the second would make the
+   ride hold. He adds no load, so rule 7 holds. In park 408 he doesn't say that he's out of ideas, since
+   he spends the week on another ride.
