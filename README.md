@@ -79,13 +79,13 @@ any that can no longer be done, and the reply names them. `next` is refused whil
 `park`, `look`, `vines`, `trace`, `takings` and `hint` ignore it.
 
 ## What's proved
-These hold for every park, and at every point of a season.
+These hold for every park, and at every point of a season. A member is a post or a beam.
 
 **Vines**
 - A cut withers exactly the stems that no longer have a chain of living stems to a root. No other
   order harms a vine.
-- The end of a week loses exactly the stems on members that fell in it, and those that this leaves
-  without a root. The report lists just the latter as withered, and just the new stems as shoots.
+- When a week ends, the stems on members that fall are torn, and any that this cuts off from their roots
+  wither. No other stem is lost. The report lists exactly the stems that withered, and the new shoots.
 - Rot and growth kill no stem, so a week in which nothing falls loses none.
 - No stem ever lives without a root, or on a member that's down.
 - Two stems that are joined stay so until one of them dies, and the join goes with it.
@@ -93,8 +93,9 @@ These hold for every park, and at every point of a season.
 **Falls**
 - Nothing falls until the week ends. No order makes a member fall.
 - The week's report covers each ride once, and the members that fall are exactly those that it names.
-- Each snap in it is that of the lowest-numbered overloaded member. Its figures are that member's
-  strength, and the load that it carried after the earlier falls, with the vines as you left them.
+- A member only snaps if its load is more than its strength, and on each ride the lowest-numbered goes
+  first. The report gives its true strength, and its load after the earlier falls, with the vines as you
+  left them.
 - Each member that's said to come down with a snap stood until then, and lost all its supports.
   Nothing is left in the air, and the snaps only stop once nothing is overloaded.
 - The end of a week takes the props from just the members that fall. No fallen member has one.
@@ -109,28 +110,31 @@ These hold for every park, and at every point of a season.
   days never go below zero.
 - An order that's carried out does its work, and changes no other member: an inspection records the
   exact strengths of its ride, a prop goes in, or new timber stands with its strength known.
-- A member's true strength is always within the range that its last inspection now gives.
+- What an inspection tells you stays true. As wood rots, the figure widens to a range, and the real
+  strength is always within it.
 
 **Plans**
 - Whatever you've typed, no step of your plan would be refused, and none is an inspection.
 - A line's steps are all added if none is an inspection, and they can all be done after the plan so far.
   Otherwise none is.
-- The park that a plan's preview is drawn from, and the park after `go`, are both exactly the one that
-  giving its orders one by one would leave. `go` leaves no plan.
+- `go` leaves the park exactly as giving the plan's orders one by one would, and empties the plan. The
+  preview is worked out from that same park.
 - Adding to a plan, showing it, looking ahead, dropping a step and clearing it change nothing in the
   park, not even the luck of later weeks.
 
 **Takings**
-- If the week ends straight away, each ride that's counted in the takings opens with just the visitors
-  that were counted, and your money goes up by at least the total.
-- A ride that's going to open is counted if every member has a strength on screen, and the low end of it
-  covers its load to open.
+- If you end the week straight away, each ride that's counted opens, with just the visitors that were
+  counted.
+- You then get at least the total. That the total is the sum of the rows, and no less, is only tested.
+- A ride that's going to open is counted if inspections or new timber show that every member is still
+  strong enough, even at the low end of its range.
 
 ### Where the proofs stop
-- They're about the park, the plan, the takings and the week's report as data. Reading a command and
-  printing a reply are only tested.
-- They take the game's figures as given: the weights, what a prop takes, the prices, and each ride's
-  shape.
+- They're about the park, the plan, the takings and the week's report as data. Reading a command, passing
+  it to the right rule and printing the reply are only tested.
+- They don't say which orders should be refused, in a plan or out of one. That's only tested.
+- They take the game's figures as given: the weights, what a prop takes, the prices, what visitors
+  and sightseers bring in, and each ride's shape.
 - They cover calls that return. That the game never crashes or hangs is only tested.
 
 ## What's checked as it runs
