@@ -1,5 +1,37 @@
 # Reviews
 
+## 2027-01-07, at ef63038, with the same code as the review below
+**No bug found.**
+
+### What I tried
+All of it was typed into the built game.
+- 4,000 seasons in new parks, half with 64-bit seeds, and mostly played badly before asking for hints:
+  hoarding money while the wood rots, neglecting open rides, cutting a trunk, or random props and cuts.
+  That's 72,802 weeks and 6,295 snaps. A new model, which saw only the screens, checked the loads, falls,
+  visitors, takings, DANGER, rule 7 and the 80 columns.
+- In those seasons, the tree that `vines` draws against what each cut and fall withered, and `trace`
+  against the cut. Also that some strength for each member fits all its inspections, sags, snaps and
+  openings. None of 299,862 hints took over 0.03 s, and no park took over 0.2 s to start.
+- Every hint in parks 0 to 4999, with `takings` before each. Each won in its par, and no hint lost a
+  week's win once `takings` had all five rides.
+- A real terminal, with Ctrl-D in and after a line, Ctrl-C and an arrow key. A folder as input, closed
+  input, a full disk as output, odd seeds and step numbers, and a step done by hand ahead of its plan.
+
+### For the owner to decide
+Questions 1 to 4 below are still open. These are new, and neither breaks a written rule.
+
+5. **Should the game warn when new timber will shut an open ride?** Timber takes away its member's prop,
+   which can leave a member below too weak to open. The reply only speaks of snapping, and the foreman
+   does it too. Park 4568: type every hint until week 6. The Helter-skelter is open, and `takings`
+   promises $33 from it. The week's last order is `timber H3`, for $50, and its reply is "The
+   Helter-skelter will hold." Then `next` says "HAD TO CLOSE". Typing every hint, a ride that `takings`
+   had counted earlier in the week ends up shut in 6 of 5,000 parks, such as 895 (week 7) and 1027
+   (week 5). Rule 13 holds, since other orders came between.
+6. **Should timber that changes nothing be refused?** Park 7: `timber S1` three times. Each says "The
+   crew fits new timber at S1, of strength 15." The last two change nothing, but cost $100 and four
+   days, and can't be taken back. A second prop is refused, and so is an inspection that would reveal
+   nothing.
+
 ## 2027-01-06, at 456f449, after `takings` was added
 **No bug found.**
 
