@@ -86,24 +86,26 @@ These hold for every park, and at every point of a season. A member is a post or
   order harms a vine.
 - When a week ends, the stems on members that fall are torn, and any that this cuts off from their roots
   wither. No other stem is lost. The report lists exactly the stems that withered, and the new shoots.
-- Rot and growth kill no stem, so a week in which nothing falls loses none.
+- Rot and growth kill no stem. If nothing falls, you only lose stems by cutting.
 - No stem ever lives without a root, or on a member that's down.
 - Two stems that are joined stay so until one of them dies, and the join goes with it.
 
 **Falls**
 - Nothing falls until the week ends. No order makes a member fall.
 - The week's report covers each ride once, and the members that fall are exactly those that it names.
-- A member only snaps if its load is more than its strength, and on each ride the lowest-numbered goes
-  first. The report gives its true strength, and its load after the earlier falls, with the vines as you
-  left them.
+- A member only snaps if it's overloaded: its load is more than its strength. If several on a ride are,
+  the lowest-numbered goes first. The report gives its true strength, and its load after the earlier
+  falls, with the vines as you left them.
 - Each member that's said to come down with a snap stood until then, and lost all its supports.
-  Nothing is left in the air, and the snaps only stop once nothing is overloaded.
+  Nothing is left in the air.
+- The snaps only stop once nothing is overloaded. Rot and torn vines come after that, so the next week
+  can still begin with a member overloaded.
 - The end of a week takes the props from just the members that fall. No fallen member has one.
 
 **Opening**
 - A ride opens if, and only if, it's whole, has no vine on a beam, and can carry its riders with no
   help from vines. Nothing falls on a ride that opens.
-- You win in just the week when that's true of all five.
+- You win when all five rides open in the same week, and only then.
 
 **Orders**
 - An order that's refused changes nothing. One that's carried out costs its job's price, and money and
@@ -111,7 +113,7 @@ These hold for every park, and at every point of a season. A member is a post or
 - An order that's carried out does its work, and changes no other member: an inspection records the
   exact strengths of its ride, a prop goes in, or new timber stands with its strength known.
 - What an inspection tells you stays true. As wood rots, the figure widens to a range, and the real
-  strength is always within it.
+  strength is always within it. How fast the range widens is only tested.
 
 **Plans**
 - Whatever you've typed, no step of your plan would be refused, and none is an inspection.
@@ -125,7 +127,7 @@ These hold for every park, and at every point of a season. A member is a post or
 **Takings**
 - If you end the week straight away, each ride that's counted opens, with just the visitors that were
   counted.
-- You then get at least the total. That the total is the sum of the rows, and no less, is only tested.
+- You then get at least the total. That the rows add up to the total is only tested.
 - A ride that's going to open is counted if inspections or new timber show that every member is still
   strong enough, even at the low end of its range.
 
