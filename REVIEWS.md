@@ -1,5 +1,65 @@
 # Reviews
 
+## 2027-01-07, at be28d95, with the same code as the two reviews below
+**One bug found.** Questions 1 to 6 below are still open.
+
+### Bug: the foreman's hints can throw away a game that's already won
+**Input.** In park 11033, type these orders, one to a line. Each row is a week.
+
+    inspect S, prop S1, cut S1, cut S5, prop C7, prop C6, next
+    prop S4, prop S5, inspect C, cut well, prop C2, next
+    prop C3, timber C7, inspect H, prop H9, cut H4, next
+    prop H1, timber H4, prop W11, prop W13, next
+    cut H1, timber H1, cut W10, prop H2, next
+    inspect H, inspect W, cut H9, cut H3, cut W8, cut W9, next
+    prop R16, prop R17, prop R13, timber W10, next
+    cut H8, cut well, timber W9, inspect R, next
+    cut lake, cut R14, prop R3, prop R5, next
+    timber W8, timber W7, next
+    cut R3, timber W6, cut R12, next
+    timber R12, next
+    cut R12, timber W5, next
+    timber W4, inspect R, next
+    timber W3, next
+    prop R11, prop R2, prop R7, cut R5, next
+    cut well, cut R14, timber W2, next
+    cut R11, prop R15, prop R8, timber W1, next
+    inspect W, cut railway, timber W11, prop W12, next
+    timber W13
+
+It's now week 20, and `takings` has a row for all five rides. Type every hint from here.
+
+**The right answer** is `next`, or any hints that keep the win. `next` gives "THE FAIRGROUND IS OPEN!"
+with $347. `takings` is sure of that from what the player has seen, so it needs no hidden strength.
+
+**What it did.** The hints are `timber R5`, `timber R7` and `next`. Both timbers reply "The Roller Coaster
+will hold.", and they leave R8 and R15 marked "too weak to open". Then the Roller Coaster "HAD TO CLOSE",
+and the game is lost: "You had 4 of the 5 rides open."
+
+**A shorter case, which costs a week.** Park 18194: `next` twice, and then type 56 hints. It's week 12,
+`takings` has all five rides, and `next` would win. The hint is `timber R12`, which leaves R16 too weak
+with no days left. The Roller Coaster has to close, and the hints win in week 13.
+
+**Why it's a bug.** It breaks no numbered rule, and it's where questions 3 and 5 meet. But README.md calls
+the foreman careful, and only warns that he can get stuck. Here his advice turns a sure win into a loss
+that can't be taken back. It's rare: these are the only two in about 24,000 seasons where `takings` had
+all five rides, and neither was played by hints alone.
+
+### What I tried
+All of it was typed into the built game. Nothing else was wrong.
+- 4,000 seasons in parks 10000 to 13999, mixing hints with bold or random orders: 59,653 weeks. After
+  every order, a new model compared the drawings, notes and board with each member's figures. It also
+  checked the sagged marks, the cause shown for each fallen member, that shoots and grafts only join
+  neighbors, how ranges widen and grips thicken, new timber's strength and refused inspections.
+- In those seasons, that the foreman inspects a sag, spares wood that's as good as new, and says when
+  he's out of ideas. Also whether his hints keep a win, there and in 27,000 more seasons of hints, half
+  of which began with 1 to 6 idle weeks.
+- A search through 7,000 seasons, each bred from the last for a slower hint. The slowest took 0.012 s.
+- Eleven minutes idle at a terminal and in mid-line on a pipe, and as long with nobody reading the output.
+  Suspending and resuming in mid-line, a resize signal, and input that doesn't block.
+- 200 parks picked at random, which each played the same again by its number. No two of parks 0 to 7999
+  start with the same vines.
+
 ## 2027-01-07, at ef63038, with the same code as the review below
 **No bug found.**
 
