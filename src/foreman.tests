@@ -26,7 +26,7 @@ test "care usually wins, and hacking through the trunks usually loses" {
 }
 
 test "the parks that players have reported are still dealt" {
-  seed = u64(each(7, 9, 84, 109, 153, 198, 203, 813))
+  seed = u64(each(7, 9, 84, 109, 140, 153, 198, 203, 813, 11033))
   dealt = inherit(seed).park
   first_draw = Park(random.stream(seed, 0))
   expect dealt.frames == first_draw.frames and dealt.vines == first_draw.vines

@@ -209,6 +209,19 @@ test "replacing timber that's already new is no rescue, and doesn't put off insp
   expect hint(park) == "inspect S"
 }
 
+test "the foreman lets a sag be once its ride is sure to open" {
+  var park = Park { ..small_park([10, 10, 7, 12, 5]), vines: Vines() }
+  swap_wood(edit park, MemberId { ride: :wheel, at: 0 }, Wood.weathered(8))  // It stays shut.
+  _ = park.carry_out(:prop(swing(2)))
+  _ = park.end_week()
+  _ = park.carry_out(:timber(swing(2)))
+  _ = park.end_week()
+  expect park.sagged == [swing(5)] and hint(park) == "inspect S"
+
+  _ = park.carry_out(:prop(swing(2)))  // The ride is now as it was when it opened.
+  expect hint(park) == "inspect W"
+}
+
 test "the foreman is out of ideas just when he'd waste a whole week with $180 in hand" {
   days_left = each(0..=6)
   cash = each(0, 15, 179, 180, 181, 733)
