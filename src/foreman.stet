@@ -3,6 +3,7 @@ import random
 import ./frame { prop_capacity }
 import ./growth
 import ./park { Job, Order, Park, days_per_week }
+import ./plan
 import ./rides { MemberId, Ride }
 import ./vines { Site }
 
@@ -23,6 +24,22 @@ pub fn inherit(seed: u64) -> Inheritance {
 
 // The next thing to do this week, or none if it's time to end the week.
 pub fn next_order(park: Park) -> Order? {
+  // No hint takes a ride out of the takings, or costs it a visitor.
+  claim if result is some(order) and plan.after_order(park, order) is some(after) {
+    every ride: Ride {
+      if park.sure_visitors(ride) is some(visitors) { after.sure_visitors(ride) == visitors }
+    }
+  }
+
+  // Nothing is spent on a ride that's sure to open, and a sure win is taken at once.
+  claim every ride: Ride {
+    if park.sure_visitors(ride) is not none {
+      result != :inspect(ride) and not (result is some(:prop(id) | :timber(id)) and id.ride == ride)
+    }
+  }
+
+  claim if Ride.all.all(ride => park.sure_visitors(ride) is not none) { result is none }
+
   rescues = Ride.all.filter_map(ride => rescue(park, ride))
   repairs = Ride.all.filter_map(ride => step_toward_opening(park, ride))
   for goal in rescues + inspections_of_sags(park) + best_safe_cut(park) + repairs {

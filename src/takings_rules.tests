@@ -15,11 +15,17 @@ type Model { game: Park, borne: Map<MemberId, Int> = Map() }
 
 fn all_members() -> List<MemberId> { Ride.all.flat_map(ride => ride.member_ids()) }
 
-fn Model.is_set_to_open(self, ride: Ride) -> Bool {
+fn Model.can_bear(self, id: MemberId) -> Int {
+  max(@game.member(id).wood.survey?.at_least else 0, @borne.get(id) else 0)
+}
+
+fn Model.is_known_to_be_sound(self, ride: Ride) -> Bool {
   loads = rules.loads_once_rebuilt(@game, ride)
-  rules.plain_week(@game, ride).opens and ride.member_ids().all(id => {
-    loads[id.at] <= max(@game.member(id).wood.survey?.at_least else 0, @borne.get(id) else 0)
-  })
+  ride.member_ids().all(id => @game.member(id).is_standing() and loads[id.at] <= @can_bear(id))
+}
+
+fn Model.is_set_to_open(self, ride: Ride) -> Bool {
+  rules.plain_week(@game, ride).opens and @is_known_to_be_sound(ride)
 }
 
 fn Model.takings(self) -> List<Text> {
@@ -55,9 +61,12 @@ fn lucky_order(game: Park) -> Order? {
   foreman.next_order(known)
 }
 
-// Gives an order or ends the week, and returns the line that does the same.
 fn Model.random_turn(edit self, edit rng: Rng) -> Text {
-  choice = if rng.chance(0.85) { lucky_order(@game) } else { rules.random_order(@game, edit rng) }
+  @play(if rng.chance(0.85) { lucky_order(@game) } else { rules.random_order(@game, edit rng) })
+}
+
+// Gives an order or ends the week, and returns the line that does the same.
+fn Model.play(edit self, choice: Order?) -> Text {
   order = choice else {
     @end_week()
     return "next"
@@ -144,4 +153,46 @@ test "takings is never the first reply to tell two parks apart" (seed: u32) {
 test "some of those parks differ in just whether a ride will open" {
   set_time_limit(120s)
   expect List.filled_by(8, seed => check_twins(u32(seed))).sum() >= 5
+}
+
+// Runs the check at each turn of a season. The real foreman has a hand in most seasons, so that
+// some rides open on surveys that then go stale, and others with none.
+fn at_each_turn(seed: u32, check: fn(Model)) {
+  var model = Model { game: Park(random.new(seed)) }, rng = random.new(seed)
+  hint_chance = F64(seed % 4) * 0.3
+  while model.game.ending() is none {
+    check(model)
+    _ = if rng.chance(hint_chance) {
+      model.play(foreman.next_order(model.game))
+    } else {
+      model.random_turn(edit rng)
+    }
+  }
+}
+
+fn Model.check_hint(self) {
+  hint = foreman.next_order(@game) else return
+  counted = Ride.all.filter(ride => @is_set_to_open(ride))
+  expect counted != Ride.all
+
+  // Wood that's known to be sound needs no work, even while a vine blocks its ride.
+  match hint {
+    :prop(id) | :timber(id) => expect not @is_known_to_be_sound(id.ride)
+    :inspect(ride) => {
+      expect not counted.has(ride)
+      if @is_known_to_be_sound(ride) { expect @game.sagged.any(id => id.ride == ride) }
+    }
+    :cut(_) => {}
+  }
+
+  var after = copy self
+  _ = after.play(hint)
+  expect counted.all(ride => after.is_set_to_open(ride))
+}
+
+test "no hint spends on wood that's known to be sound, loses a sure ride or delays a sure win" (
+  seed: u32,
+) {
+  set_time_limit(120s)
+  at_each_turn(seed, model => model.check_hint())
 }
