@@ -18,7 +18,8 @@
 6. The park that I inherit is standing, and careful play can reopen it within the season.
 7. Wherever in a week I begin to type the foreman's hints, no member that's at risk when he says
    `next` carries more than it did when I began. A member is at risk when its load now is more than
-   the least that its strength is known to be, which is 0 if it was never inspected.
+   the least that its strength is known to be, from a survey or from its ride's openings. That's 0 if
+   there's been neither.
 8. Typing every hint from the start wins, in exactly the foreman's par.
 9. If a cut or new timber puts more on a member than I know it can bear, the reply says DANGER. That's
    a load above the most that its strength could be. A load that it may or may not bear is Risky.
@@ -29,6 +30,7 @@
 13. `takings` never promises money that doesn't come. If I end the week straight away, I get all of its
     total.
 14. Asking for the takings costs nothing, and changes nothing, now or in later weeks.
+15. No hint takes a ride out of `takings`, or delays a win that it promises.
 
 ## Other rules
 - Only a vine on a beam blocks a ride. It can open with vines on its posts, as long as it doesn't need
@@ -60,7 +62,8 @@
   waiting on an inspection. Otherwise he strengthens that member first, or does something else.
 - While a standing member is marked as sagged, its strength shows as "?", and there's the day and the
   money, the foreman's hint is to inspect its ride, or the first such ride on the board. Only steps
-  toward making safe an inspected member that's at risk come before that.
+  toward making safe an inspected member that's at risk come before that. A ride that `takings` counts
+  is passed over.
 - The foreman never replaces wood that's known to be as strong as new timber.
 - When the foreman would say `next` with all six days unused and at least $180 in hand, the whole hint
   is "The foreman is out of ideas, and suggests: next".
@@ -84,5 +87,5 @@
 - For `takings`, a ride is set to open if it's whole, has no vine on a beam, and each member is known to
   bear its load to open. That's known from the low end of the strength on screen, or from a load that the
   same wood bore when its ride opened, less 1 for each week's end under a vine since, including that
-  one. Nothing is inferred from a shut ride's standing or sagging. Only `takings` learns from openings.
+  one. Nothing is inferred from a shut ride's standing or sagging. The foreman knows all this too.
 - `plan takings` is what `takings` would print after `go`, or now if there's no plan.

@@ -42,7 +42,9 @@ The trace shows that the Swingboats' vines grow from a stem on the Carousel, and
 snap without them. A prop under the beam above it takes enough weight off both.
 
 `hint` asks the foreman. He's careful but not clever, and can get stuck where you needn't. When he
-says that he's out of ideas, look for orders of your own before you end the week.
+says that he's out of ideas, look for orders of your own before you end the week. He may miss
+that a prop higher up would save a member. He suggests no inspection, prop or timber on a ride that
+`takings` counts, and once it counts all five, his hint is `next`.
 
 ### Takings
 `takings` says what comes in if you end the week now. Just before the `next` above, it gives:
@@ -131,9 +133,14 @@ These hold for every park, and at every point of a season. A member is a post or
 - A ride that's going to open is counted if inspections or new timber show that every member is still
   strong enough, even at the low end of its range.
 
+**Hints**
+- No order that the foreman suggests takes a ride out of the takings, or changes its visitors. None is an
+  inspection, a prop or timber on a ride that's counted.
+- Once all five rides are counted, he suggests no more work.
+
 ### Where the proofs stop
-- They're about the park, the plan, the takings and the week's report as data. Reading a command, passing
-  it to the right rule and printing the reply are only tested.
+- They're about the park, the plan, the takings, the hints and the week's report as data. Reading a
+  command, passing it to the right rule and printing the reply are only tested.
 - They don't say which orders should be refused, in a plan or out of one. That's only tested.
 - They take the game's figures as given: the weights, what a prop takes, the prices, what visitors
   and sightseers bring in, and each ride's shape.
@@ -166,7 +173,9 @@ These hold for every park, and at every point of a season. A member is a post or
   vines.
 - That the foreman's hints, from any point in a week, add no load to a member that he leaves at risk,
   and that typing them all wins in his par.
-- That he inspects a ride whose unknown wood has sagged, before anything but rescuing a member at risk.
+- That he inspects a ride whose unknown wood has sagged, before anything but rescuing a member at risk,
+  unless `takings` counts it.
+- That he goes by openings as well as surveys, and doesn't strengthen a ride that's known to be sound.
 - That he says when he's out of ideas.
 - That any order that raises another member's load, or leaves new timber overloaded, says how that ride
   stands, with DANGER for each member that's known to be overloaded.

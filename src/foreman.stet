@@ -1,4 +1,4 @@
-// The foreman is a careful but unimaginative player, who goes by the same surveys as a real one.
+// The foreman is a careful but unimaginative player, who knows just what a real one would.
 import random
 import ./frame { prop_capacity }
 import ./growth
@@ -40,13 +40,46 @@ pub fn next_order(park: Park) -> Order? {
 
   claim if Ride.all.all(ride => park.sure_visitors(ride) is not none) { result is none }
 
+  if Ride.all.all(ride => park.is_sure_to_open(ride)) { return none }
+
   rescues = Ride.all.filter_map(ride => rescue(park, ride))
   repairs = Ride.all.filter_map(ride => step_toward_opening(park, ride))
   for goal in rescues + inspections_of_sags(park) + best_safe_cut(park) + repairs {
-    if safe_step_toward(park, goal) is some(order) { return order }
+    order = safe_step_toward(park, goal) else continue
+    if is_work_on_sure_ride(park, order) { continue }
+
+    proof sure_rides_stay_sure(park, order)
+    return order
   }
 
   none
+}
+
+fn is_work_on_sure_ride(park: Park, order: Order) -> Bool {
+  match order {
+    :inspect(ride) => park.is_sure_to_open(ride)
+    :prop(id) | :timber(id) => park.is_sure_to_open(id.ride)
+    :cut(_) => false  // A ride that's sure to open needs no vine.
+  }
+}
+
+// Any other order leaves a sure ride's frame alone, and can only take vines off it.
+proof fn sure_rides_stay_sure(park: Park, order: Order) {
+  require not is_work_on_sure_ride(park, order)
+  claim if plan.after_order(park, order) is some(after) {
+    every ride: Ride {
+      if park.sure_visitors(ride) is some(visitors) { after.sure_visitors(ride) == visitors }
+    }
+  }
+
+  after = plan.after_order(park, order) else return
+  prove every ride: Ride {
+    if park.is_sure_to_open(ride) { after.frames[ride] == park.frames[ride] }
+  }
+
+  prove every site: Site {
+    if after.vines.has(site) { park.vines.has(site) }
+  }
 }
 
 // With this much in hand, he can't be said to be saving up.
@@ -100,13 +133,13 @@ fn added_risk(before: Park, after: Park) -> (MemberId, Size)? {
 }
 
 // The least that a member's strength is known to be. A member that carries more is at risk.
-fn least_strength(park: Park, id: MemberId) -> Size { park.member(id).wood.survey?.at_least else 0 }
+fn least_strength(park: Park, id: MemberId) -> Size { park.member(id).wood.least_strength() }
 
 // Shores up a surveyed member that may snap this week.
 fn rescue(park: Park, ride: Ride) -> Order? {
   loads = park.loads_now(ride)
   id = try ride.member_ids().first_where(id => {
-    park.member(id).wood.survey is some(survey) and loads[id.at] > survey.at_least
+    park.member(id).wood.survey is not none and loads[id.at] > least_strength(park, id)
   })
 
   strengthen(park, id, loads[id.at])
@@ -141,9 +174,10 @@ fn step_toward_opening(park: Park, ride: Ride) -> Order? {
 fn strengthen(park: Park, id: MemberId, load: Size) -> Order? {
   member = park.member(id)
   survey = member.wood.survey else return :inspect(id.ride)
-  is_stale = survey.at_most - survey.at_least > 2
+  least = least_strength(park, id)
+  is_stale = survey.at_most - least > 2
   if is_stale and load <= survey.at_most { return :inspect(id.ride) }
-  if not member.is_propped and load - survey.at_least <= prop_capacity { return :prop(id) }
+  if not member.is_propped and load - least <= prop_capacity { return :prop(id) }
 
   is_as_good_as_new = survey.at_least >= id.ride.as_built().members[id.at].wood.strength
   if is_as_good_as_new { return none }

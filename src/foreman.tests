@@ -32,11 +32,14 @@ test "the parks that players have reported are still dealt" {
   expect dealt.frames == first_draw.frames and dealt.vines == first_draw.vines
 }
 
-// The first ride on the board with a member that's marked as sagged and has "?" for its strength.
+// The first ride on the board with a member that's marked as sagged and has "?" for its strength,
+// of those that the takings don't count.
 fn ride_with_unknown_sag(game: Park) -> Ride? {
-  Ride.all.first_where(ride => ride.member_ids().any(id => {
-    game.sagged.has(id) and game.member(id).is_standing() and game.member(id).wood.survey is none
-  }))
+  Ride.all.first_where(
+    ride => game.sure_visitors(ride) is none and ride.member_ids().any(id => {
+      game.sagged.has(id) and game.member(id).is_standing() and game.member(id).wood.survey is none
+    })
+  )
 }
 
 // Whether the order could help to make the member safe. It has to be work on the member's ride, or
@@ -59,8 +62,8 @@ fn could_help(game: Park, order: Order, weak: MemberId) -> Bool {
 
 fn is_rescue(game: Park, order: Order) -> Bool {
   rules.loads_now(game).any((id, load) => {
-    game.member(id).wood.survey is some(survey)
-      and load > survey.at_least
+    game.member(id).wood.survey is not none
+      and load > rules.can_bear(game, id)
       and could_help(game, order, id)
   })
 }

@@ -193,6 +193,8 @@ test "the foreman inspects a ride before he rebuilds on its old wood" {
   _ = park.end_week()
   expect hint(park) == "inspect S"
   _ = park.carry_out(:inspect(:swingboats))
+  expect hint(park) == "cut well"  // The Carousel has opened, so it needs no vine.
+  _ = park.carry_out(:cut(:trunk(:well)))
   expect hint(park) == "timber S1"
 }
 

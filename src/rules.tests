@@ -122,6 +122,11 @@ pub fn loads_once_rebuilt(game: Park, ride: Ride) -> List<Int> {
   plain_loads(frame.members, 10, _ => 0)
 }
 
+// The most that a member is known to bear, from a survey or from its ride's openings.
+pub fn can_bear(game: Park, id: MemberId) -> Int {
+  max(game.member(id).wood.survey?.at_least else 0, wood.borne(game.member(id).wood))
+}
+
 pub fn price(game: Park, order: Order) -> (Int, Int) {
   match order {
     :inspect(_) | :prop(_) => (15, 1)
@@ -286,7 +291,7 @@ fn check_hints(edit game: Park) {
   }
 
   for id, load in loads_now(game) {
-    is_at_risk = load > (game.member(id).wood.survey?.at_least else 0)
+    is_at_risk = load > can_bear(game, id)
     if is_at_risk {
       expect earlier.map(loads => loads[id]).all(was => load <= was)
     }

@@ -161,6 +161,7 @@ fn at_each_turn(seed: u32, check: fn(Model)) {
   var model = Model { game: Park(random.new(seed)) }, rng = random.new(seed)
   hint_chance = F64(seed % 4) * 0.3
   while model.game.ending() is none {
+    expect all_members().all(id => rules.can_bear(model.game, id) == model.can_bear(id))
     check(model)
     _ = if rng.chance(hint_chance) {
       model.play(foreman.next_order(model.game))

@@ -75,6 +75,8 @@ pub fn Park.sure_visitors(self, ride: Ride) -> Size? {
   if verdict_on(ride, @frames[ride], @vines) is :open(visitors) { visitors } else { none }
 }
 
+pub fn Park.is_sure_to_open(self, ride: Ride) -> Bool { @sure_visitors(ride) is not none }
+
 // The least that comes in if the week ends now.
 pub fn Park.sure_takings(self) -> Size {
   gate_money + Ride.all.sum(ride => @sure_visitors(ride) else 0)

@@ -26,6 +26,13 @@ pub fn Wood.after_bearing(self, load: Size) -> Wood {
   Wood { ..self, proven_strength: max(@proven_strength, load) }
 }
 
+// The least that the player knows the strength to be, from a survey or from its ride's openings.
+pub fn Wood.least_strength(self) -> Size {
+  claim result <= @strength
+
+  max(@survey?.at_least else 0, @proven_strength)
+}
+
 pub type Forecast = holds | may_snap | snaps | unknown
 
 // What the player can tell about a load, from the survey alone.
@@ -41,7 +48,7 @@ pub fn Wood.forecast(self, load: Size) -> Forecast {
 pub fn Wood.is_known_to_bear(self, load: Size) -> Bool {
   claim if result { load <= @strength }
 
-  @forecast(load) == :holds or load <= @proven_strength
+  load <= @least_strength()
 }
 
 // The wood after a week under a vine. The player can't see whether it weakened, so what's known
