@@ -141,6 +141,34 @@ test "the foreman spends nothing on a ride that's sure to open" {
   expect session.respond("next").has("  Carousel        open, with 24 visitors")
 }
 
+test "the board doesn't doubt wood whose survey has gone stale, if it has borne the load since" {
+  var session = park_11033_in_its_last_week()
+  expect session.respond("park")[1..] == [
+    "  S  Swingboats      open",
+    "  C  Carousel        open",
+    "  H  Helter-skelter  open",
+    "  W  Big Wheel       ready to open",
+    "  R  Roller Coaster  open",
+  ]
+  expect session.row_of(MemberId { ride: :coaster, at: 4 }).ends_with(" 4-6  propped")
+
+  session = park_140_with_its_carousel_open()
+  expect session.respond("park").has("  C  Carousel        open")
+}
+
+test "nor wood that has opened with no inspection, until a vine may have rotted it" {
+  var session = Session(7)
+  expect session.type_in("prop S2, cut C6, next, park")[1..3]
+    == ["  S  Swingboats      open", "  C  Carousel        blocked by vine: C4 C5"]
+  for id in Ride.swingboats.member_ids() { expect session.row_of(id).contains(" ?") }
+  expect session.hinted_line() != "inspect S"
+
+  expect session.type_in("next, next, next, park").has("  S  Swingboats      open")
+  expect session.respond("trace S5").last() == "The Swingboats will hold."
+  expect session.type_in("next, park")[1..3]
+    == ["  S  Swingboats      blocked by vine: S2", "                     not inspected"]
+}
+
 test "new timber that overloads another member is warned of" {
   var session = Session(7)
   expect session.type_in("inspect S, inspect C, prop S2, cut C6, next, timber S2") == [

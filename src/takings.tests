@@ -54,7 +54,7 @@ test "nor has one whose wood is unknown, whether or not it will open" {
 test "a ride that has opened needs no inspection, until a member has more to bear" {
   var game = after(7, "prop S1; prop S2; cut C6; next")
   expect game.say("takings").contains("Swingboats      $21")
-  expect game.say("park").contains("Swingboats      not inspected")
+  expect game.say("park").contains("Swingboats      open\n")
 
   _ = game.say("timber S1")  // This takes the prop away.
   expect game.say("takings") == only_sightseers(week: 2, cash: 181)
