@@ -118,7 +118,7 @@ fn check_loads(game: Park) {
       expect cell(rows, id, "Load now") == if member.is_standing() { "{now[id]}" } else { "" }
       expect cell(rows, id, "Load to open") == "{to_open[id.at]}"
 
-      is_in_doubt = member.wood.survey is some(survey) and to_open[id.at] > survey.at_least
+      is_in_doubt = member.wood.survey is not none and to_open[id.at] > rules.can_bear(game, id)
       expect rows[id.at + 1].contains("too weak to open") == (member.is_standing() and is_in_doubt)
     }
   }

@@ -209,13 +209,12 @@ test "new timber only speaks of the ride if it raises a load, and only says what
   expect middle_of_reply_in_park_7("inspect S, timber S1") == []
 }
 
-// What can be said of a ride's loads from the surveys alone.
+// What can be said of a ride's loads from its surveys and its openings.
 pub fn plain_warnings(game: Park, ride: Ride, loads: Map<MemberId, Int>) -> List<Text> {
-  loaded = ride.member_ids().filter(id => loads[id] > 0)
+  in_doubt = ride.member_ids().filter(id => loads[id] > rules.can_bear(game, id))
   var lines = List<Text>()
-  for id in loaded {
+  for id in in_doubt {
     survey = game.member(id).wood.survey else continue
-    if loads[id] <= survey.at_least { continue }
     word = if loads[id] > survey.at_most { "DANGER" } else { "Risky" }
     low = if survey.at_least < survey.at_most { "{survey.at_least}-" } else { "" }
     lines.push(
@@ -223,7 +222,7 @@ pub fn plain_warnings(game: Park, ride: Ride, loads: Map<MemberId, Int>) -> List
     )
   }
 
-  if loaded.any(id => game.member(id).wood.survey is none) {
+  if in_doubt.any(id => game.member(id).wood.survey is none) {
     lines.push("Risky: nobody has inspected the {ride.title}.")
   }
 

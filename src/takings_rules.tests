@@ -7,6 +7,7 @@ import ./layout
 import ./park { Order, Park }
 import ./rides { MemberId, Ride }
 import ./rules
+import ./screens
 import ./session { Session }
 import ./wood { Wood }
 
@@ -196,4 +197,69 @@ test "no hint spends on wood that's known to be sound, loses a sure ride or dela
 ) {
   set_time_limit(120s)
   at_each_turn(seed, model => model.check_hint())
+}
+
+fn Model.reply_to(self, line: Str) -> List<Text> {
+  var game = session.playing(@game)
+  game.respond(line)
+}
+
+// The board and the notes in `look` doubt just the loads that a member isn't known to bear.
+fn Model.check_doubts(self, ride: Ride) {
+  board = screens.board_rows(@game, ride).join("\n")
+  if @is_set_to_open(ride) {
+    remark = if @game.is_open(ride) { "open" } else { "ready to open" }
+    expect board == "  {ride.letter}  {ride.title.pad_end(16)}{remark}"
+  } else {
+    expect not board.contains("  open") and not board.contains("ready to open")
+  }
+
+  now = rules.loads_now(@game)
+  to_open = rules.loads_once_rebuilt(@game, ride)
+  rows = screens.table_rows(screens.look(@game, ride))
+  var needs_inspection = false
+  for id in ride.member_ids().filter(id => @game.member(id).is_standing()) {
+    notes = rows[id.at + 1].lower_ascii()
+    is_surveyed = @game.member(id).wood.survey is not none
+    expect notes.contains("overloaded") == (is_surveyed and now[id] > @can_bear(id))
+    expect notes.contains("too weak") == (is_surveyed and to_open[id.at] > @can_bear(id))
+    if not is_surveyed and to_open[id.at] > @can_bear(id) { needs_inspection = true }
+  }
+
+  expect board.contains("not inspected") == needs_inspection
+}
+
+test "the board calls a ride open or ready just when takings counts it" (seed: u32) {
+  set_time_limit(120s)
+  at_each_turn(seed, model => {
+    for ride in Ride.all { model.check_doubts(ride) }
+  })
+}
+
+// Whatever the order, its plan or its trace says of a ride's loads is all that's known of them.
+fn Model.check_warnings(self, order: Order) {
+  var after = copy @game
+  _ = after.carry_out(order) catch _ { return }
+  loads = rules.loads_now(after)
+  var lines: List<Text> = [commands.spell(order), "plan {commands.spell(order)}"]
+  if order is :cut(site) { lines.push("trace {site.label()}") }
+  for reply in lines.map(line => @reply_to(line)) {
+    for ride in Ride.all {
+      holds = "The {ride.title} will hold."
+      warnings = reply.filter(line => {
+        line == holds
+          or line == "Risky: nobody has inspected the {ride.title}."
+          or ["Risky", "DANGER"].any(word => line.starts_with("{word}: {ride.letter}"))
+      })
+
+      expect warnings == [] or warnings == session.plain_warnings(after, ride, loads)
+      if reply.has(holds) { expect rules.plain_week(after, ride).falls == [] }
+    }
+  }
+}
+
+test "no warning doubts a load that's known to be borne, and what's said to hold does" (seed: u32) {
+  set_time_limit(120s)
+  var rng = random.new(seed)
+  at_each_turn(seed, model => model.check_warnings(rules.random_order(model.game, edit rng)))
 }

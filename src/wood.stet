@@ -38,6 +38,7 @@ pub type Forecast = holds | may_snap | snaps | unknown
 // What the player can tell about a load, from the survey alone.
 pub fn Wood.forecast(self, load: Size) -> Forecast {
   claim if result == :holds { load <= @strength }
+  claim (result == :holds) == @is_known_to_bear(load)
   claim if result == :snaps { load > @strength }
 
   if load == 0 { return :holds }
