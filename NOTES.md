@@ -22,7 +22,8 @@
    there's been neither.
 8. Typing every hint from the start wins, in exactly the foreman's par.
 9. If a cut or new timber puts more on a member than I know it can bear, the reply says DANGER. That's
-   a load above the most that its strength could be. A load that it may or may not bear is Risky.
+   a load above the most that its strength could be. A load that it may or may not bear is Risky,
+   unless an opening has shown that it can.
 10. What a plan shows is what `go` does. No step is ever refused, and the result is that of typing its
     orders one by one.
 11. Until `go`, planning costs nothing, and changes nothing in the park, now or in later weeks.
@@ -31,6 +32,8 @@
     total.
 14. Asking for the takings costs nothing, and changes nothing, now or in later weeks.
 15. No hint takes a ride out of `takings`, or delays a win that it promises.
+16. The board calls a ride "open" or "ready to open" exactly when `takings` counts it, and a ride that's
+    said to hold does hold.
 
 ## Other rules
 - Only a vine on a beam blocks a ride. It can open with vines on its posts, as long as it doesn't need
@@ -87,5 +90,6 @@
 - For `takings`, a ride is set to open if it's whole, has no vine on a beam, and each member is known to
   bear its load to open. That's known from the low end of the strength on screen, or from a load that the
   same wood bore when its ride opened, less 1 for each week's end under a vine since, including that
-  one. Nothing is inferred from a shut ride's standing or sagging. The foreman knows all this too.
+  one. Nothing is inferred from a shut ride's standing or sagging. The foreman, the board, the notes in
+  `look` and every warning go by the same knowledge.
 - `plan takings` is what `takings` would print after `go`, or now if there's no plan.

@@ -46,6 +46,12 @@ says that he's out of ideas, look for orders of your own before you end the week
 that a prop higher up would save a member. He suggests no inspection, prop or timber on a ride that
 `takings` counts, and once it counts all five, his hint is `next`.
 
+### What's known of the wood
+An inspection gives each member's strength, and an opening shows that the wood can bear what it bore
+then. Each week under a vine takes 1 off what's sure. The board, `look` and the warnings raise no doubt
+about a load that's known to be borne, though the strength column only shows what an inspection or new
+timber has told you. A sag doesn't narrow a known strength, so it never turns Risky into DANGER.
+
 ### Takings
 `takings` says what comes in if you end the week now. Just before the `next` above, it gives:
 
@@ -179,6 +185,8 @@ These hold for every park, and at every point of a season. A member is a post or
 - That he says when he's out of ideas.
 - That any order that raises another member's load, or leaves new timber overloaded, says how that ride
   stands, with DANGER for each member that's known to be overloaded.
+- That the board calls a ride open or ready to open just when `takings` counts it, that no screen or
+  warning doubts a load that's known to be borne, and that a ride that's said to hold does.
 - That only wood that sagged is marked so.
 - That every line fits in 80 columns, except in the drawn vine trees.
 - That careful play usually wins, and cutting all the trunks at once usually loses.

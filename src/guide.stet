@@ -67,5 +67,6 @@ pub fn help() -> Text {
       Wood under a vine may lose 1 strength a week, so inspections go stale.
       A ride opens when it's whole, has no vine on a beam, and can carry its
       riders with no help from vines: no "load to open" is more than its strength.
+      So an opening shows what the wood can bear, even with no inspection.
     """
 }

@@ -1,4 +1,4 @@
-// What the player can work out about each member, from what's in plain sight and from surveys.
+// What the player can work out about each member, from plain sight, surveys and openings.
 import ./frame { Frame, Member }
 import ./growth
 import ./park { Park }

@@ -7,19 +7,20 @@ import ./park { Order, Park }
 import ./rides { MemberId, Ride }
 import ./rules
 import ./session
-import ./wood { Wood }
+import ./wood { Wood, borne }
 
-// Wood with the same survey, and any strength that the survey allows.
+// Wood with the same survey and the same openings, and any strength that those allow.
 fn lookalike(wood: Wood, edit rng: Rng) -> Wood {
-  survey = wood.survey else return Wood.weathered(Size(rng.below(30)))
-  strength = rng.between(survey.at_least, survey.at_most)
+  shown = borne(wood)
+  survey = wood.survey else return Wood.weathered(shown + rng.below(30)).after_bearing(shown)
+  strength = rng.between(max(survey.at_least, shown), survey.at_most)
   var other = Wood.weathered(survey.at_most).inspected()
   for _ in survey.at_least..survey.at_most {
     other = other.after_week_of_rot(weakens: other.strength > strength)
   }
 
   expect other.survey == survey
-  other
+  other.after_bearing(shown)
 }
 
 // Draws each member's strength again, and keeps the change if `stays_hidden` allows it.

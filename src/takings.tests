@@ -126,3 +126,8 @@ test "the help explains both commands" {
   help = game.say("help")
   expect help.contains("\n  takings  ") and help.contains("\n  plan takings\n")
 }
+
+test "the help says what an opening shows" {
+  var game = Session(7)
+  expect game.say("help").contains("an opening shows what the wood can bear")
+}

@@ -35,15 +35,15 @@ pub fn Wood.least_strength(self) -> Size {
 
 pub type Forecast = holds | may_snap | snaps | unknown
 
-// What the player can tell about a load, from the survey alone.
+// What the player can tell about a load, from the survey and from openings.
 pub fn Wood.forecast(self, load: Size) -> Forecast {
   claim if result == :holds { load <= @strength }
   claim (result == :holds) == @is_known_to_bear(load)
   claim if result == :snaps { load > @strength }
 
-  if load == 0 { return :holds }
+  if @is_known_to_bear(load) { return :holds }
   survey = @survey else return :unknown
-  if load <= survey.at_least { :holds } else if load <= survey.at_most { :may_snap } else { :snaps }
+  if load <= survey.at_most { :may_snap } else { :snaps }
 }
 
 pub fn Wood.is_known_to_bear(self, load: Size) -> Bool {
@@ -83,5 +83,5 @@ test "a forecast is only sure outside the survey's range" {
 test "wood is known to bear the most that it has borne, less one for each week under a vine" {
   wood = Wood.weathered(9).after_bearing(7).after_bearing(3).after_week_of_rot(each(true, false))
   expect wood.is_known_to_bear(6) and not wood.is_known_to_bear(7)
-  expect wood.forecast(6) == :unknown
+  expect wood.forecast(6) == :holds and wood.forecast(7) == :unknown
 }
