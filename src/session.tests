@@ -174,6 +174,9 @@ test "new timber that overloads another member is warned of" {
   expect session.type_in("inspect S, inspect C, prop S2, cut C6, next, timber S2") == [
     "The crew fits new timber at S2, of strength 15.",
     "DANGER: S5 has to carry 5, and its strength is 4.",
+    "Warning: you can no longer count on the Swingboats opening.",
+    "  S  Swingboats      OVERLOADED: S5",
+    "                     too weak to open: S5",
     "You have $148 and 4 days of work left.",
   ]
 
@@ -194,6 +197,35 @@ test "so is new timber that's overloaded itself" {
     "Risky: nobody has inspected the Helter-skelter.",
     "You have $175 and 4 days of work left.",
   ]
+}
+
+test "new timber that takes a ride out of the takings says so, though the ride will hold" {
+  var session = park_140_with_its_carousel_open(), planner = park_140_with_its_carousel_open()
+  reply = session.respond("timber C4")
+  expect reply == [
+    "The crew fits new timber at C4, of strength 22.",
+    "The Carousel will hold.",
+    "Warning: you can no longer count on the Carousel opening.",
+    "  C  Carousel        may be too weak to open: C6",
+    "You have $136 and 4 days of work left.",
+  ]
+  expect session.respond("takings").has("That's $41, which brings you to $177.")
+
+  expect not planner.respond("plan timber C4").join("\n").contains("Warning")
+  expect planner.respond("go") == reply
+}
+
+test "it says so of a ride that has yet to open too, but not of one that keeps its row" {
+  var session = Session(7)
+  expect session.type_in("inspect S, prop S2, cut C6, timber S2") == [
+    "The crew fits new timber at S2, of strength 15.",
+    "DANGER: S5 has to carry 5, and its strength is 4.",
+    "Warning: you can no longer count on the Swingboats opening.",
+    "  S  Swingboats      OVERLOADED: S5",
+    "                     too weak to open: S5",
+    "You have $120 and 1 day of work left.",
+  ]
+  expect middle_of_reply_in_park_7("inspect S, prop S2, cut C6, timber S1") == []
 }
 
 fn middle_of_reply_in_park_7(lines: Str) -> List<Text> {
