@@ -263,6 +263,7 @@ pub fn plain_warnings(game: Park, ride: Ride, loads: Map<MemberId, Int>) -> List
 
 fn Session.check_warnings(edit self, order: Order) {
   before = rules.loads_now(@park)
+  counted = Ride.all.filter(ride => @park.is_sure_to_open(ride))
   reply = @respond(commands.spell(order))
   after = rules.loads_now(@park)
   var warnings = List<Text>()
@@ -272,6 +273,11 @@ fn Session.check_warnings(edit self, order: Order) {
     })
 
     if is_strained { warnings.append(plain_warnings(@park, ride, after)) }
+  }
+
+  for ride in counted.filter(ride => not @park.is_sure_to_open(ride)) {
+    warnings.push("Warning: you can no longer count on the {ride.title} opening.")
+    warnings.append(screens.board_rows(@park, ride))
   }
 
   expect warnings.filter(line => not reply.has(line)) == []

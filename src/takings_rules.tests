@@ -263,3 +263,41 @@ test "no warning doubts a load that's known to be borne, and what's said to hold
   var rng = random.new(seed)
   at_each_turn(seed, model => model.check_warnings(rules.random_order(model.game, edit rng)))
 }
+
+// Returns how many rides the order takes out of the takings.
+fn Model.check_lost_rows(self, order: Order) -> Size {
+  if @game.refusal(order) is not none { return 0 }
+  var after = copy self, planner = session.playing(@game)
+  line = after.play(order)
+  reply = @reply_to(line)
+  lost = Ride.all.filter(ride => @is_set_to_open(ride) and not after.is_set_to_open(ride))
+  expect reply.filter(row => row.starts_with("Warning"))
+    == lost.map(ride => "Warning: you can no longer count on the {ride.title} opening.")
+  expect layout.too_wide(reply) == []
+
+  expect not planner.respond("plan {line}").any(row => row.starts_with("Warning"))
+  if order is not :inspect(_) { expect planner.respond("go") == reply }
+  lost.size
+}
+
+// Tries a random order at each turn, and new timber in place of a propped member.
+fn check_lost_rows_in_season(seed: u32) -> Int {
+  var rng = random.new(seed), losses = 0
+  at_each_turn(seed, model => {
+    losses += model.check_lost_rows(rules.random_order(model.game, edit rng))
+    propped = all_members().filter(id => model.game.member(id).is_propped)
+    if rng.choice(propped) is some(id) { losses += model.check_lost_rows(:timber(id)) }
+  })
+
+  losses
+}
+
+test "any order that takes a ride out of the takings warns of it, and no other does" (seed: u32) {
+  set_time_limit(120s)
+  _ = check_lost_rows_in_season(seed)
+}
+
+test "those seasons have such orders" {
+  set_time_limit(120s)
+  expect List.filled_by(4, seed => check_lost_rows_in_season(u32(seed))).sum() >= 20
+}
