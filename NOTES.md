@@ -58,6 +58,9 @@
 - If new timber's own load now is more than its strength, or it raises the load now of any other
   member, the reply gives the lines that a cut gives about that ride, once: DANGER, Risky, or that it
   will hold. The work is done either way.
+- If new timber takes a ride's row out of `takings`, the reply adds "Warning: you can no longer count on
+  the Carousel opening.", with that ride's name, and its rows from the board, just before the money and
+  days left. `go` says the same, and a plan's preview has no such line.
 - A member that sagged is marked until the next report, or until it's replaced. A prop leaves the
   mark.
 - An inspection that would reveal nothing is refused. Days that aren't used are lost.

@@ -65,6 +65,9 @@ known to be strong enough. That's known from an inspection, from new timber, or 
 as much when its ride opened before, allowing for any rot since. A ride that's in doubt has no row,
 since that would give away its strength. If it opens anyway, you get more than the total.
 
+New timber takes away its member's prop. If that costs a ride its row, the work is still done, and the
+reply warns you.
+
 ### Planning
 Orders can't be taken back, so you can try a week's work out first. All of this is free but `go`.
 
@@ -187,6 +190,7 @@ These hold for every park, and at every point of a season. A member is a post or
   stands, with DANGER for each member that's known to be overloaded.
 - That the board calls a ride open or ready to open just when `takings` counts it, that no screen or
   warning doubts a load that's known to be borne, and that a ride that's said to hold does.
+- That an order that takes a ride out of `takings` warns of it, and no other does.
 - That only wood that sagged is marked so.
 - That every line fits in 80 columns, except in the drawn vine trees.
 - That careful play usually wins, and cutting all the trunks at once usually loses.

@@ -62,13 +62,20 @@ pub fn preview_of_cut(game: Park, site: Site) -> List<Text> {
   ["If the crew spends {days} cutting {site.label()}:"] + effects_of_cut(game, site, withered, left)
 }
 
-// What's known of the ride, if new timber is overloaded or has raised the load on another member.
+// What's known of the ride, if new timber is overloaded or has raised the load on another member,
+// and a warning if the ride is no longer sure to open.
 pub fn effects_of_timber(before: Park, after: Park, id: MemberId) -> List<Text> {
   loads_before = before.loads_now(id.ride)
   outlooks = outlook.of_ride(after, id.ride, after.vines)
   adds_load = outlooks.any(other => other.id != id and other.load_now > loads_before[other.id.at])
   is_overloaded = outlooks[id.at].concerns().has(:overloaded)
-  if adds_load or is_overloaded { strain(id.ride, outlooks) } else { [] }
+  var lines = if adds_load or is_overloaded { strain(id.ride, outlooks) } else { [] }
+  if before.is_sure_to_open(id.ride) and not after.is_sure_to_open(id.ride) {
+    lines.push("Warning: you can no longer count on the {id.ride.title} opening.")
+    lines.append(screens.board_rows(after, id.ride))
+  }
+
+  lines
 }
 
 fn strain(ride: Ride, outlooks: [Outlook]) -> List<Text> {
