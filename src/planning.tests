@@ -127,6 +127,14 @@ test "a plan can't cost more than there is" {
   expect game.say("go") == "There's no plan."
 }
 
+test "a plan can't keep timber that would change nothing" {
+  var game = Session(7)
+  expect game.say("plan timber S1, timber S1")
+    == "Can't plan timber S1:\nS1 is already as strong as new timber."
+  expect game.say("plan") == "There's no plan."
+  expect game.say("plan timber S3; inspect S").ends_with("\nDropped from the plan: timber S3")
+}
+
 test "the week waits for go, which gives each step's usual reply" {
   var game = after(7, "inspect S; inspect C; plan cut C6, prop S2")
   var plain = after(7, "inspect S; inspect C")

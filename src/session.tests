@@ -241,6 +241,24 @@ test "new timber only speaks of the ride if it raises a load, and only says what
   expect middle_of_reply_in_park_7("inspect S, timber S1") == []
 }
 
+test "timber that would change nothing is refused, until there's a prop to take away" {
+  var session = Session(7)
+  expect session.type_in("timber S1, timber S1") == ["S1 is already as strong as new timber."]
+  expect session.respond("park")[0].ends_with("$150 and 4 days of work left")
+  expect session.type_in("prop S1, timber S1").last() == "You have $85 and 1 day of work left."
+}
+
+test "that goes by the strength on screen, after any vine, and before the days and the money" {
+  (lines, reply) = each(
+    ("timber S3", "The crew fits new timber at S3, of strength 12."),
+    ("inspect S, timber S3", "S3 is already as strong as new timber."),
+    ("inspect C, timber C4", "There's a vine around C4. Cut that first."),
+    ("timber S1, timber S3, timber C1, timber S1", "S1 is already as strong as new timber."),
+  )
+  var session = Session(7)
+  expect session.type_in(lines)[0] == reply
+}
+
 // What can be said of a ride's loads from its surveys and its openings.
 pub fn plain_warnings(game: Park, ride: Ride, loads: Map<MemberId, Int>) -> List<Text> {
   in_doubt = ride.member_ids().filter(id => loads[id] > rules.can_bear(game, id))
