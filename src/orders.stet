@@ -89,6 +89,14 @@ pub fn Park.carry_out(edit self, order: Order) -> List<Site> {
     @cash == old @cash - price.dollars and @days_left == old @days_left - price.days
   }
 
+  // Timber that's paid for always makes a difference that the player can see.
+  claim if succeeds and order is :timber(id) {
+    was = (old @frames)[id.ride].members[id.at]
+    not was.is_standing()
+      or was.is_propped
+      or (was.wood.survey?.at_least else -1) < @frames[id.ride].members[id.at].wood.strength
+  }
+
   // A cut leaves just the stems that still have a root, and no other order harms a vine.
   claim if succeeds and order is :cut(cut) {
     every site: Site {

@@ -6,6 +6,7 @@ import ./layout
 import ./park { Order, Park, WeekReport }
 import ./reports
 import ./rides { MemberId, Ride }
+import ./screens
 import ./vines { Site, Vines }
 import ./wood { Wood }
 
@@ -310,6 +311,47 @@ test "wherever he takes over, the foreman adds no load to what he leaves at risk
     }
 
     check_hints(edit game)
+    _ = game.end_week()
+  }
+}
+
+// The strength of new timber is 5 more than its place needs with riders aboard and no props.
+fn is_as_good_as_new(game: Park, id: MemberId) -> Bool {
+  member = game.member(id)
+  needed = plain_loads(id.ride.members(_ => 0), 10, _ => 0)[id.at]
+  member.fell_in is none
+    and not member.is_propped
+    and (member.wood.survey?.at_least else 0) >= needed + 5
+}
+
+fn check_order_is_worth_it(game: Park, order: Order) {
+  if order is :timber(id) {
+    is_pointless = is_as_good_as_new(game, id) and not game.vines.has(:member(id))
+    reply = game.refusal(order).map(reason => reports.refusal(reason))
+    expect (reply == "{id.label()} is already as strong as new timber.") == is_pointless
+  }
+
+  var after = copy game
+  _ = after.carry_out(order) catch _ { return }
+  expect after.vines != game.vines
+    or Ride.all.any(ride => screens.look(after, ride) != screens.look(game, ride))
+}
+
+test "whatever is paid for shows, even if it's ordered twice, and useful timber is still sold" (
+  seed: u32,
+) {
+  set_time_limit(120s)
+  var game = Park(random.new(seed)), rng = random.new(seed), given = List<Order>()
+  while game.ending() is none {
+    for _ in 0..3 {
+      given.push(random_order(game, edit rng))
+      order = given[given.size - 1]
+      check_order_is_worth_it(game, order)
+      _ = game.carry_out(order) catch _ { [] }
+      check_order_is_worth_it(game, order)
+      check_order_is_worth_it(game, given[rng.below(given.size)])
+    }
+
     _ = game.end_week()
   }
 }
