@@ -55,6 +55,8 @@
 - Every ride starts out whole, blocked, and unable to stand without its vines.
 - New timber is 5 stronger than its place needs with riders aboard and no props. Its strength is
   known without an inspection.
+- Timber is refused for a standing member with no prop, if the low end of its strength on screen is at
+  least that of new timber. A vine in the way is named ahead of that, and a lack of days or money after.
 - If new timber's own load now is more than its strength, or it raises the load now of any other
   member, the reply gives the lines that a cut gives about that ride, once: DANGER, Risky, or that it
   will hold. The work is done either way.

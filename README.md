@@ -123,6 +123,8 @@ These hold for every park, and at every point of a season. A member is a post or
   days never go below zero.
 - An order that's carried out does its work, and changes no other member: an inspection records the
   exact strengths of its ride, a prop goes in, or new timber stands with its strength known.
+- Timber that you pay for rebuilds its member, takes away a prop, or is stronger than the low end of the
+  strength that was on screen, if there was one.
 - What an inspection tells you stays true. As wood rots, the figure widens to a range, and the real
   strength is always within it. How fast the range widens is only tested.
 
@@ -150,7 +152,8 @@ These hold for every park, and at every point of a season. A member is a post or
 ### Where the proofs stop
 - They're about the park, the plan, the takings, the hints and the week's report as data. Reading a
   command, passing it to the right rule and printing the reply are only tested.
-- They don't say which orders should be refused, in a plan or out of one. That's only tested.
+- Apart from timber that would change nothing, they don't say which orders should be refused, in a plan
+  or out of one. That's only tested.
 - They take the game's figures as given: the weights, what a prop takes, the prices, what visitors
   and sightseers bring in, and each ride's shape.
 - They cover calls that return. That the game never crashes or hangs is only tested.

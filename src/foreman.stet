@@ -179,8 +179,7 @@ fn strengthen(park: Park, id: MemberId, load: Size) -> Order? {
   if is_stale and load <= survey.at_most { return :inspect(id.ride) }
   if not member.is_propped and load - least <= prop_capacity { return :prop(id) }
 
-  is_as_good_as_new = survey.at_least >= id.ride.as_built().members[id.at].wood.strength
-  if is_as_good_as_new { return none }
+  if park.is_as_strong_as_new(id) { return none }
   if park.vines.has(:member(id)) { cut_with_care(park, :member(id)) } else { :timber(id) }
 }
 

@@ -22,6 +22,7 @@ pub type Refusal =
   | has_prop(MemberId)
   | vine_in_the_way(MemberId)
   | nothing_to_rest_on(MemberId)
+  | as_strong_as_new(MemberId)
   | too_few_days(Job)
   | too_little_cash(Job)
 
@@ -46,6 +47,7 @@ fn Park.obstacle(self, order: Order) -> Refusal? {
     :prop(id) if @member(id).is_propped => :has_prop(id)
     :timber(id) if @vines.has(:member(id)) => :vine_in_the_way(id)
     :timber(id) if not @frames[id.ride].can_support(id.at) => :nothing_to_rest_on(id)
+    :timber(id) if not @member(id).is_propped and @is_as_strong_as_new(id) => :as_strong_as_new(id)
     :inspect(_) | :cut(_) | :prop(_) | :timber(_) => none
   }
 }
@@ -53,6 +55,14 @@ fn Park.obstacle(self, order: Order) -> Refusal? {
 fn is_known(member: Member) -> Bool {
   not member.is_standing()
     or (member.wood.survey is some(survey) and survey.at_least == survey.at_most)
+}
+
+// Whether the member stands, and the low end of its strength on screen is at least new timber's.
+pub fn Park.is_as_strong_as_new(self, id: MemberId) -> Bool {
+  member = @member(id)
+  member.is_standing()
+    and member.wood.survey is some(survey)
+    and survey.at_least >= id.strength_when_new()
 }
 
 pub fn Park.refusal(self, order: Order) -> Refusal? {
@@ -124,7 +134,7 @@ pub fn Park.carry_out(edit self, order: Order) -> List<Site> {
     :cut(site) => return @vines.sever([site])
     :prop(id) => @frames[id.ride].prop(id.at)
     :timber(id) => {
-      @frames[id.ride].rebuild(id.at, id.ride.as_built().members[id.at].wood.strength)
+      @frames[id.ride].rebuild(id.at, id.strength_when_new())
       @sagged.retain(other => other != id)
     }
   }

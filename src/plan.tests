@@ -63,8 +63,8 @@ fn plan_and_order(planned: Str, done: Str) -> (List<Order>, List<Order>) {
 }
 
 test "an order takes out only the first step that matches it" {
-  expect plan_and_order("timber S1, prop S3, timber S1", "timber S1")
-    == (orders("timber S1"), orders("prop S3, timber S1"))
+  expect plan_and_order("timber S1, prop S1, timber S1", "timber S1")
+    == (orders("timber S1"), orders("prop S1, timber S1"))
 }
 
 test "steps go in the plan's order, wherever the matching one is" {

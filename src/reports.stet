@@ -19,6 +19,7 @@ pub fn refusal(reason: Refusal) -> Text {
     :has_prop(id) => "{id.label()} has a prop already."
     :vine_in_the_way(id) => "There's a vine around {id.label()}. Cut that first."
     :nothing_to_rest_on(id) => "{id.label()} has nothing to rest on. Rebuild from the ground up."
+    :as_strong_as_new(id) => "{id.label()} is already as strong as new timber."
     :too_few_days(job) =>
       "That takes {job.days.with_noun("day", "days")}, and too little of the week is left."
     :too_little_cash(job) => "That costs ${job.dollars}, which is more than you have."

@@ -76,6 +76,8 @@ pub data MemberId { ride: Ride, at: Size }
 // Players count from 1, so the Carousel's top beam is C1.
 pub fn MemberId.label(self) -> Text { "{@ride.letter}{@at + 1}" }
 
+pub fn MemberId.strength_when_new(self) -> Size { @ride.as_built().members[@at].wood.strength }
+
 pub fn Ride.member_ids(self) -> List<MemberId> {
   List.filled_by(@plan().size, at => MemberId { ride: self, at })
 }
