@@ -245,10 +245,16 @@ test "the foreman is out of ideas just when he'd waste a whole week with $180 in
   expect game.respond("hint") == [expected]
 }
 
+test "the takings name every ride that's in doubt on one line, in the board's order" {
+  expect reports.takings(small_park(sound)).last()
+    == "In doubt: Swingboats, Carousel, Helter-skelter, Big Wheel, Roller Coaster"
+}
+
 fn all_that_is_free(park: Park) -> List<Text> {
   screens.board(park)
     + screens.look(park, :swingboats)
     + reports.preview_of_cut(park, carousel_post)
+    + reports.takings(park)
     + [hint(park)]
 }
 

@@ -209,7 +209,8 @@ test "new timber that takes a ride out of the takings says so, though the ride w
     "  C  Carousel        may be too weak to open: C6",
     "You have $136 and 4 days of work left.",
   ]
-  expect session.respond("takings").has("That's $41, which brings you to $177.")
+  expect session.respond("takings").last_items(2)
+    == ["That's $41, which brings you to $177.", "In doubt: Carousel"]
 
   expect not planner.respond("plan timber C4").join("\n").contains("Warning")
   expect planner.respond("go") == reply

@@ -44,10 +44,11 @@ test "nor has one that opened last week, but has a new shoot on a beam" {
   expect game.say("takings") == only_sightseers(week: 2, cash: 203)
 }
 
-test "nor has one whose wood is unknown, whether or not it will open" {
+test "one whose wood is unknown is named as in doubt, whether or not it will open" {
   (prop, verdict) = each(("S2", "OPENED"), ("S5", "shut"))
-  var game = after(7, "prop {prop}; cut C6")
-  expect game.say("takings") == only_sightseers(week: 1, cash: 205)
+  var game = after(7, "prop {prop}; cut C6"), planner = after(7, "plan prop {prop}, cut C6")
+  expect game.say("takings") == only_sightseers(week: 1, cash: 205) + "\nIn doubt: Swingboats"
+  expect planner.say("plan takings") == game.say("takings")
   expect game.say("next").contains("Swingboats      {verdict}")
 }
 
@@ -57,7 +58,7 @@ test "a ride that has opened needs no inspection, until a member has more to bea
   expect game.say("park").contains("Swingboats      open\n")
 
   _ = game.say("timber S1")  // This takes the prop away.
-  expect game.say("takings") == only_sightseers(week: 2, cash: 181)
+  expect game.say("takings") == only_sightseers(week: 2, cash: 181) + "\nIn doubt: Swingboats"
 }
 
 test "the takings of a winning week list every ride, and don't end the game" {
