@@ -29,6 +29,16 @@ fn Model.is_set_to_open(self, ride: Ride) -> Bool {
   rules.plain_week(@game, ride).opens and @is_known_to_be_sound(ride)
 }
 
+fn Model.is_in_doubt(self, ride: Ride) -> Bool {
+  loads = rules.loads_once_rebuilt(@game, ride)
+  not @is_set_to_open(ride) and ride.member_ids().all(id => {
+    member = @game.member(id)
+    member.is_standing()
+      and (member.kind == :post or not @game.vines.has(:member(id)))
+      and not (member.wood.survey is some(survey) and loads[id.at] > survey.at_most)
+  })
+}
+
 fn Model.takings(self) -> List<Text> {
   var lines: List<Text> = ["TAKINGS FOR WEEK {@game.week}"], total = 20
   for ride in Ride.all.filter(ride => @is_set_to_open(ride)) {
@@ -37,7 +47,10 @@ fn Model.takings(self) -> List<Text> {
     total += dollars
   }
 
-  lines + ["  Sightseers      $20", "That's ${total}, which brings you to ${@game.cash + total}."]
+  lines.push("  Sightseers      $20")
+  lines.push("That's ${total}, which brings you to ${@game.cash + total}.")
+  in_doubt = Ride.all.filter(ride => @is_in_doubt(ride)).map(ride => ride.title)
+  if in_doubt.is_empty() { lines } else { lines + ["In doubt: {in_doubt.join(", ")}"] }
 }
 
 fn Model.end_week(edit self) {
@@ -81,7 +94,7 @@ fn Model.play(edit self, choice: Order?) -> Text {
 
 // The money that a reply says the player would have.
 fn promised_cash(reply: [Text]) -> Int {
-  reply.join("\n").cut_last('$').1?.trim_suffix(".").to_int() else panic("it ends with a sum")
+  reply.join("\n").cut_last('$').1?.cut('.').0.to_int() else panic("its last figure is a sum")
 }
 
 // How often a ride had a row thanks to an opening, and how often one that would open had none.
@@ -98,6 +111,9 @@ fn check_season(seed: u32) -> Tally {
     var ended = copy model.game
     _ = ended.end_week()
     expect ended.cash >= promised_cash(reply)
+
+    // No ride opens that the reply didn't name.
+    expect Ride.all.all(ride => not ended.is_open(ride) or reply.join("\n").contains(ride.title))
     if ended.cash > promised_cash(reply) { tally.withheld += 1 }
     if reply != (Model { game: model.game }).takings() { tally.learned += 1 }
 
@@ -108,7 +124,9 @@ fn check_season(seed: u32) -> Tally {
   tally
 }
 
-test "takings lists what's known to open, is always paid, and changes nothing" (seed: u32) {
+test "takings names all that may open, counts what's known to, is always paid, and changes nothing" (
+  seed: u32,
+) {
   set_time_limit(120s)
   _ = check_season(seed)
 }
