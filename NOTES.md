@@ -1,11 +1,5 @@
 # Notes
 
-## Open questions
-- Should `takings` count a ride that will open, when I can't know that yet? The ticket asks for each
-  ride that's set to open, but that row would give away hidden strength for free, against rules 5 and
-  12. So it's left out, and `next` can pay more than the total. In park 7, `prop S2` and `cut C6` with no
-  inspection give a total of $20, and `next` pays $43.
-
 ## Rules that must always hold
 1. A vine that's cut off from all its roots withers, and no other vine does.
 2. Whatever falls can be traced to a member that carried more than its strength.
@@ -97,4 +91,7 @@
   same wood bore when its ride opened, less 1 for each week's end under a vine since, including that
   one. Nothing is inferred from a shut ride's standing or sagging. The foreman, the board, the notes in
   `look` and every warning go by the same knowledge.
+- After its total, `takings` has one line such as "In doubt: Swingboats, Big Wheel", in the board's order.
+  It lists each ride that has no row, is whole, has no vine on a beam, and has no member known to be too
+  weak to open. With no such ride, there's no line.
 - `plan takings` is what `takings` would print after `go`, or now if there's no plan.

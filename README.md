@@ -61,9 +61,8 @@ timber has told you. A sag doesn't narrow a known strength, so it never turns Ri
     That's $43, which brings you to $198.
 
 It only counts a ride that's sure to open: one that's whole, has no vine on a beam, and whose wood is
-known to be strong enough. That's known from an inspection, from new timber, or because the wood bore
-as much when its ride opened before, allowing for any rot since. A ride that's in doubt has no row,
-since that would give away its strength. If it opens anyway, you get more than the total.
+known to be strong enough. A ride that may or may not open has no row, since that would give away its
+strength. It's named after the total, as in `In doubt: Swingboats`, and if it opens you get more.
 
 New timber takes away its member's prop. If that costs a ride its row, the work is still done, and the
 reply warns you.
@@ -143,6 +142,7 @@ These hold for every park, and at every point of a season. A member is a post or
 - You then get at least the total. That the rows add up to the total is only tested.
 - A ride that's going to open is counted if inspections or new timber show that every member is still
   strong enough, even at the low end of its range.
+- A ride that's going to open is either counted or in doubt. Which other rides are in doubt is only tested.
 
 **Hints**
 - No order that the foreman suggests takes a ride out of the takings, or changes its visitors. None is an

@@ -170,6 +170,12 @@ pub fn Frame.is_known_to_bear_riders(self) -> Bool {
   every at in 0..@members.size { @members[at].wood.is_known_to_bear(loads[at]) }
 }
 
+// Whether the player can tell that some member is too weak for the ride to open.
+pub fn Frame.is_known_to_be_too_weak(self) -> Bool {
+  loads = @loads_to_open()
+  any at in 0..@members.size { @members[at].wood.forecast(loads[at]) == :snaps }
+}
+
 // What each member carries while the ride is empty, and vines help.
 pub fn Frame.loads_at_rest(self, grips: Grips) -> List<Size> { @loads(grips, has_riders: false) }
 

@@ -145,7 +145,10 @@ pub fn takings(game: Park) -> List<Text> {
 
   lines.push(takings_row("Sightseers", park.gate_money))
   total = game.sure_takings()
-  lines + ["That's ${total}, which brings you to ${game.cash + total}."]
+  lines.push("That's ${total}, which brings you to ${game.cash + total}.")
+  in_doubt = Ride.all.filter(ride => game.is_in_doubt(ride)).map(ride => ride.title)
+  if not in_doubt.is_empty() { lines.push("In doubt: {in_doubt.join(", ")}") }
+  lines
 }
 
 fn takings_row(source: Str, dollars: Size) -> Text { "  {source.pad_end(16)}${dollars}" }

@@ -77,6 +77,18 @@ pub fn Park.sure_visitors(self, ride: Ride) -> Size? {
 
 pub fn Park.is_sure_to_open(self, ride: Ride) -> Bool { @sure_visitors(ride) is not none }
 
+// Whether the player can't tell if the ride will open when the week ends.
+pub fn Park.is_in_doubt(self, ride: Ride) -> Bool {
+  // A ride that's going to open is either counted or in doubt, and never both.
+  claim if is_ready(ride, @frames[ride].members, @vines) { result != @is_sure_to_open(ride) }
+
+  frame = @frames[ride]
+  not @is_sure_to_open(ride)
+    and frame.members.all(member => member.is_standing())
+    and growth.blocked_beams(@vines, ride, frame).is_empty()
+    and not frame.is_known_to_be_too_weak()
+}
+
 // The least that comes in if the week ends now.
 pub fn Park.sure_takings(self) -> Size {
   gate_money + Ride.all.sum(ride => @sure_visitors(ride) else 0)
