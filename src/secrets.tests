@@ -46,7 +46,9 @@ fn expect_same_replies(game: Park, twin: Park, lines: [Text]) -> Text {
   replies[0]
 }
 
-fn looks() -> List<Text> { Ride.all.map(ride => "look {ride.letter}") + ["park"] }
+fn looks() -> List<Text> {
+  Ride.all.map(ride => "look {ride.letter}") + ["park", "takings"]
+}
 
 // An inspection that's carried out reveals what's standing on its own ride, and nothing else.
 fn check_order(game: Park, order: Order, edit rng: Rng) -> Text {
@@ -108,6 +110,8 @@ test "those seasons reach each kind of reply that could give one away" {
     "would tell you nothing new",
     "wedges a prop",
     "fits new timber",
+    "already as strong",
+    "no longer count on",
     "DANGER",
     "Risky: nobody",
     "will hold",
