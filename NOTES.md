@@ -1,5 +1,11 @@
 # Notes
 
+## Open questions
+- Must a park's number always give the same park? It gives the first of its draws that the foreman wins,
+  so a better foreman can change that. Since he learned from openings, 5 of parks 0 to 5999 are different:
+  701, 919, 1329, 4334 and 5862. Keeping them would mean keeping the old foreman just to deal parks, so
+  only the parks that players have reported are pinned.
+
 ## Rules that must always hold
 1. A vine that's cut off from all its roots withers, and no other vine does.
 2. Whatever falls can be traced to a member that carried more than its strength.
