@@ -33,12 +33,12 @@ pub fn next_order(park: Park) -> Order? {
 
   // Nothing is spent on a ride that's sure to open, and a sure win is taken at once.
   claim every ride: Ride {
-    if park.sure_visitors(ride) is not none {
+    if park.is_sure_to_open(ride) {
       result != :inspect(ride) and not (result is some(:prop(id) | :timber(id)) and id.ride == ride)
     }
   }
 
-  claim if Ride.all.all(ride => park.sure_visitors(ride) is not none) { result is none }
+  claim if Ride.all.all(ride => park.is_sure_to_open(ride)) { result is none }
 
   if Ride.all.all(ride => park.is_sure_to_open(ride)) { return none }
 

@@ -36,7 +36,7 @@ test "the parks that players have reported are still dealt" {
 // of those that the takings don't count.
 fn ride_with_unknown_sag(game: Park) -> Ride? {
   Ride.all.first_where(
-    ride => game.sure_visitors(ride) is none and ride.member_ids().any(id => {
+    ride => not game.is_sure_to_open(ride) and ride.member_ids().any(id => {
       game.sagged.has(id) and game.member(id).is_standing() and game.member(id).wood.survey is none
     })
   )
