@@ -23,7 +23,10 @@ feeding the vine that carries another.
 
     stet build
     tmp/main            # a park picked at random
-    tmp/main --seed 7   # the same park every time
+    tmp/main --seed 7   # park number 7
+
+In one version of the game, the same park number and the same orders always give the same game. Another
+version may deal a different park for that number.
 
 Type one command on each line. `help` lists them all, with their prices and the rules. `park`, `look`,
 `vines`, `trace`, `takings` and `hint` are free. `inspect`, `cut`, `prop` and `timber` use the crew's six
