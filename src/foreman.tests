@@ -1,11 +1,12 @@
+import ./park { season_weeks }
 import ./rules
 import ./vines { Root }
 
 test "the foreman's advice reopens the park in par" {
   Inheritance { park: start, par } = inherit(u64(each(0..8)))
-  var game = copy start
-  play_out(edit game)
-  expect game.ending() == :reopened and game.week == par + 1 and par <= park.season_weeks
+  var park = copy start
+  play_out(edit park)
+  expect park.ending() == :reopened and park.week == par + 1 and par <= season_weeks
 }
 
 // If this fails after a change to the prices or the vines, the game has lost its point.
@@ -34,17 +35,17 @@ test "the parks that players have reported are still dealt" {
 
 // The first ride on the board with a member that's marked as sagged and has "?" for its strength,
 // of those that the takings don't count.
-fn ride_with_unknown_sag(game: Park) -> Ride? {
+fn ride_with_unknown_sag(park: Park) -> Ride? {
   Ride.all.first_where(
-    ride => not game.is_sure_to_open(ride) and ride.member_ids().any(id => {
-      game.sagged.has(id) and game.member(id).is_standing() and game.member(id).wood.survey is none
+    ride => not park.is_sure_to_open(ride) and ride.member_ids().any(id => {
+      park.sagged.has(id) and park.member(id).is_standing() and park.member(id).wood.survey is none
     })
   )
 }
 
 // Whether the order could help to make the member safe. It has to be work on the member's ride, or
 // on one whose vines depend on that ride's, and new timber has to be better than what it replaces.
-fn could_help(game: Park, order: Order, weak: MemberId) -> Bool {
+fn could_help(park: Park, order: Order, weak: MemberId) -> Bool {
   ride = match order {
     :inspect(inspected) => inspected
     :prop(id) | :timber(id) | :cut(:member(id)) => id.ride
@@ -52,32 +53,32 @@ fn could_help(game: Park, order: Order, weak: MemberId) -> Bool {
   }
 
   if order is :timber(id)
-      and game.member(id).wood.survey?.at_least == ride.as_built().members[id.at].wood.strength {
+      and park.member(id).wood.survey?.at_least == ride.as_built().members[id.at].wood.strength {
     return false
   }
 
-  fed_from_there = game.vines.withered_by(weak.ride.member_ids().map(id => Site.member(id)))
+  fed_from_there = park.vines.withered_by(weak.ride.member_ids().map(id => Site.member(id)))
   ride == weak.ride or fed_from_there.any(site => site is :member(id) and id.ride == ride)
 }
 
-fn is_rescue(game: Park, order: Order) -> Bool {
-  rules.loads_now(game).any((id, load) => {
-    game.member(id).wood.survey is not none
-      and load > rules.can_bear(game, id)
-      and could_help(game, order, id)
+fn is_rescue(park: Park, order: Order) -> Bool {
+  rules.loads_now(park).any((id, load) => {
+    park.member(id).wood.survey is not none
+      and load > rules.can_bear(park, id)
+      and could_help(park, order, id)
   })
 }
 
 // Follows the hints for the rest of the week.
-fn check_sags_are_heeded(edit game: Park) {
+fn check_sags_are_heeded(edit park: Park) {
   loop {
-    hint = next_order(game)
-    can_inspect = game.days_left >= 1 and game.cash >= 15
-    if can_inspect and ride_with_unknown_sag(game) is some(ride) {
-      expect hint == :inspect(ride) or (hint is some(order) and is_rescue(game, order))
+    hint = next_order(park)
+    can_inspect = park.days_left >= 1 and park.cash >= 15
+    if can_inspect and ride_with_unknown_sag(park) is some(ride) {
+      expect hint == :inspect(ride) or (hint is some(order) and is_rescue(park, order))
     }
 
-    obey(edit game, hint else return)
+    obey(edit park, hint else return)
   }
 }
 
@@ -86,14 +87,14 @@ test "wherever he takes over, only a rescue comes before inspecting unknown wood
   meddling: u8,
 ) {
   set_time_limit(120s)
-  var game = Park(random.new(seed)), rng = random.new(seed)
-  for _ in 0..rng.below(8) { _ = game.end_week() }  // Neglected wood rots until it sags.
-  while game.ending() is none {
+  var park = Park(random.new(seed)), rng = random.new(seed)
+  for _ in 0..rng.below(8) { _ = park.end_week() }  // Neglected wood rots until it sags.
+  while park.ending() is none {
     for _ in 0..rng.below(Int(meddling % 7) + 1) {
-      _ = game.carry_out(rules.random_order(game, edit rng)) catch _ { continue }
+      _ = park.carry_out(rules.random_order(park, edit rng)) catch _ { continue }
     }
 
-    check_sags_are_heeded(edit game)
-    _ = game.end_week()
+    check_sags_are_heeded(edit park)
+    _ = park.end_week()
   }
 }

@@ -7,7 +7,7 @@ import ./park { Park, RideReport, WeekReport }
 import ./reports
 import ./rides { Ride }
 import ./rules
-import ./session { Session }
+import ./session { Session, playing }
 import ./vines { Site }
 
 // Puts back together the lines that go on at this column.
@@ -29,8 +29,8 @@ test "wrapping keeps every word, and only breaks where it has to" (indent: u8, s
 }
 
 fn first_reply(seed: u64, line: Str) -> Text {
-  var game = Session(seed)
-  game.respond(line).join("\n")
+  var session = Session(seed)
+  session.respond(line).join("\n")
 }
 
 test "a long list of grafts goes on indented" {
@@ -58,63 +58,63 @@ pub fn too_wide(reply: [Text]) -> List<Text> {
 }
 
 test "the welcome, the help and the reply to each mistake fit" {
-  var game = Session(u64.max_value())
-  expect too_wide(game.opening()) == []
+  var session = Session(u64.max_value())
+  expect too_wide(session.opening()) == []
   for line in ["help", "dance", "next 5", "inspect", "prop", "cut", "trace", "quit"] {
-    expect too_wide(game.respond(line)) == []
+    expect too_wide(session.respond(line)) == []
   }
 }
 
 test "so do a plan that withers every vine, and the reply to each mistake in planning" {
-  var game = Session(u64(each(7, 153)))
+  var session = Session(u64(each(7, 153)))
   for rest in ["cut well, cut lake, cut railway", "next", "cut", "drop", "drop {Int.min_value()}"] {
-    expect too_wide(game.respond("plan {rest}")) == []
+    expect too_wide(session.respond("plan {rest}")) == []
   }
 }
 
 test "every reply in a season fits, but for the drawn vine trees" (seed: u32, skill: u8) {
   set_time_limit(120s)
-  var state = Park(random.new(seed)), game = session.playing(state), rng = random.new(seed)
-  while not game.is_over() {
+  var park = Park(random.new(seed)), session = playing(park), rng = random.new(seed)
+  while not session.is_over() {
     var lines: List<Text> = ["hint"]
     for _ in 0..4 {
-      advice = if rng.below(4) < skill % 5 { foreman.next_order(state) } else { none }
-      order = advice else rules.random_order(state, edit rng)
+      advice = if rng.below(4) < skill % 5 { foreman.next_order(park) } else { none }
+      order = advice else rules.random_order(park, edit rng)
       if order is :cut(site) { lines.push("trace {site.label()}") }
       lines.push(commands.spell(order))
-      _ = state.carry_out(order) catch _ { continue }
+      _ = park.carry_out(order) catch _ { continue }
     }
 
-    _ = state.end_week()
+    _ = park.end_week()
     for line in lines + Ride.all.map(ride => "look {ride.letter}") + ["park", "next"] {
-      expect too_wide(game.respond(line)) == []
+      expect too_wide(session.respond(line)) == []
     }
 
-    map = game.respond("vines")
+    map = session.respond("vines")
     grafts = map.find_where(line => line.contains("Grafts")) else continue
     expect too_wide(map[grafts..]) == []
   }
 }
 
 test "a report fits with every member in every list, and leaves none out" {
-  game = Park(random.new(0))
+  park = Park(random.new(0))
   ids = Ride.all.flat_map(ride => ride.member_ids())
   sites = ids.map(id => Site.member(id))
   collapse = Collapse { member: 0, load: 100, strength: 99 }
   news = Ride.all.map(ride => RideReport {
     ride,
-    verdict: :blocked(ride.member_ids().filter(id => game.member(id).kind == :beam)),
+    verdict: :blocked(ride.member_ids().filter(id => park.member(id).kind == :beam)),
     falls: [Fall { collapse, dragged_down: ride.member_ids()[1..].map(id => id.at) }],
     sagging: ride.member_ids(),
   })
 
   report = WeekReport { week: 20, rides: news, takings: 215, withered: sites, sprouted: sites }
-  lines = reports.week(game, report)
+  lines = reports.week(park, report)
   expect too_wide(lines) == []
 
   text = lines.join("\n")
   for id in ids {
     mentions = text.words().filter(word => word == id.label()).size
-    expect mentions == if game.member(id).kind == :beam { 5 } else { 4 }
+    expect mentions == if park.member(id).kind == :beam { 5 } else { 4 }
   }
 }

@@ -4,7 +4,7 @@ import ./foreman
 import ./frame { Collapse }
 import ./reports
 import ./screens
-import ./session
+import ./session { playing }
 import ./wood { Wood }
 
 fn swing(number: Size) -> MemberId { MemberId { ride: :swingboats, at: number - 1 } }
@@ -241,8 +241,8 @@ test "the foreman is out of ideas just when he'd waste a whole week with $180 in
     "The foreman sucks his teeth, and suggests: next"
   }
 
-  var game = session.playing(park)
-  expect game.respond("hint") == [expected]
+  var session = playing(park)
+  expect session.respond("hint") == [expected]
 }
 
 test "the takings name every ride that's in doubt on one line, in the board's order" {

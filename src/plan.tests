@@ -11,35 +11,35 @@ fn order(line: Str) -> Order {
 
 fn orders(lines: Str) -> List<Order> { lines.split(',').map(line => order(line)) }
 
-fn plan_of(game: Park, lines: Str) -> Plan {
+fn plan_of(park: Park, lines: Str) -> Plan {
   var plan = Plan()
-  plan.add(game, orders(lines))
+  plan.add(park, orders(lines))
   plan
 }
 
 test "each step is judged as if those before it were done" {
-  game = park_7()
-  expect plan_of(game, "timber S2") fails BadStep { objection: :refused(:vine_in_the_way(_)), .. }
+  park = park_7()
+  expect plan_of(park, "timber S2") fails BadStep { objection: :refused(:vine_in_the_way(_)), .. }
 
-  var plan = plan_of(game, "cut S2")
-  expect plan.add(game, orders("cut S4")) fails BadStep { objection: :refused(:no_stem(_)), .. }
-  plan.add(game, orders("timber S2"))
+  var plan = plan_of(park, "cut S2")
+  expect plan.add(park, orders("cut S4")) fails BadStep { objection: :refused(:no_stem(_)), .. }
+  plan.add(park, orders("timber S2"))
 
-  rehearsal = plan.rehearse(game)
+  rehearsal = plan.rehearse(park)
   expect rehearsal.jobs == [:thin_cut, :timber]
   expect rehearsal.withered.map(site => site.label()) == ["S4"]
   expect (rehearsal.park.cash, rehearsal.park.days_left) == (150, 3)
 }
 
 test "one bad step keeps out all that came with it, and the first is named" {
-  game = park_7()
-  var plan = plan_of(game, "prop S1")
-  expect plan.add(game, orders("prop S2, inspect S, prop S1")) fails BadStep {
+  park = park_7()
+  var plan = plan_of(park, "prop S1")
+  expect plan.add(park, orders("prop S2, inspect S, prop S1")) fails BadStep {
     step: :inspect(:swingboats),
     objection: :is_inspection,
   }
 
-  expect plan.add(game, orders("prop S2, prop S1, inspect S")) fails BadStep {
+  expect plan.add(park, orders("prop S2, prop S1, inspect S")) fails BadStep {
     step: :prop(_),
     objection: :refused(:has_prop(_)),
   }
@@ -48,17 +48,17 @@ test "one bad step keeps out all that came with it, and the first is named" {
 }
 
 test "dropping a step takes out those that needed it" {
-  game = park_7()
-  var plan = plan_of(game, "cut S2, timber S2, prop S5")
-  expect plan.drop(game, 0) == orders("timber S2")
+  park = park_7()
+  var plan = plan_of(park, "cut S2, timber S2, prop S5")
+  expect plan.drop(park, 0) == orders("timber S2")
   expect plan.steps == orders("prop S5")
 }
 
 // Plans some steps and then does one order. Returns the steps that go, and those that stay.
 fn plan_and_order(planned: Str, done: Str) -> (List<Order>, List<Order>) {
-  var game = park_7(), plan = plan_of(game, planned)
-  _ = game.carry_out(order(done))
-  dropped = plan.catch_up(game, order(done))
+  var park = park_7(), plan = plan_of(park, planned)
+  _ = park.carry_out(order(done))
+  dropped = plan.catch_up(park, order(done))
   (dropped, plan.steps)
 }
 

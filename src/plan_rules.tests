@@ -7,13 +7,13 @@ import ./layout
 import ./park { Order, Park }
 import ./rides { Ride }
 import ./rules
-import ./session
+import ./session { plain_warnings, playing }
 
-type Model { game: Park, steps: List<Order> = [] }
+type Model { park: Park, steps: List<Order> = [] }
 
 // The park after the orders, or none if any is refused.
-fn after(game: Park, orders: [Order]) -> Park? {
-  var later = copy game
+fn after(park: Park, orders: [Order]) -> Park? {
+  var later = copy park
   for order in orders {
     _ = later.carry_out(order) catch _ { return none }
   }
@@ -22,21 +22,21 @@ fn after(game: Park, orders: [Order]) -> Park? {
 }
 
 fn Model.after_steps(self, count: Size) -> Park {
-  after(@game, @steps[..count]) else panic("a planned step was refused")
+  after(@park, @steps[..count]) else panic("a planned step was refused")
 }
 
 fn Model.end(self) -> Park { @after_steps(@steps.size) }
 
 // The reply in a game that has never had a plan.
-fn usual_reply(game: Park, line: Str) -> List<Text> {
-  var plain = session.playing(game)
+fn usual_reply(park: Park, line: Str) -> List<Text> {
+  var plain = playing(park)
   plain.respond(line)
 }
 
 // The ride's rows, read off the whole board.
-fn rows_of(game: Park, ride: Ride) -> List<Text> {
+fn rows_of(park: Park, ride: Ride) -> List<Text> {
   var rows = List<Text>(), is_inside = false
-  for row in usual_reply(game, "park")[1..] {
+  for row in usual_reply(park, "park")[1..] {
     if not row.starts_with("   ") { is_inside = row.starts_with("  {ride.letter}") }
     if is_inside { rows.push(row) }
   }
@@ -58,11 +58,11 @@ fn Model.show(self) -> List<Text> {
   var withering = List<Text>(), warnings = List<Text>(), rows = List<Text>()
   for ride in Ride.all {
     lost = ride.member_ids()
-      .filter(id => @game.vines.has(:member(id)) and not end.vines.has(:member(id)))
+      .filter(id => @park.vines.has(:member(id)) and not end.vines.has(:member(id)))
     withered = lost.filter(id => not @steps.has(:cut(:member(id)))).map(id => id.label())
     if not withered.is_empty() { withering.push("  {ride.title}: {withered.join(" ")}") }
     if not lost.is_empty() or @steps.any(step => spell(step).contains(" {ride.letter}")) {
-      warnings.append(session.plain_warnings(end, ride, rules.loads_now(end)))
+      warnings.append(plain_warnings(end, ride, rules.loads_now(end)))
       rows.append(rows_of(end, ride))
     }
   }
@@ -117,8 +117,8 @@ fn Model.drop(edit self, at: Int) -> List<Text> {
 }
 
 fn Model.give(edit self, order: Order) -> List<Text> {
-  reply = usual_reply(@game, spell(order))
-  @game = after(@game, [order]) else return reply
+  reply = usual_reply(@park, spell(order))
+  @park = after(@park, [order]) else return reply
   reply + @judge_again(order)
 }
 
@@ -131,7 +131,7 @@ fn Model.go(edit self) -> List<Text> {
   if @steps.is_empty() { return @show() }
   replies =
     List.filled_by(@steps.size, at => usual_reply(@after_steps(at), spell(@steps[at])).join("\n"))
-  self = Model { game: @end() }
+  self = Model { park: @end() }
   [replies.join("\n\n")]
 }
 
@@ -140,8 +140,8 @@ fn Model.next(edit self) -> List<Text> {
     return ["You have a plan. Type go to carry it out, or plan clear."]
   }
 
-  reply = usual_reply(@game, "next")
-  _ = @game.end_week()
+  reply = usual_reply(@park, "next")
+  _ = @park.end_week()
   reply
 }
 
@@ -152,7 +152,7 @@ fn Model.random_order(self, edit rng: Rng) -> Order {
   }
 
   advice = if rng.chance(0.4) { foreman.next_order(@end()) } else { none }
-  advice else rules.random_order(@game, edit rng)
+  advice else rules.random_order(@park, edit rng)
 }
 
 // A line to type, and the reply that it should get.
@@ -175,7 +175,7 @@ fn Model.random_turn(edit self, edit rng: Rng) -> (Text, List<Text>) {
       look = "look {Ride.all[rng.below(5)].letter}"
       if rng.chance(0.5) { return ("plan {look}", usual_reply(@end(), look)) }
       line = [look, "park", "vines", "hint", "trace lake"][rng.below(5)]
-      (line, usual_reply(@game, line))
+      (line, usual_reply(@park, line))
     }
     8 | 9 => if rng.chance(0.7) { ("go", @go()) } else { ("plan clear", @clear()) }
     else => ("next", @next())
@@ -184,15 +184,15 @@ fn Model.random_turn(edit self, edit rng: Rng) -> (Text, List<Text>) {
 
 // Returns all the replies.
 fn check_season(seed: u32) -> Text {
-  var model = Model { game: Park(random.new(seed)) }, rng = random.new(seed), transcript = ""
-  var game = session.playing(model.game)
-  while not game.is_over() {
+  var model = Model { park: Park(random.new(seed)) }, rng = random.new(seed), transcript = ""
+  var session = playing(model.park)
+  while not session.is_over() {
     (line, expected) = model.random_turn(edit rng)
-    reply = game.respond(line).join("\n")
+    reply = session.respond(line).join("\n")
     expect (line, reply) == (line, expected.join("\n"))
-    expect game.respond("takings") == usual_reply(model.game, "takings")
-    expect game.respond("plan takings") == usual_reply(model.end(), "takings")
-    expect game.respond("plan") == model.show()
+    expect session.respond("takings") == usual_reply(model.park, "takings")
+    expect session.respond("plan takings") == usual_reply(model.end(), "takings")
+    expect session.respond("plan") == model.show()
     if line != "vines" { expect layout.too_wide([reply]) == [] }
     transcript.add("> {line}\n{reply}\n")
   }

@@ -5,7 +5,7 @@ import ./frame { Collapse }
 import ./guide
 import ./layout
 import ./outlook { Outlook }
-import ./park { Ending, Order, Park, Refusal, RideReport, WeekReport }
+import ./park { Ending, Order, Park, Refusal, RideReport, WeekReport, gate_money }
 import ./plan { BadStep, Plan, Rehearsal }
 import ./rides { MemberId, Ride }
 import ./screens { labels }
@@ -43,24 +43,24 @@ fn withering(sites: [Site]) -> List<Text> {
 }
 
 // What a cut withers, and what's known of the rides that lose its help. `left` is what survives.
-pub fn effects_of_cut(game: Park, cut: Site, withered: [Site], left: Vines) -> List<Text> {
+pub fn effects_of_cut(park: Park, cut: Site, withered: [Site], left: Vines) -> List<Text> {
   var lines = withering(withered)
   for ride in Ride.all {
     if ride.member_ids().any(id => cut == :member(id) or withered.has(:member(id))) {
-      lines.append(strain(ride, outlook.of_ride(game, ride, left)))
+      lines.append(strain(ride, outlook.of_ride(park, ride, left)))
     }
   }
 
   lines
 }
 
-pub fn preview_of_cut(game: Park, site: Site) -> List<Text> {
-  if not game.vines.has(site) { return [refusal(:no_stem(site))] }
+pub fn preview_of_cut(park: Park, site: Site) -> List<Text> {
+  if not park.vines.has(site) { return [refusal(:no_stem(site))] }
 
-  var left = copy game.vines
+  var left = copy park.vines
   withered = left.sever([site])
-  days = game.job_for(:cut(site)).days.with_noun("day", "days")
-  ["If the crew spends {days} cutting {site.label()}:"] + effects_of_cut(game, site, withered, left)
+  days = park.job_for(:cut(site)).days.with_noun("day", "days")
+  ["If the crew spends {days} cutting {site.label()}:"] + effects_of_cut(park, site, withered, left)
 }
 
 // What's known of the ride, if new timber is overloaded or has raised the load on another member,
@@ -99,10 +99,10 @@ fn strain(ride: Ride, outlooks: [Outlook]) -> List<Text> {
 pub const no_plan = "There's no plan."
 
 // The steps, and how things would stand after the last of them.
-pub fn preview_of_plan(game: Park, plan: Plan) -> List<Text> {
+pub fn preview_of_plan(park: Park, plan: Plan) -> List<Text> {
   if plan.steps.is_empty() { return [no_plan] }
 
-  Rehearsal { park: after, jobs, withered } = plan.rehearse(game)
+  Rehearsal { park: after, jobs, withered } = plan.rehearse(park)
   var lines: List<Text> = ["THE PLAN"]
   for at, step in plan.steps {
     lines.push("  {at + 1}. {commands.spell(step)} ({guide.price(jobs[at])})")
@@ -137,16 +137,16 @@ pub fn dropped_steps(steps: [Order]) -> List<Text> {
   steps.map(step => "Dropped from the plan: {commands.spell(step)}")
 }
 
-pub fn takings(game: Park) -> List<Text> {
-  var lines: List<Text> = ["TAKINGS FOR WEEK {game.week}"]
+pub fn takings(park: Park) -> List<Text> {
+  var lines: List<Text> = ["TAKINGS FOR WEEK {park.week}"]
   for ride in Ride.all {
-    if game.sure_visitors(ride) is some(visitors) { lines.push(takings_row(ride.title, visitors)) }
+    if park.sure_visitors(ride) is some(visitors) { lines.push(takings_row(ride.title, visitors)) }
   }
 
-  lines.push(takings_row("Sightseers", park.gate_money))
-  total = game.sure_takings()
-  lines.push("That's ${total}, which brings you to ${game.cash + total}.")
-  in_doubt = Ride.all.filter(ride => game.is_in_doubt(ride)).map(ride => ride.title)
+  lines.push(takings_row("Sightseers", gate_money))
+  total = park.sure_takings()
+  lines.push("That's ${total}, which brings you to ${park.cash + total}.")
+  in_doubt = Ride.all.filter(ride => park.is_in_doubt(ride)).map(ride => ride.title)
   if not in_doubt.is_empty() { lines.push("In doubt: {in_doubt.join(", ")}") }
   lines
 }
@@ -172,8 +172,8 @@ pub fn week(before: Park, report: WeekReport) -> List<Text> {
     lines.append(layout.wrap("  New shoots: ", shoots.join(" ")))
   }
 
-  from_rides = report.takings - park.gate_money
-  lines.push("  Tickets: ${from_rides} from the rides, and ${park.gate_money} from sightseers.")
+  from_rides = report.takings - gate_money
+  lines.push("  Tickets: ${from_rides} from the rides, and ${gate_money} from sightseers.")
   lines
 }
 
@@ -210,13 +210,13 @@ fn snapped(ride: Ride, collapse: Collapse) -> Text {
   "{id.label()} SNAPPED: it carried {collapse.load}, and its strength was {collapse.strength}"
 }
 
-pub fn ending(game: Park, how: Ending, par: Int) -> List<Text> {
-  weeks = game.week - 1
+pub fn ending(park: Park, how: Ending, par: Int) -> List<Text> {
+  weeks = park.week - 1
   match how {
     :reopened => [
       "THE FAIRGROUND IS OPEN!",
       "The organ wheezes into life, and the queue runs all the way down to the lake.",
-      "It took you {weeks} weeks, and you have ${game.cash} in the tin.",
+      "It took you {weeks} weeks, and you have ${park.cash} in the tin.",
       if weeks < par {
         "The foreman had reckoned on {par}, and takes his hat off to you."
       } else if weeks == par {
@@ -226,7 +226,7 @@ pub fn ending(game: Park, how: Ending, par: Int) -> List<Text> {
       },
     ]
     :out_of_time => {
-      open = Ride.all.count(ride => game.is_open(ride))
+      open = Ride.all.count(ride => park.is_open(ride))
       farewell = "You had {open} of the {Ride.all.size} rides open. The gates are chained, and the vines have all winter."
       ["THE SEASON IS OVER"] + layout.wrap("", farewell)
     }

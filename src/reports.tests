@@ -1,10 +1,10 @@
 import random
 
 test "a rash cut is warned of, and the week's report traces what it brought down" {
-  var game = Park(random.new(3))
-  _ = game.carry_out(:inspect(:carousel))
-  withered = game.carry_out(:cut(:trunk(:well)))
-  expect effects_of_cut(game, :trunk(:well), withered, game.vines).join("\n") == """
+  var park = Park(random.new(3))
+  _ = park.carry_out(:inspect(:carousel))
+  withered = park.carry_out(:cut(:trunk(:well)))
+  expect effects_of_cut(park, :trunk(:well), withered, park.vines).join("\n") == """
     These stems wither:
       Swingboats: S1 S2 S4 S5
       Carousel: C2 C4 C5 C6 C7 C8
@@ -14,8 +14,8 @@ test "a rash cut is warned of, and the week's report traces what it brought down
     Risky: nobody has inspected the Helter-skelter.
     """
 
-  before = copy game
-  expect week(before, game.end_week()).join("\n") == """
+  before = copy park
+  expect week(before, park.end_week()).join("\n") == """
     REPORT FOR WEEK 1
       Swingboats      shut: part of it is down
                       S2 SNAPPED: it carried 6, and its strength was 5
@@ -41,10 +41,10 @@ test "opening and closing are news" {
 }
 
 test "tracing a stem foretells just what cutting it does" (seed: u32, choice: u8) {
-  var game = Park(random.new(seed))
-  site = game.vines.stems.keys()[Int(choice) % game.vines.stems.size]
-  preview = preview_of_cut(game, site)
-  withered = game.carry_out(:cut(site))
-  expect preview[1..] == effects_of_cut(game, site, withered, game.vines)
-  expect preview_of_cut(game, site) == ["There's no living stem at {site.label()}."]
+  var park = Park(random.new(seed))
+  site = park.vines.stems.keys()[Int(choice) % park.vines.stems.size]
+  preview = preview_of_cut(park, site)
+  withered = park.carry_out(:cut(site))
+  expect preview[1..] == effects_of_cut(park, site, withered, park.vines)
+  expect preview_of_cut(park, site) == ["There's no living stem at {site.label()}."]
 }

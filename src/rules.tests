@@ -3,7 +3,7 @@ import random
 import ./foreman
 import ./frame { Collapse, Fall, Member }
 import ./layout
-import ./park { Order, Park, WeekReport }
+import ./park { Order, Park, WeekReport, swap_wood }
 import ./reports
 import ./rides { MemberId, Ride }
 import ./screens
@@ -86,25 +86,25 @@ pub data Outcome {
   opens: Bool,
 }
 
-pub fn plain_week(game: Park, ride: Ride) -> Outcome {
-  var members = copy game.frames[ride].members
+pub fn plain_week(park: Park, ride: Ride) -> Outcome {
+  var members = copy park.frames[ride].members
   ids = ride.member_ids()
   opens = weakest_link(members, 10, _ => 0) is none and ids.all(id => {
     members[id.at].fell_in is none
-      and (members[id.at].kind == :post or not game.vines.has(:member(id)))
+      and (members[id.at].kind == :post or not park.vines.has(:member(id)))
   })
 
-  falls = plain_settle(ride, edit members, game.vines)
-  loads = plain_loads(members, 6, at => game.vines.stems.get(:member(ids[at])) else 0)
+  falls = plain_settle(ride, edit members, park.vines)
+  loads = plain_loads(members, 6, at => park.vines.stems.get(:member(ids[at])) else 0)
   sagging = ids.filter(id => loads[id.at] > 0 and members[id.at].wood.strength - loads[id.at] <= 1)
   Outcome { falls, fell_in: members.map(member => member.fell_in), sagging, opens }
 }
 
 // The "load now" of every member in the park.
-pub fn loads_now(game: Park) -> Map<MemberId, Int> {
+pub fn loads_now(park: Park) -> Map<MemberId, Int> {
   var loads = Map<MemberId, Int>()
-  for ride, frame in game.frames {
-    grip_on = ride.member_ids().map(id => game.vines.stems.get(:member(id)) else 0)
+  for ride, frame in park.frames {
+    grip_on = ride.member_ids().map(id => park.vines.stems.get(:member(id)) else 0)
     for at, load in plain_loads(frame.members, 6, at => grip_on[at]) {
       loads[MemberId { ride, at }] = load
     }
@@ -114,8 +114,8 @@ pub fn loads_now(game: Park) -> Map<MemberId, Int> {
 }
 
 // What each member would have to carry with riders aboard, once all that's down was rebuilt.
-pub fn loads_once_rebuilt(game: Park, ride: Ride) -> List<Int> {
-  var frame = copy game.frames[ride]
+pub fn loads_once_rebuilt(park: Park, ride: Ride) -> List<Int> {
+  var frame = copy park.frames[ride]
   for at in reverse 0..frame.members.size {
     if not frame.members[at].is_standing() and frame.can_support(at) { frame.rebuild(at, 0) }
   }
@@ -124,33 +124,33 @@ pub fn loads_once_rebuilt(game: Park, ride: Ride) -> List<Int> {
 }
 
 // The most that a member is known to bear, from a survey or from its ride's openings.
-pub fn can_bear(game: Park, id: MemberId) -> Int {
-  max(game.member(id).wood.survey?.at_least else 0, wood.borne(game.member(id).wood))
+pub fn can_bear(park: Park, id: MemberId) -> Int {
+  max(park.member(id).wood.survey?.at_least else 0, wood.borne(park.member(id).wood))
 }
 
-pub fn price(game: Park, order: Order) -> (Int, Int) {
+pub fn price(park: Park, order: Order) -> (Int, Int) {
   match order {
     :inspect(_) | :prop(_) => (15, 1)
-    :cut(site) => (0, if game.vines.stems[site] >= 5 { 2 } else { 1 })
-    :timber(id) => if game.member(id).fell_in is none { (50, 2) } else { (90, 3) }
+    :cut(site) => (0, if park.vines.stems[site] >= 5 { 2 } else { 1 })
+    :timber(id) => if park.member(id).fell_in is none { (50, 2) } else { (90, 3) }
   }
 }
 
-fn check_order(edit game: Park, order: Order) {
-  before = copy game
-  _ = game.carry_out(order) catch _ {
-    expect (game.cash, game.days_left) == (before.cash, before.days_left)
-    expect game.frames == before.frames and game.vines == before.vines
+fn check_order(edit park: Park, order: Order) {
+  before = copy park
+  _ = park.carry_out(order) catch _ {
+    expect (park.cash, park.days_left) == (before.cash, before.days_left)
+    expect park.frames == before.frames and park.vines == before.vines
     return
   }
 
-  expect (before.cash - game.cash, before.days_left - game.days_left) == price(before, order)
-  expect Set.of(game.vines.stems.keys()) == rooted(before.vines, site => order == :cut(site))
-  expect fallen(game) == fallen(before).filter(id => order != :timber(id))
+  expect (before.cash - park.cash, before.days_left - park.days_left) == price(before, order)
+  expect Set.of(park.vines.stems.keys()) == rooted(before.vines, site => order == :cut(site))
+  expect fallen(park) == fallen(before).filter(id => order != :timber(id))
 }
 
-fn fallen(game: Park) -> List<MemberId> {
-  Ride.all.flat_map(ride => ride.member_ids()).filter(id => game.member(id).fell_in is not none)
+fn fallen(park: Park) -> List<MemberId> {
+  Ride.all.flat_map(ride => ride.member_ids()).filter(id => park.member(id).fell_in is not none)
 }
 
 // The printed report gives each snap with its figures, and what came down with it, in order.
@@ -186,9 +186,9 @@ fn check_printed_news(before: Park, report: WeekReport) {
   expect named.sorted() == report.withered.map(site => site.label()).sorted()
 }
 
-fn check_week(edit game: Park) -> WeekReport {
-  before = copy game
-  report = game.end_week()
+fn check_week(edit park: Park) -> WeekReport {
+  before = copy park
+  report = park.end_week()
   expect report.rides.map(news => news.ride) == Ride.all
   check_printed_falls(before, report)
   check_printed_news(before, report)
@@ -201,37 +201,37 @@ fn check_week(edit game: Park) -> WeekReport {
 
     expected = plain_week(before, ride)
     expect news.falls == expected.falls and news.sagging == expected.sagging
-    expect ids.map(id => game.member(id).fell_in) == expected.fell_in
+    expect ids.map(id => park.member(id).fell_in) == expected.fell_in
 
     // The report accounts for each member that fell, once.
-    fell = ids.filter(id => members[id.at].fell_in is none and game.member(id).fell_in is not none)
+    fell = ids.filter(id => members[id.at].fell_in is none and park.member(id).fell_in is not none)
     reported = news.falls.flat_map(fall => fall.dragged_down + [fall.collapse.member])
     expect reported.sorted() == fell.map(id => id.at)
 
-    expect game.is_open(ride) == expected.opens
+    expect park.is_open(ride) == expected.opens
     if expected.opens {
       takings += ride.visitors - 2 * members.count(member => member.is_propped)
     }
   }
 
-  expect game.cash == before.cash + takings
+  expect park.cash == before.cash + takings
   survivors =
-    rooted(before.vines, site => site is :member(id) and game.member(id).fell_in is not none)
-  expect Set.of(game.vines.stems.keys()) == survivors.union(Set.of(report.sprouted))
+    rooted(before.vines, site => site is :member(id) and park.member(id).fell_in is not none)
+  expect Set.of(park.vines.stems.keys()) == survivors.union(Set.of(report.sprouted))
   expect not report.sprouted.any(site => survivors.has(site))
 
-  wreckage = fallen(game).map(id => Site.member(id))
-  expect not wreckage.any(site => game.vines.has(site))
+  wreckage = fallen(park).map(id => Site.member(id))
+  expect not wreckage.any(site => park.vines.has(site))
   expect report.withered
     == before.vines.stems.keys().filter(site => not survivors.has(site) and not wreckage.has(site))
 
   report
 }
 
-pub fn random_order(game: Park, edit rng: random.Rng) -> Order {
+pub fn random_order(park: Park, edit rng: random.Rng) -> Order {
   ids = Ride.all.flat_map(ride => ride.member_ids())
   id = ids[rng.below(ids.size)]
-  sites = game.vines.stems.keys() + [Site.member(id)]
+  sites = park.vines.stems.keys() + [Site.member(id)]
   orders: List<Order> = [
     :inspect(id.ride),
     :prop(id),
@@ -243,25 +243,25 @@ pub fn random_order(game: Park, edit rng: random.Rng) -> Order {
 
 // Some of its wood snaps at a touch and the rest holds, which leaves frames lopsided.
 pub fn patchy_park(seed: u32, edit rng: random.Rng) -> Park {
-  var game = Park(random.new(seed))
+  var park = Park(random.new(seed))
   for id in Ride.all.flat_map(ride => ride.member_ids()) {
-    park.swap_wood(edit game, id, Wood.weathered(if rng.chance(0.2) { 4 } else { 40 }))
+    swap_wood(edit park, id, Wood.weathered(if rng.chance(0.2) { 4 } else { 40 }))
   }
 
-  game
+  park
 }
 
 // The foreman gets rides open, and the random orders knock them down.
 test "a whole season follows the rules" (seed: u32, skill: u8) {
   set_time_limit(120s)
-  var game = Park(random.new(seed)), rng = random.new(seed)
-  while game.ending() is none {
+  var park = Park(random.new(seed)), rng = random.new(seed)
+  while park.ending() is none {
     for _ in 0..6 {
-      advice = if rng.below(4) < skill % 4 { foreman.next_order(game) } else { none }
-      check_order(edit game, advice else random_order(game, edit rng))
+      advice = if rng.below(4) < skill % 4 { foreman.next_order(park) } else { none }
+      check_order(edit park, advice else random_order(park, edit rng))
     }
 
-    _ = check_week(edit game)
+    _ = check_week(edit park)
   }
 }
 
@@ -269,9 +269,9 @@ test "a whole season follows the rules" (seed: u32, skill: u8) {
 test "so does a week in which several members of a ride snap" {
   var most_snaps = 0, dragged_by_later_snaps = 0
   for seed in 0..40 {
-    var game = Park(random.new(seed))
-    for root in vines.Root.all { check_order(edit game, :cut(:trunk(root))) }
-    for news in check_week(edit game).rides {
+    var park = Park(random.new(seed))
+    for root in vines.Root.all { check_order(edit park, :cut(:trunk(root))) }
+    for news in check_week(edit park).rides {
       most_snaps = max(most_snaps, news.falls.size)
       for at, fall in news.falls {
         if at > 0 { dragged_by_later_snaps += fall.dragged_down.size }
@@ -284,15 +284,15 @@ test "so does a week in which several members of a ride snap" {
 
 // Follows the foreman until he says next. A player could have begun to at any of his hints, so a
 // member that's then at risk has to carry no more than it did at each of them.
-fn check_hints(edit game: Park) {
+fn check_hints(edit park: Park) {
   var earlier = List<Map<MemberId, Int>>()
-  while foreman.next_order(game) is some(order) {
-    earlier.push(loads_now(game))
-    _ = game.carry_out(order)
+  while foreman.next_order(park) is some(order) {
+    earlier.push(loads_now(park))
+    _ = park.carry_out(order)
   }
 
-  for id, load in loads_now(game) {
-    is_at_risk = load > can_bear(game, id)
+  for id, load in loads_now(park) {
+    is_at_risk = load > can_bear(park, id)
     if is_at_risk {
       expect earlier.map(loads => loads[id]).all(was => load <= was)
     }
@@ -304,54 +304,54 @@ test "wherever he takes over, the foreman adds no load to what he leaves at risk
   meddling: u8,
 ) {
   set_time_limit(120s)
-  var game = Park(random.new(seed)), rng = random.new(seed)
-  while game.ending() is none {
+  var park = Park(random.new(seed)), rng = random.new(seed)
+  while park.ending() is none {
     for _ in 0..rng.below(Int(meddling % 7) + 1) {
-      _ = game.carry_out(random_order(game, edit rng)) catch _ { continue }
+      _ = park.carry_out(random_order(park, edit rng)) catch _ { continue }
     }
 
-    check_hints(edit game)
-    _ = game.end_week()
+    check_hints(edit park)
+    _ = park.end_week()
   }
 }
 
 // The strength of new timber is 5 more than its place needs with riders aboard and no props.
-fn is_as_good_as_new(game: Park, id: MemberId) -> Bool {
-  member = game.member(id)
+fn is_as_good_as_new(park: Park, id: MemberId) -> Bool {
+  member = park.member(id)
   needed = plain_loads(id.ride.members(_ => 0), 10, _ => 0)[id.at]
   member.fell_in is none
     and not member.is_propped
     and (member.wood.survey?.at_least else 0) >= needed + 5
 }
 
-fn check_order_is_worth_it(game: Park, order: Order) {
+fn check_order_is_worth_it(park: Park, order: Order) {
   if order is :timber(id) {
-    is_pointless = is_as_good_as_new(game, id) and not game.vines.has(:member(id))
-    reply = game.refusal(order).map(reason => reports.refusal(reason))
+    is_pointless = is_as_good_as_new(park, id) and not park.vines.has(:member(id))
+    reply = park.refusal(order).map(reason => reports.refusal(reason))
     expect (reply == "{id.label()} is already as strong as new timber.") == is_pointless
   }
 
-  var after = copy game
+  var after = copy park
   _ = after.carry_out(order) catch _ { return }
-  expect after.vines != game.vines
-    or Ride.all.any(ride => screens.look(after, ride) != screens.look(game, ride))
+  expect after.vines != park.vines
+    or Ride.all.any(ride => screens.look(after, ride) != screens.look(park, ride))
 }
 
 test "whatever is paid for shows, even if it's ordered twice, and useful timber is still sold" (
   seed: u32,
 ) {
   set_time_limit(120s)
-  var game = Park(random.new(seed)), rng = random.new(seed), given = List<Order>()
-  while game.ending() is none {
+  var park = Park(random.new(seed)), rng = random.new(seed), given = List<Order>()
+  while park.ending() is none {
     for _ in 0..3 {
-      given.push(random_order(game, edit rng))
+      given.push(random_order(park, edit rng))
       order = given[given.size - 1]
-      check_order_is_worth_it(game, order)
-      _ = game.carry_out(order) catch _ { [] }
-      check_order_is_worth_it(game, order)
-      check_order_is_worth_it(game, given[rng.below(given.size)])
+      check_order_is_worth_it(park, order)
+      _ = park.carry_out(order) catch _ { [] }
+      check_order_is_worth_it(park, order)
+      check_order_is_worth_it(park, given[rng.below(given.size)])
     }
 
-    _ = game.end_week()
+    _ = park.end_week()
   }
 }

@@ -3,7 +3,7 @@ import unicode
 import ./drawing
 import ./layout
 import ./outlook { Concern, Outlook }
-import ./park { Park }
+import ./park { Park, season_weeks }
 import ./rides { MemberId, Ride }
 
 pub fn labels(ids: [MemberId]) -> Text { ids.map(id => id.label()).join(" ") }
@@ -13,9 +13,9 @@ pub fn purse(park: Park) -> Text {
 }
 
 // Every ride, and what's known to be in the way of opening it.
-pub fn board(game: Park) -> List<Text> {
-  heading: List<Text> = ["WEEK {game.week} OF {park.season_weeks}: {purse(game)}"]
-  heading + Ride.all.flat_map(ride => board_rows(game, ride))
+pub fn board(park: Park) -> List<Text> {
+  heading: List<Text> = ["WEEK {park.week} OF {season_weeks}: {purse(park)}"]
+  heading + Ride.all.flat_map(ride => board_rows(park, ride))
 }
 
 pub fn board_rows(park: Park, ride: Ride) -> List<Text> {

@@ -1,11 +1,12 @@
 import random
+import ./park { Order, swap_wood }
 import ./rules
 import ./wood { Wood }
 
 fn inspected_carousel() -> Park {
-  var game = Park(random.new(3))
-  _ = game.carry_out(:inspect(:carousel)) catch _ { panic("a new park can afford an inspection") }
-  game
+  var park = Park(random.new(3))
+  _ = park.carry_out(:inspect(:carousel)) catch _ { panic("a new park can afford an inspection") }
+  park
 }
 
 test "the board lists what's known to be wrong with each ride" {
@@ -25,23 +26,21 @@ test "the board lists what's known to be wrong with each ride" {
 }
 
 test "a long list on the board goes on indented" {
-  var game = Park(random.new(3))
-  for id in Ride.coaster.member_ids() {
-    park.swap_wood(edit game, id, Wood.weathered(0).inspected())
-  }
+  var park = Park(random.new(3))
+  for id in Ride.coaster.member_ids() { swap_wood(edit park, id, Wood.weathered(0).inspected()) }
 
-  expect board(game).last_items(2) == [
+  expect board(park).last_items(2) == [
     "                     too weak to open: R1 R2 R3 R4 R5 R6 R7 R8 R9 R10 R11 R12",
     "                                       R13 R14 R15 R16 R17",
   ]
 }
 
 test "a ride is drawn with its props and its wreckage, and says why each part fell" {
-  var game = inspected_carousel()
-  for at in [4, 5] { _ = game.carry_out(:prop(MemberId { ride: :carousel, at })) }
-  _ = game.carry_out(:cut(:trunk(:well)))
-  _ = game.end_week()
-  lines = look(game, :carousel)
+  var park = inspected_carousel()
+  for at in [4, 5] { _ = park.carry_out(:prop(MemberId { ride: :carousel, at })) }
+  _ = park.carry_out(:cut(:trunk(:well)))
+  _ = park.end_week()
+  lines = look(park, :carousel)
   expect lines[5..13] == [
     `          +===[C1]====+`,
     `          .           |`,
@@ -76,28 +75,28 @@ pub fn table_rows(screen: [Text]) -> List<Text> {
   layout.unwrapped(screen.last() else panic("a look ends with a table"), 55)
 }
 
-fn marked_as_sagged(game: Park) -> List<MemberId> {
+fn marked_as_sagged(park: Park) -> List<MemberId> {
   Ride.all.flat_map(ride => {
-    rows = table_rows(look(game, ride))
+    rows = table_rows(look(park, ride))
     ride.member_ids().filter(id => rows[id.at + 1].contains("sagged"))
   })
 }
 
 test "just the wood that sagged in the last report is marked, whatever the crew does" (seed: u32) {
   set_time_limit(120s)
-  var game = Park(random.new(seed)), rng = random.new(seed)
+  var park = Park(random.new(seed)), rng = random.new(seed)
   for _ in 0..12 {
-    var sagged = game.end_week().rides.flat_map(report => report.sagging)
-    expect marked_as_sagged(game) == sagged
+    var sagged = park.end_week().rides.flat_map(report => report.sagging)
+    expect marked_as_sagged(park) == sagged
 
-    var orders: List<park.Order> = [rules.random_order(game, edit rng)]
+    var orders: List<Order> = [rules.random_order(park, edit rng)]
     if rng.choice(sagged) is some(id) { orders.extend([:prop(id), :cut(:member(id)), :timber(id)]) }
     rng.shuffle(edit orders)
     for order in orders {
-      is_done = game.refusal(order) is none
-      _ = game.carry_out(order) catch _ { [] }
+      is_done = park.refusal(order) is none
+      _ = park.carry_out(order) catch _ { [] }
       if is_done { sagged.retain(id => order != :timber(id)) }
-      expect marked_as_sagged(game) == sagged
+      expect marked_as_sagged(park) == sagged
     }
   }
 }
@@ -108,17 +107,17 @@ fn cell(table: [Text], id: MemberId, heading: Str) -> Text {
   table[id.at + 1][start..start + heading.size].trim()
 }
 
-fn check_loads(game: Park) {
-  now = rules.loads_now(game)
+fn check_loads(park: Park) {
+  now = rules.loads_now(park)
   for ride in Ride.all {
-    rows = table_rows(look(game, ride))
-    to_open = rules.loads_once_rebuilt(game, ride)
+    rows = table_rows(look(park, ride))
+    to_open = rules.loads_once_rebuilt(park, ride)
     for id in ride.member_ids() {
-      member = game.member(id)
+      member = park.member(id)
       expect cell(rows, id, "Load now") == if member.is_standing() { "{now[id]}" } else { "" }
       expect cell(rows, id, "Load to open") == "{to_open[id.at]}"
 
-      is_in_doubt = member.wood.survey is not none and to_open[id.at] > rules.can_bear(game, id)
+      is_in_doubt = member.wood.survey is not none and to_open[id.at] > rules.can_bear(park, id)
       expect rows[id.at + 1].contains("too weak to open") == (member.is_standing() and is_in_doubt)
     }
   }
@@ -128,14 +127,14 @@ test "the loads on screen are what members carry now, and will once the ride is 
   seed: u32,
 ) {
   set_time_limit(120s)
-  var game = Park(random.new(seed)), rng = random.new(seed)
+  var park = Park(random.new(seed)), rng = random.new(seed)
   for _ in 0..12 {
     for _ in 0..6 {
-      _ = game.carry_out(rules.random_order(game, edit rng)) catch _ { continue }
+      _ = park.carry_out(rules.random_order(park, edit rng)) catch _ { continue }
     }
 
-    check_loads(game)
-    _ = game.end_week()
-    check_loads(game)
+    check_loads(park)
+    _ = park.end_week()
+    check_loads(park)
   }
 }

@@ -3,10 +3,10 @@
 import random { Rng }
 import ./commands
 import ./foreman
-import ./park { Order, Park }
+import ./park { Order, Park, swap_wood }
 import ./rides { MemberId, Ride }
 import ./rules
-import ./session
+import ./session { playing }
 import ./wood { Wood, borne }
 
 // Wood with the same survey and the same openings, and any strength that those allow.
@@ -24,19 +24,19 @@ fn lookalike(wood: Wood, edit rng: Rng) -> Wood {
 }
 
 // Draws each member's strength again, and keeps the change if `stays_hidden` allows it.
-fn twin_of(game: Park, edit rng: Rng, stays_hidden: fn(Park, MemberId) -> Bool) -> Park {
-  var twin = copy game
+fn twin_of(park: Park, edit rng: Rng, stays_hidden: fn(Park, MemberId) -> Bool) -> Park {
+  var twin = copy park
   for id in Ride.all.flat_map(ride => ride.member_ids()) {
-    park.swap_wood(edit twin, id, lookalike(game.member(id).wood, edit rng))
-    if not stays_hidden(twin, id) { park.swap_wood(edit twin, id, game.member(id).wood) }
+    swap_wood(edit twin, id, lookalike(park.member(id).wood, edit rng))
+    if not stays_hidden(twin, id) { swap_wood(edit twin, id, park.member(id).wood) }
   }
 
   twin
 }
 
 // Types the lines in both parks, and returns the reply to the first.
-fn expect_same_replies(game: Park, twin: Park, lines: [Text]) -> Text {
-  var first = session.playing(game), second = session.playing(twin), replies = List<Text>()
+fn expect_same_replies(park: Park, twin: Park, lines: [Text]) -> Text {
+  var first = playing(park), second = playing(twin), replies = List<Text>()
   for line in lines {
     reply = first.respond(line).join("\n")
     expect second.respond(line).join("\n") == reply
@@ -51,47 +51,47 @@ fn looks() -> List<Text> {
 }
 
 // An inspection that's carried out reveals what's standing on its own ride, and nothing else.
-fn check_order(game: Park, order: Order, edit rng: Rng) -> Text {
-  is_done = game.refusal(order) is none
-  twin = twin_of(game, edit rng, (_, id) => {
-    not (is_done and order == :inspect(id.ride) and game.member(id).is_standing())
+fn check_order(park: Park, order: Order, edit rng: Rng) -> Text {
+  is_done = park.refusal(order) is none
+  twin = twin_of(park, edit rng, (_, id) => {
+    not (is_done and order == :inspect(id.ride) and park.member(id).is_standing())
   })
 
-  expect_same_replies(game, twin, [commands.spell(order)] + looks())
+  expect_same_replies(park, twin, [commands.spell(order)] + looks())
 }
 
 // A plan reveals nothing at all, even when it's asked to inspect, or is carried out.
-fn check_plan(game: Park, edit rng: Rng) {
-  twin = twin_of(game, edit rng, (_, _) => true)
-  steps = List.filled_by(6, _ => "plan {commands.spell(rules.random_order(game, edit rng))}")
+fn check_plan(park: Park, edit rng: Rng) {
+  twin = twin_of(park, edit rng, (_, _) => true)
+  steps = List.filled_by(6, _ => "plan {commands.spell(rules.random_order(park, edit rng))}")
   previews = Ride.all.map(ride => "plan look {ride.letter}")
-  _ = expect_same_replies(game, twin, steps + previews + ["plan drop 1", "go", "park"])
+  _ = expect_same_replies(park, twin, steps + previews + ["plan drop 1", "go", "park"])
 }
 
 // The twin has the same snaps, sags and openings. The plain model judges that, since the game's own
 // report might say too much.
-fn check_week(game: Park, edit rng: Rng) -> Text {
-  outcomes = Map.of(Ride.all, ride => (ride, rules.plain_week(game, ride)))
+fn check_week(park: Park, edit rng: Rng) -> Text {
+  outcomes = Map.of(Ride.all, ride => (ride, rules.plain_week(park, ride)))
   twin =
-    twin_of(game, edit rng, (other, id) => rules.plain_week(other, id.ride) == outcomes[id.ride])
-  traces = rng.sample(game.vines.stems.keys(), 4).map(site => "trace {site.label()}")
-  expect_same_replies(game, twin, ["next", "vines", "hint"] + looks() + traces)
+    twin_of(park, edit rng, (other, id) => rules.plain_week(other, id.ride) == outcomes[id.ride])
+  traces = rng.sample(park.vines.stems.keys(), 4).map(site => "trace {site.label()}")
+  expect_same_replies(park, twin, ["next", "vines", "hint"] + looks() + traces)
 }
 
 // The foreman gets rides open, and the random orders knock them down. Returns the replies to the
 // orders, and the weekly reports.
 fn check_season(seed: u32, skill: F64) -> Text {
-  var game = Park(random.new(seed)), rng = random.new(seed), transcript = ""
-  while game.ending() is none {
+  var park = Park(random.new(seed)), rng = random.new(seed), transcript = ""
+  while park.ending() is none {
     for _ in 0..4 {
-      advice = if rng.chance(skill) { foreman.next_order(game) } else { none }
-      order = advice else rules.random_order(game, edit rng)
-      transcript.add(check_order(game, order, edit rng))
-      _ = game.carry_out(order) catch _ { continue }
+      advice = if rng.chance(skill) { foreman.next_order(park) } else { none }
+      order = advice else rules.random_order(park, edit rng)
+      transcript.add(check_order(park, order, edit rng))
+      _ = park.carry_out(order) catch _ { continue }
     }
 
-    transcript.add(check_week(game, edit rng))
-    _ = game.end_week()
+    transcript.add(check_week(park, edit rng))
+    _ = park.end_week()
   }
 
   transcript
@@ -132,13 +132,13 @@ test "those seasons reach each kind of reply that could give one away" {
 
 test "no reply about a plan depends on a hidden strength" (seed: u32) {
   set_time_limit(120s)
-  var game = Park(random.new(seed)), rng = random.new(seed)
-  while game.ending() is none {
-    check_plan(game, edit rng)
+  var park = Park(random.new(seed)), rng = random.new(seed)
+  while park.ending() is none {
+    check_plan(park, edit rng)
     for _ in 0..2 {
-      _ = game.carry_out(rules.random_order(game, edit rng)) catch _ { continue }
+      _ = park.carry_out(rules.random_order(park, edit rng)) catch _ { continue }
     }
 
-    _ = game.end_week()
+    _ = park.end_week()
   }
 }

@@ -261,11 +261,11 @@ test "that goes by the strength on screen, after any vine, and before the days a
 }
 
 // What can be said of a ride's loads from its surveys and its openings.
-pub fn plain_warnings(game: Park, ride: Ride, loads: Map<MemberId, Int>) -> List<Text> {
-  in_doubt = ride.member_ids().filter(id => loads[id] > rules.can_bear(game, id))
+pub fn plain_warnings(park: Park, ride: Ride, loads: Map<MemberId, Int>) -> List<Text> {
+  in_doubt = ride.member_ids().filter(id => loads[id] > rules.can_bear(park, id))
   var lines = List<Text>()
   for id in in_doubt {
-    survey = game.member(id).wood.survey else continue
+    survey = park.member(id).wood.survey else continue
     word = if loads[id] > survey.at_most { "DANGER" } else { "Risky" }
     low = if survey.at_least < survey.at_most { "{survey.at_least}-" } else { "" }
     lines.push(
@@ -273,7 +273,7 @@ pub fn plain_warnings(game: Park, ride: Ride, loads: Map<MemberId, Int>) -> List
     )
   }
 
-  if in_doubt.any(id => game.member(id).wood.survey is none) {
+  if in_doubt.any(id => park.member(id).wood.survey is none) {
     lines.push("Risky: nobody has inspected the {ride.title}.")
   }
 
@@ -328,22 +328,22 @@ test "any order that raises another member's load says how that ride stands" (se
 // Cuts a trunk each week, and tries every cut and timber on what's left.
 // Returns how often a new member was overloaded, though no other member's load rose.
 fn check_warnings_among_wreckage(seed: u32) -> Int {
-  var rng = random.new(seed), game = rules.patchy_park(seed, edit rng), lone_overloads = 0
+  var rng = random.new(seed), park = rules.patchy_park(seed, edit rng), lone_overloads = 0
   ids = Ride.all.flat_map(ride => ride.member_ids())
   for root in vines.Root.all {
-    _ = game.carry_out(:cut(:trunk(root)))
+    _ = park.carry_out(:cut(:trunk(root)))
     for id in rng.sample(ids, 2) {
-      _ = game.carry_out(:prop(id)) catch _ { continue }
+      _ = park.carry_out(:prop(id)) catch _ { continue }
     }
 
-    _ = game.carry_out(:inspect(Ride.all[rng.below(5)])) catch _ { [] }
-    _ = game.end_week()
+    _ = park.carry_out(:inspect(Ride.all[rng.below(5)])) catch _ { [] }
+    _ = park.end_week()
 
-    before = rules.loads_now(game)
-    cuts = game.vines.stems.keys().map(site => Order.cut(site))
+    before = rules.loads_now(park)
+    cuts = park.vines.stems.keys().map(site => Order.cut(site))
     for order in cuts + ids.map(id => Order.timber(id)) {
-      if game.refusal(order) is not none { continue }
-      var session = playing(game)
+      if park.refusal(order) is not none { continue }
+      var session = playing(park)
       session.check_warnings(order)
 
       :timber(id) = order else continue

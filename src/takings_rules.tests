@@ -4,79 +4,77 @@ import random { Rng }
 import ./commands
 import ./foreman
 import ./layout
-import ./park { Order, Park }
+import ./park { Order, Park, swap_wood }
 import ./rides { MemberId, Ride }
 import ./rules
 import ./screens
-import ./session { Session }
+import ./session { Session, plain_warnings, playing }
 import ./wood { Wood }
 
 // `borne` is the strength that openings have shown, as a player might keep it on paper.
-type Model { game: Park, borne: Map<MemberId, Int> = Map() }
+type Model { park: Park, borne: Map<MemberId, Int> = Map() }
 
 fn all_members() -> List<MemberId> { Ride.all.flat_map(ride => ride.member_ids()) }
 
 fn Model.can_bear(self, id: MemberId) -> Int {
-  max(@game.member(id).wood.survey?.at_least else 0, @borne.get(id) else 0)
+  max(@park.member(id).wood.survey?.at_least else 0, @borne.get(id) else 0)
 }
 
 fn Model.is_known_to_be_sound(self, ride: Ride) -> Bool {
-  loads = rules.loads_once_rebuilt(@game, ride)
-  ride.member_ids().all(id => @game.member(id).is_standing() and loads[id.at] <= @can_bear(id))
+  loads = rules.loads_once_rebuilt(@park, ride)
+  ride.member_ids().all(id => @park.member(id).is_standing() and loads[id.at] <= @can_bear(id))
 }
 
 fn Model.is_set_to_open(self, ride: Ride) -> Bool {
-  rules.plain_week(@game, ride).opens and @is_known_to_be_sound(ride)
+  rules.plain_week(@park, ride).opens and @is_known_to_be_sound(ride)
 }
 
 fn Model.is_in_doubt(self, ride: Ride) -> Bool {
-  loads = rules.loads_once_rebuilt(@game, ride)
+  loads = rules.loads_once_rebuilt(@park, ride)
   not @is_set_to_open(ride) and ride.member_ids().all(id => {
-    member = @game.member(id)
+    member = @park.member(id)
     member.is_standing()
-      and (member.kind == :post or not @game.vines.has(:member(id)))
+      and (member.kind == :post or not @park.vines.has(:member(id)))
       and not (member.wood.survey is some(survey) and loads[id.at] > survey.at_most)
   })
 }
 
 fn Model.takings(self) -> List<Text> {
-  var lines: List<Text> = ["TAKINGS FOR WEEK {@game.week}"], total = 20
+  var lines: List<Text> = ["TAKINGS FOR WEEK {@park.week}"], total = 20
   for ride in Ride.all.filter(ride => @is_set_to_open(ride)) {
-    dollars = ride.visitors - 2 * ride.member_ids().count(id => @game.member(id).is_propped)
+    dollars = ride.visitors - 2 * ride.member_ids().count(id => @park.member(id).is_propped)
     lines.push("  {ride.title.pad_end(16)}${dollars}")
     total += dollars
   }
 
   lines.push("  Sightseers      $20")
-  lines.push("That's ${total}, which brings you to ${@game.cash + total}.")
+  lines.push("That's ${total}, which brings you to ${@park.cash + total}.")
   in_doubt = Ride.all.filter(ride => @is_in_doubt(ride)).map(ride => ride.title)
   if in_doubt.is_empty() { lines } else { lines + ["In doubt: {in_doubt.join(", ")}"] }
 }
 
 fn Model.end_week(edit self) {
-  for ride in Ride.all.filter(ride => rules.plain_week(@game, ride).opens) {
-    loads = rules.loads_once_rebuilt(@game, ride)
+  for ride in Ride.all.filter(ride => rules.plain_week(@park, ride).opens) {
+    loads = rules.loads_once_rebuilt(@park, ride)
     for id in ride.member_ids() { @borne[id] = max(@borne.get(id) else 0, loads[id.at]) }
   }
 
-  sprouted = @game.end_week().sprouted
+  sprouted = @park.end_week().sprouted
   for id, edit strength in @borne {
-    if @game.vines.has(:member(id)) and not sprouted.has(:member(id)) { strength -= 1 }
+    if @park.vines.has(:member(id)) and not sprouted.has(:member(id)) { strength -= 1 }
   }
 }
 
 // What the foreman would do if he could see into the wood, which opens rides with no inspection.
-fn lucky_order(game: Park) -> Order? {
-  var known = copy game
-  for id in all_members() {
-    park.swap_wood(edit known, id, game.member(id).wood.inspected())
-  }
+fn lucky_order(park: Park) -> Order? {
+  var known = copy park
+  for id in all_members() { swap_wood(edit known, id, park.member(id).wood.inspected()) }
 
   foreman.next_order(known)
 }
 
 fn Model.random_turn(edit self, edit rng: Rng) -> Text {
-  @play(if rng.chance(0.85) { lucky_order(@game) } else { rules.random_order(@game, edit rng) })
+  @play(if rng.chance(0.85) { lucky_order(@park) } else { rules.random_order(@park, edit rng) })
 }
 
 // Gives an order or ends the week, and returns the line that does the same.
@@ -87,7 +85,7 @@ fn Model.play(edit self, choice: Order?) -> Text {
   }
 
   line = commands.spell(order)
-  _ = @game.carry_out(order) catch _ { return line }
+  _ = @park.carry_out(order) catch _ { return line }
   if order is :timber(id) { @borne[id] = 0 }
   line
 }
@@ -101,24 +99,24 @@ fn promised_cash(reply: [Text]) -> Int {
 type Tally { learned: Int = 0, withheld: Int = 0 }
 
 fn check_season(seed: u32) -> Tally {
-  var model = Model { game: Park(random.new(seed)) }, rng = random.new(seed), tally = Tally {}
-  var game = session.playing(model.game), never_asks = session.playing(model.game)
-  while not game.is_over() {
-    reply = game.respond("takings")
+  var model = Model { park: Park(random.new(seed)) }, rng = random.new(seed), tally = Tally {}
+  var session = playing(model.park), never_asks = playing(model.park)
+  while not session.is_over() {
+    reply = session.respond("takings")
     expect reply == model.takings()
     expect layout.too_wide(reply) == []
 
-    var ended = copy model.game
+    var ended = copy model.park
     _ = ended.end_week()
     expect ended.cash >= promised_cash(reply)
 
     // No ride opens that the reply didn't name.
     expect Ride.all.all(ride => not ended.is_open(ride) or reply.join("\n").contains(ride.title))
     if ended.cash > promised_cash(reply) { tally.withheld += 1 }
-    if reply != (Model { game: model.game }).takings() { tally.learned += 1 }
+    if reply != (Model { park: model.park }).takings() { tally.learned += 1 }
 
     line = model.random_turn(edit rng)
-    expect game.respond(line) == never_asks.respond(line)
+    expect session.respond(line) == never_asks.respond(line)
   }
 
   tally
@@ -137,22 +135,22 @@ test "those seasons have rides that are known from openings, and rides that open
   expect tallies.sum(tally => tally.learned) >= 20 and tallies.sum(tally => tally.withheld) >= 20
 }
 
-fn with_weaker_member(game: Park, id: MemberId) -> Session {
-  var twin = copy game
-  park.swap_wood(edit twin, id, Wood.weathered(game.member(id).wood.strength - 1))
-  session.playing(twin)
+fn with_weaker_member(park: Park, id: MemberId) -> Session {
+  var twin = copy park
+  swap_wood(edit twin, id, Wood.weathered(park.member(id).wood.strength - 1))
+  playing(twin)
 }
 
 // Plays the same season in parks that each began with one weaker member, for as long as their
 // other replies are the same. Returns how many were first told apart by a ride that stayed shut.
 fn check_twins(seed: u32) -> Int {
-  var model = Model { game: Park(random.new(seed)) }, rng = random.new(seed), close_calls = 0
-  var game = session.playing(model.game)
-  var twins = rng.sample(all_members(), 20).map(id => with_weaker_member(model.game, id))
-  while not game.is_over() {
-    takings = game.respond("takings")
+  var model = Model { park: Park(random.new(seed)) }, rng = random.new(seed), close_calls = 0
+  var session = playing(model.park)
+  var twins = rng.sample(all_members(), 20).map(id => with_weaker_member(model.park, id))
+  while not session.is_over() {
+    takings = session.respond("takings")
     line = model.random_turn(edit rng)
-    reply = game.respond(line).join("\n")
+    reply = session.respond(line).join("\n")
     for at in reverse 0..twins.size {
       expect twins[at].respond("takings") == takings
       other = twins[at].respond(line).join("\n")
@@ -177,13 +175,13 @@ test "some of those parks differ in just whether a ride will open" {
 // Runs the check at each turn of a season. The real foreman has a hand in most seasons, so that
 // some rides open on surveys that then go stale, and others with none.
 fn at_each_turn(seed: u32, check: fn(Model)) {
-  var model = Model { game: Park(random.new(seed)) }, rng = random.new(seed)
+  var model = Model { park: Park(random.new(seed)) }, rng = random.new(seed)
   hint_chance = F64(seed % 4) * 0.3
-  while model.game.ending() is none {
-    expect all_members().all(id => rules.can_bear(model.game, id) == model.can_bear(id))
+  while model.park.ending() is none {
+    expect all_members().all(id => rules.can_bear(model.park, id) == model.can_bear(id))
     check(model)
     _ = if rng.chance(hint_chance) {
-      model.play(foreman.next_order(model.game))
+      model.play(foreman.next_order(model.park))
     } else {
       model.random_turn(edit rng)
     }
@@ -191,7 +189,7 @@ fn at_each_turn(seed: u32, check: fn(Model)) {
 }
 
 fn Model.check_hint(self) {
-  hint = foreman.next_order(@game) else return
+  hint = foreman.next_order(@park) else return
   counted = Ride.all.filter(ride => @is_set_to_open(ride))
   expect counted != Ride.all
 
@@ -200,7 +198,7 @@ fn Model.check_hint(self) {
     :prop(id) | :timber(id) => expect not @is_known_to_be_sound(id.ride)
     :inspect(ride) => {
       expect not counted.has(ride)
-      if @is_known_to_be_sound(ride) { expect @game.sagged.any(id => id.ride == ride) }
+      if @is_known_to_be_sound(ride) { expect @park.sagged.any(id => id.ride == ride) }
     }
     :cut(_) => {}
   }
@@ -218,27 +216,27 @@ test "no hint spends on wood that's known to be sound, loses a sure ride or dela
 }
 
 fn Model.reply_to(self, line: Str) -> List<Text> {
-  var game = session.playing(@game)
-  game.respond(line)
+  var session = playing(@park)
+  session.respond(line)
 }
 
 // The board and the notes in `look` doubt just the loads that a member isn't known to bear.
 fn Model.check_doubts(self, ride: Ride) {
-  board = screens.board_rows(@game, ride).join("\n")
+  board = screens.board_rows(@park, ride).join("\n")
   if @is_set_to_open(ride) {
-    remark = if @game.is_open(ride) { "open" } else { "ready to open" }
+    remark = if @park.is_open(ride) { "open" } else { "ready to open" }
     expect board == "  {ride.letter}  {ride.title.pad_end(16)}{remark}"
   } else {
     expect not board.contains("  open") and not board.contains("ready to open")
   }
 
-  now = rules.loads_now(@game)
-  to_open = rules.loads_once_rebuilt(@game, ride)
-  rows = screens.table_rows(screens.look(@game, ride))
+  now = rules.loads_now(@park)
+  to_open = rules.loads_once_rebuilt(@park, ride)
+  rows = screens.table_rows(screens.look(@park, ride))
   var needs_inspection = false
-  for id in ride.member_ids().filter(id => @game.member(id).is_standing()) {
+  for id in ride.member_ids().filter(id => @park.member(id).is_standing()) {
     notes = rows[id.at + 1].lower_ascii()
-    is_surveyed = @game.member(id).wood.survey is not none
+    is_surveyed = @park.member(id).wood.survey is not none
     expect notes.contains("overloaded") == (is_surveyed and now[id] > @can_bear(id))
     expect notes.contains("too weak") == (is_surveyed and to_open[id.at] > @can_bear(id))
     if not is_surveyed and to_open[id.at] > @can_bear(id) { needs_inspection = true }
@@ -256,7 +254,7 @@ test "the board calls a ride open or ready just when takings counts it" (seed: u
 
 // Whatever the order, its plan or its trace says of a ride's loads is all that's known of them.
 fn Model.check_warnings(self, order: Order) {
-  var after = copy @game
+  var after = copy @park
   _ = after.carry_out(order) catch _ { return }
   loads = rules.loads_now(after)
   var lines: List<Text> = [commands.spell(order), "plan {commands.spell(order)}"]
@@ -270,7 +268,7 @@ fn Model.check_warnings(self, order: Order) {
           or ["Risky", "DANGER"].any(word => line.starts_with("{word}: {ride.letter}"))
       })
 
-      expect warnings == [] or warnings == session.plain_warnings(after, ride, loads)
+      expect warnings == [] or warnings == plain_warnings(after, ride, loads)
       if reply.has(holds) { expect rules.plain_week(after, ride).falls == [] }
     }
   }
@@ -279,13 +277,13 @@ fn Model.check_warnings(self, order: Order) {
 test "no warning doubts a load that's known to be borne, and what's said to hold does" (seed: u32) {
   set_time_limit(120s)
   var rng = random.new(seed)
-  at_each_turn(seed, model => model.check_warnings(rules.random_order(model.game, edit rng)))
+  at_each_turn(seed, model => model.check_warnings(rules.random_order(model.park, edit rng)))
 }
 
 // Returns how many rides the order takes out of the takings.
 fn Model.check_lost_rows(self, order: Order) -> Size {
-  if @game.refusal(order) is not none { return 0 }
-  var after = copy self, planner = session.playing(@game)
+  if @park.refusal(order) is not none { return 0 }
+  var after = copy self, planner = playing(@park)
   line = after.play(order)
   reply = @reply_to(line)
   lost = Ride.all.filter(ride => @is_set_to_open(ride) and not after.is_set_to_open(ride))
@@ -302,8 +300,8 @@ fn Model.check_lost_rows(self, order: Order) -> Size {
 fn check_lost_rows_in_season(seed: u32) -> Int {
   var rng = random.new(seed), losses = 0
   at_each_turn(seed, model => {
-    losses += model.check_lost_rows(rules.random_order(model.game, edit rng))
-    propped = all_members().filter(id => model.game.member(id).is_propped)
+    losses += model.check_lost_rows(rules.random_order(model.park, edit rng))
+    propped = all_members().filter(id => model.park.member(id).is_propped)
     if rng.choice(propped) is some(id) { losses += model.check_lost_rows(:timber(id)) }
   })
 
