@@ -76,12 +76,12 @@ fn Canvas.draw_post(edit self, piece: Piece, post: Outlook) {
 }
 
 pub fn draw(ride: Ride, members: [Outlook]) -> List<Text> {
-  plan = ride.plan()
-  last = plan[plan.size - 1]  // This is the post at the bottom right.
+  shape = ride.shape()
+  last = shape[shape.size - 1]  // This is the post at the bottom right.
   ground = (last.tier + 1) * tier_height
   var canvas = Canvas { rows: List.filled(ground + 1, List<u8>()) }
   canvas.write(ground, margin - 2, `"`.repeat(last.right * column_width + 5))
-  for at, piece in plan {
+  for at, piece in shape {
     match piece.kind {
       :beam => canvas.draw_beam(piece, members[at])
       :post => canvas.draw_post(piece, members[at])

@@ -72,10 +72,10 @@ fn Side.opposite(self) -> Side {
 
 // The outermost post of each tier.
 fn edge_posts(ride: Ride, side: Side) -> List<MemberId> {
-  plan = ride.plan()
+  shape = ride.shape()
   ride.member_ids().filter(id => {
-    piece = plan[id.at]
-    piece.kind == :post and not plan.any(other => {
+    piece = shape[id.at]
+    piece.kind == :post and not shape.any(other => {
       other.tier == piece.tier and (other.left - piece.left) * side.step > 0
     })
   })

@@ -36,5 +36,5 @@ test "left alone, vines cover the whole park" {
   frames = frames_of_strength(99)
   var vines = Vines(), rng = random.new(1)
   for _ in 0..300 { _ = grow(edit vines, frames, edit rng) }
-  for ride in Ride.all { expect grips_on(vines, ride).size == ride.plan().size }
+  for ride in Ride.all { expect grips_on(vines, ride).size == ride.shape().size }
 }

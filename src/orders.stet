@@ -40,7 +40,7 @@ pub fn Park.job_for(self, order: Order) -> Job {
 // Why the order makes no sense, however much time and money there is.
 fn Park.obstacle(self, order: Order) -> Refusal? {
   match order {
-    :inspect(ride) if @frames[ride].members.all(member => is_known(member)) =>
+    :inspect(ride) if @frames[ride].members.all(member => has_nothing_to_reveal(member)) =>
       :nothing_to_learn(ride)
     :cut(site) if not @vines.has(site) => :no_stem(site)
     :prop(id) if not @member(id).is_standing() => :is_down(id)
@@ -52,7 +52,8 @@ fn Park.obstacle(self, order: Order) -> Refusal? {
   }
 }
 
-fn is_known(member: Member) -> Bool {
+// Whether an inspection would add nothing: the member is down, or its exact strength is known.
+fn has_nothing_to_reveal(member: Member) -> Bool {
   not member.is_standing()
     or (member.wood.survey is some(survey) and survey.at_least == survey.at_most)
 }

@@ -26,19 +26,19 @@ fn Ride.tiers(self) -> List<List<Size>> {
 pub data Piece { kind: Kind, tier: Size, left: Size, right: Size }
 
 // The ride's members, in the order that they'd be read off a drawing.
-pub fn Ride.plan(self) -> List<Piece> {
-  var plan = List<Piece>()
+pub fn Ride.shape(self) -> List<Piece> {
+  var shape = List<Piece>()
   for tier, columns in @tiers() {
     for at in 1..columns.size {
-      plan.push(Piece { kind: :beam, tier, left: columns[at - 1], right: columns[at] })
+      shape.push(Piece { kind: :beam, tier, left: columns[at - 1], right: columns[at] })
     }
 
     for column in columns {
-      plan.push(Piece { kind: :post, tier, left: column, right: column })
+      shape.push(Piece { kind: :post, tier, left: column, right: column })
     }
   }
 
-  plan
+  shape
 }
 
 fn Piece.rests_on(self, other: Piece) -> Bool {
@@ -50,14 +50,14 @@ fn Piece.rests_on(self, other: Piece) -> Bool {
 
 // The ride's members, all standing, with the strength that `strength_of` gives for each index.
 pub fn Ride.members(self, strength_of: fn(Size) -> Size) -> List<Member> {
-  plan = @plan()
-  List.filled_by(plan.size, at => {
+  shape = @shape()
+  List.filled_by(shape.size, at => {
     var rests_on = List<Size>()
-    for below, other in plan {
-      if plan[at].rests_on(other) { rests_on.push(below) }
+    for below, other in shape {
+      if shape[at].rests_on(other) { rests_on.push(below) }
     }
 
-    Member { kind: plan[at].kind, rests_on, wood: Wood.weathered(strength_of(at)) }
+    Member { kind: shape[at].kind, rests_on, wood: Wood.weathered(strength_of(at)) }
   })
 }
 
@@ -79,5 +79,5 @@ pub fn MemberId.label(self) -> Text { "{@ride.letter}{@at + 1}" }
 pub fn MemberId.strength_when_new(self) -> Size { @ride.as_built().members[@at].wood.strength }
 
 pub fn Ride.member_ids(self) -> List<MemberId> {
-  List.filled_by(@plan().size, at => MemberId { ride: self, at })
+  List.filled_by(@shape().size, at => MemberId { ride: self, at })
 }

@@ -5,9 +5,9 @@ test "the Carousel's upper posts stand on its lower beams" {
 
 test "only the lowest posts stand on the ground, and every beam has two posts" {
   ride = each(Ride.all)
-  plan = ride.plan()
+  shape = ride.shape()
   for at, member in Frame(ride.members(_ => 0)).members {
-    is_lowest_post = member.kind == :post and plan[at].tier == ride.tiers().size - 1
+    is_lowest_post = member.kind == :post and shape[at].tier == ride.tiers().size - 1
     expect member.rests_on.is_empty() == is_lowest_post
     if member.kind == :beam { expect member.rests_on.size == 2 }
   }

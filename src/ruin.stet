@@ -61,7 +61,7 @@ fn overgrow(edit rng: Rng) -> Vines {
 }
 
 fn has_room(ride: Ride, vines: Vines) -> Bool {
-  grips_on(vines, ride).size * 100 < ride.plan().size * covered_percent
+  grips_on(vines, ride).size * 100 < ride.shape().size * covered_percent
 }
 
 fn decay(ride: Ride, vines: Vines, edit rng: Rng) -> Frame {

@@ -125,7 +125,7 @@ pub fn loads_once_rebuilt(park: Park, ride: Ride) -> List<Int> {
 
 // The most that a member is known to bear, from a survey or from its ride's openings.
 pub fn can_bear(park: Park, id: MemberId) -> Int {
-  max(park.member(id).wood.survey?.at_least else 0, wood.borne(park.member(id).wood))
+  max(park.member(id).wood.survey?.at_least else 0, wood.load_borne(park.member(id).wood))
 }
 
 pub fn price(park: Park, order: Order) -> (Int, Int) {

@@ -7,20 +7,20 @@ import ./park { Order, Park, swap_wood }
 import ./rides { MemberId, Ride }
 import ./rules
 import ./session { playing }
-import ./wood { Wood, borne }
+import ./wood { Wood, load_borne }
 
 // Wood with the same survey and the same openings, and any strength that those allow.
 fn lookalike(wood: Wood, edit rng: Rng) -> Wood {
-  shown = borne(wood)
-  survey = wood.survey else return Wood.weathered(shown + rng.below(30)).after_bearing(shown)
-  strength = rng.between(max(survey.at_least, shown), survey.at_most)
+  borne = load_borne(wood)
+  survey = wood.survey else return Wood.weathered(borne + rng.below(30)).after_bearing(borne)
+  strength = rng.between(max(survey.at_least, borne), survey.at_most)
   var other = Wood.weathered(survey.at_most).inspected()
   for _ in survey.at_least..survey.at_most {
     other = other.after_week_of_rot(weakens: other.strength > strength)
   }
 
   expect other.survey == survey
-  other.after_bearing(shown)
+  other.after_bearing(borne)
 }
 
 // Draws each member's strength again, and keeps the change if `stays_hidden` allows it.

@@ -11,13 +11,13 @@ import ./screens
 import ./session { Session, plain_warnings, playing }
 import ./wood { Wood }
 
-// `borne` is the strength that openings have shown, as a player might keep it on paper.
-type Model { park: Park, borne: Map<MemberId, Int> = Map() }
+// `loads_borne` is what openings have shown, as a player might keep it on paper.
+type Model { park: Park, loads_borne: Map<MemberId, Int> = Map() }
 
 fn all_members() -> List<MemberId> { Ride.all.flat_map(ride => ride.member_ids()) }
 
 fn Model.can_bear(self, id: MemberId) -> Int {
-  max(@park.member(id).wood.survey?.at_least else 0, @borne.get(id) else 0)
+  max(@park.member(id).wood.survey?.at_least else 0, @loads_borne.get(id) else 0)
 }
 
 fn Model.is_known_to_be_sound(self, ride: Ride) -> Bool {
@@ -56,11 +56,13 @@ fn Model.takings(self) -> List<Text> {
 fn Model.end_week(edit self) {
   for ride in Ride.all.filter(ride => rules.plain_week(@park, ride).opens) {
     loads = rules.loads_once_rebuilt(@park, ride)
-    for id in ride.member_ids() { @borne[id] = max(@borne.get(id) else 0, loads[id.at]) }
+    for id in ride.member_ids() {
+      @loads_borne[id] = max(@loads_borne.get(id) else 0, loads[id.at])
+    }
   }
 
   sprouted = @park.end_week().sprouted
-  for id, edit strength in @borne {
+  for id, edit strength in @loads_borne {
     if @park.vines.has(:member(id)) and not sprouted.has(:member(id)) { strength -= 1 }
   }
 }
@@ -86,7 +88,7 @@ fn Model.play(edit self, choice: Order?) -> Text {
 
   line = commands.spell(order)
   _ = @park.carry_out(order) catch _ { return line }
-  if order is :timber(id) { @borne[id] = 0 }
+  if order is :timber(id) { @loads_borne[id] = 0 }
   line
 }
 

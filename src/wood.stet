@@ -5,10 +5,10 @@ pub data Survey { at_least: Size, at_most: Size }
 pub type Wood {
   pub readonly strength: Size,
   pub readonly survey: Survey?,
-  // The least strength that its ride's openings have shown it to have, allowing for rot since.
-  proven_strength: Size = 0,
+  // The most that it has borne when its ride opened, less 1 for each week under a vine since.
+  load_borne: Size = 0,
 }
-  claim @proven_strength <= @strength
+  claim @load_borne <= @strength
   // A survey is never wrong, however old it is.
   claim if @survey is some(survey) { survey.at_least <= @strength <= survey.at_most }
 
@@ -23,14 +23,14 @@ pub fn Wood.inspected(self) -> Wood {
 pub fn Wood.after_bearing(self, load: Size) -> Wood {
   proved require load <= @strength
 
-  Wood { ..self, proven_strength: max(@proven_strength, load) }
+  Wood { ..self, load_borne: max(@load_borne, load) }
 }
 
 // The least that the player knows the strength to be, from a survey or from its ride's openings.
 pub fn Wood.least_strength(self) -> Size {
   claim result <= @strength
 
-  max(@survey?.at_least else 0, @proven_strength)
+  max(@survey?.at_least else 0, @load_borne)
 }
 
 pub type Forecast = holds | may_snap | snaps | unknown
@@ -58,7 +58,7 @@ pub fn Wood.after_week_of_rot(self, weakens: Bool) -> Wood {
   Wood {
     strength: if weakens { one_less(@strength) } else { @strength },
     survey: @survey.map(survey => Survey { ..survey, at_least: one_less(survey.at_least) }),
-    proven_strength: one_less(@proven_strength),
+    load_borne: one_less(@load_borne),
   }
 }
 
