@@ -1,6 +1,6 @@
 // Turns a line that the player typed into a command.
 import ./park { Order }
-import ./rides { MemberId, Ride }
+import ./rides { MemberId, Ride, all_members }
 import ./vines { Root, Site }
 
 pub type Command =
@@ -112,6 +112,5 @@ fn parse_site(name: Str) -> Site {
 }
 
 fn find_member(name: Str) -> MemberId? {
-  ids = Ride.all.flat_map(ride => ride.member_ids())
-  ids.first_where(id => id.label().equals_no_case_ascii(name))
+  all_members.first_where(id => id.label().equals_no_case_ascii(name))
 }

@@ -5,7 +5,7 @@ import ./foreman
 import ./frame { Collapse, Fall }
 import ./park { Park, RideReport, WeekReport }
 import ./reports
-import ./rides { Ride }
+import ./rides { Ride, all_members }
 import ./rules
 import ./session { Session, playing }
 import ./vines { Site }
@@ -98,8 +98,7 @@ test "every reply in a season fits, but for the drawn vine trees" (seed: u32, sk
 
 test "a report fits with every member in every list, and leaves none out" {
   park = Park(random.new(0))
-  ids = Ride.all.flat_map(ride => ride.member_ids())
-  sites = ids.map(id => Site.member(id))
+  sites = all_members.map(id => Site.member(id))
   collapse = Collapse { member: 0, load: 100, strength: 99 }
   news = Ride.all.map(ride => RideReport {
     ride,
@@ -113,7 +112,7 @@ test "a report fits with every member in every list, and leaves none out" {
   expect too_wide(lines) == []
 
   text = lines.join("\n")
-  for id in ids {
+  for id in all_members {
     mentions = text.words().filter(word => word == id.label()).size
     expect mentions == if park.member(id).kind == :beam { 5 } else { 4 }
   }

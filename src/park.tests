@@ -3,6 +3,7 @@ import ./commands
 import ./foreman
 import ./frame { Collapse }
 import ./reports
+import ./rides { all_members }
 import ./screens
 import ./session { playing }
 import ./wood { Wood }
@@ -149,11 +150,9 @@ test "only wood under a vine rots" (seed: u32) {
   var park = Park(random.new(seed))
   before = copy park
   _ = park.end_week()
-  for ride in Ride.all {
-    for id in ride.member_ids() {
-      lost = before.member(id).wood.strength - park.member(id).wood.strength
-      expect lost == 0 or (lost == 1 and before.vines.has(:member(id)))
-    }
+  for id in all_members {
+    lost = before.member(id).wood.strength - park.member(id).wood.strength
+    expect lost == 0 or (lost == 1 and before.vines.has(:member(id)))
   }
 }
 

@@ -81,3 +81,6 @@ pub fn MemberId.strength_when_new(self) -> Size { @ride.as_built().members[@at].
 pub fn Ride.member_ids(self) -> List<MemberId> {
   List.filled_by(@shape().size, at => MemberId { ride: self, at })
 }
+
+// Every post and beam in the park, in the board's order.
+pub const all_members = Ride.all.flat_map(ride => ride.member_ids())

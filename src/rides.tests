@@ -16,3 +16,5 @@ test "only the lowest posts stand on the ground, and every beam has two posts" {
 expect Ride.swingboats.member_ids().map(id => id.label()) == ["S1", "S2", "S3", "S4", "S5"]
 
 test "new timber is enough to open any ride" { expect each(Ride.all).as_built().stands_unaided() }
+
+expect all_members.size == 52 and Set.of(all_members.map(id => id.label())).size == 52

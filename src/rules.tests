@@ -5,7 +5,7 @@ import ./frame { Collapse, Fall, Member }
 import ./layout
 import ./park { Order, Park, WeekReport, swap_wood }
 import ./reports
-import ./rides { MemberId, Ride }
+import ./rides { MemberId, Ride, all_members }
 import ./screens
 import ./vines { Site, Vines }
 import ./wood { Wood }
@@ -150,7 +150,7 @@ fn check_order(edit park: Park, order: Order) {
 }
 
 fn fallen(park: Park) -> List<MemberId> {
-  Ride.all.flat_map(ride => ride.member_ids()).filter(id => park.member(id).fell_in is not none)
+  all_members.filter(id => park.member(id).fell_in is not none)
 }
 
 // The printed report gives each snap with its figures, and what came down with it, in order.
@@ -229,8 +229,7 @@ fn check_week(edit park: Park) -> WeekReport {
 }
 
 pub fn random_order(park: Park, edit rng: random.Rng) -> Order {
-  ids = Ride.all.flat_map(ride => ride.member_ids())
-  id = ids[rng.below(ids.size)]
+  id = all_members[rng.below(all_members.size)]
   sites = park.vines.stems.keys() + [Site.member(id)]
   orders: List<Order> = [
     :inspect(id.ride),
@@ -244,7 +243,7 @@ pub fn random_order(park: Park, edit rng: random.Rng) -> Order {
 // Some of its wood snaps at a touch and the rest holds, which leaves frames lopsided.
 pub fn patchy_park(seed: u32, edit rng: random.Rng) -> Park {
   var park = Park(random.new(seed))
-  for id in Ride.all.flat_map(ride => ride.member_ids()) {
+  for id in all_members {
     swap_wood(edit park, id, Wood.weathered(if rng.chance(0.2) { 4 } else { 40 }))
   }
 

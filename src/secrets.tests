@@ -4,7 +4,7 @@ import random { Rng }
 import ./commands
 import ./foreman
 import ./park { Order, Park, swap_wood }
-import ./rides { MemberId, Ride }
+import ./rides { MemberId, Ride, all_members }
 import ./rules
 import ./session { playing }
 import ./wood { Wood, load_borne }
@@ -26,7 +26,7 @@ fn lookalike(wood: Wood, edit rng: Rng) -> Wood {
 // Draws each member's strength again, and keeps the change if `stays_hidden` allows it.
 fn twin_of(park: Park, edit rng: Rng, stays_hidden: fn(Park, MemberId) -> Bool) -> Park {
   var twin = copy park
-  for id in Ride.all.flat_map(ride => ride.member_ids()) {
+  for id in all_members {
     swap_wood(edit twin, id, lookalike(park.member(id).wood, edit rng))
     if not stays_hidden(twin, id) { swap_wood(edit twin, id, park.member(id).wood) }
   }

@@ -1,5 +1,5 @@
 import random
-import ./rides { MemberId, Ride }
+import ./rides { MemberId, Ride, all_members }
 import ./rules
 import ./vines
 
@@ -329,10 +329,9 @@ test "any order that raises another member's load says how that ride stands" (se
 // Returns how often a new member was overloaded, though no other member's load rose.
 fn check_warnings_among_wreckage(seed: u32) -> Int {
   var rng = random.new(seed), park = rules.patchy_park(seed, edit rng), lone_overloads = 0
-  ids = Ride.all.flat_map(ride => ride.member_ids())
   for root in vines.Root.all {
     _ = park.carry_out(:cut(:trunk(root)))
-    for id in rng.sample(ids, 2) {
+    for id in rng.sample(all_members, 2) {
       _ = park.carry_out(:prop(id)) catch _ { continue }
     }
 
@@ -341,14 +340,14 @@ fn check_warnings_among_wreckage(seed: u32) -> Int {
 
     before = rules.loads_now(park)
     cuts = park.vines.stems.keys().map(site => Order.cut(site))
-    for order in cuts + ids.map(id => Order.timber(id)) {
+    for order in cuts + all_members.map(id => Order.timber(id)) {
       if park.refusal(order) is not none { continue }
       var session = playing(park)
       session.check_warnings(order)
 
       :timber(id) = order else continue
       after = rules.loads_now(session.park)
-      is_alone = ids.all(other => other == id or after[other] <= before[other])
+      is_alone = all_members.all(other => other == id or after[other] <= before[other])
       if is_alone and after[id] > session.park.member(id).wood.strength { lone_overloads += 1 }
     }
   }

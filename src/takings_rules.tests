@@ -5,7 +5,7 @@ import ./commands
 import ./foreman
 import ./layout
 import ./park { Order, Park, swap_wood }
-import ./rides { MemberId, Ride }
+import ./rides { MemberId, Ride, all_members }
 import ./rules
 import ./screens
 import ./session { Session, plain_warnings, playing }
@@ -13,8 +13,6 @@ import ./wood { Wood }
 
 // `loads_borne` is what openings have shown, as a player might keep it on paper.
 type Model { park: Park, loads_borne: Map<MemberId, Int> = Map() }
-
-fn all_members() -> List<MemberId> { Ride.all.flat_map(ride => ride.member_ids()) }
 
 fn Model.can_bear(self, id: MemberId) -> Int {
   max(@park.member(id).wood.survey?.at_least else 0, @loads_borne.get(id) else 0)
@@ -70,7 +68,7 @@ fn Model.end_week(edit self) {
 // What the foreman would do if he could see into the wood, which opens rides with no inspection.
 fn lucky_order(park: Park) -> Order? {
   var known = copy park
-  for id in all_members() { swap_wood(edit known, id, park.member(id).wood.inspected()) }
+  for id in all_members { swap_wood(edit known, id, park.member(id).wood.inspected()) }
 
   foreman.next_order(known)
 }
@@ -148,7 +146,7 @@ fn with_weaker_member(park: Park, id: MemberId) -> Session {
 fn check_twins(seed: u32) -> Int {
   var model = Model { park: Park(random.new(seed)) }, rng = random.new(seed), close_calls = 0
   var session = playing(model.park)
-  var twins = rng.sample(all_members(), 20).map(id => with_weaker_member(model.park, id))
+  var twins = rng.sample(all_members, 20).map(id => with_weaker_member(model.park, id))
   while not session.is_over() {
     takings = session.respond("takings")
     line = model.random_turn(edit rng)
@@ -180,7 +178,7 @@ fn at_each_turn(seed: u32, check: fn(Model)) {
   var model = Model { park: Park(random.new(seed)) }, rng = random.new(seed)
   hint_chance = F64(seed % 4) * 0.3
   while model.park.ending() is none {
-    expect all_members().all(id => rules.can_bear(model.park, id) == model.can_bear(id))
+    expect all_members.all(id => rules.can_bear(model.park, id) == model.can_bear(id))
     check(model)
     _ = if rng.chance(hint_chance) {
       model.play(foreman.next_order(model.park))
@@ -303,7 +301,7 @@ fn check_lost_rows_in_season(seed: u32) -> Int {
   var rng = random.new(seed), losses = 0
   at_each_turn(seed, model => {
     losses += model.check_lost_rows(rules.random_order(model.park, edit rng))
-    propped = all_members().filter(id => model.park.member(id).is_propped)
+    propped = all_members.filter(id => model.park.member(id).is_propped)
     if rng.choice(propped) is some(id) { losses += model.check_lost_rows(:timber(id)) }
   })
 
