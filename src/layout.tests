@@ -8,6 +8,7 @@ import ./reports
 import ./rides { Ride, all_members }
 import ./rules
 import ./session { Session, playing }
+import ./testing/typing { say }
 import ./vines { Site }
 
 // Puts back together the lines that go on at this column.
@@ -21,27 +22,24 @@ test "wrapping keeps every word, and only breaks where it has to" (indent: u8, s
   lead = ">".repeat(indent % 60)
   text = (sizes + [0]).map(size => "x".repeat(size % 20 + 1)).join(" ")
   lines = wrap(lead, text)
-  expect too_wide(lines) == []
+  expect too_wide(lines.join("\n")) == []
   expect unwrapped(lines.join("\n"), lead.size) == [lead + text]
   for at in 1..lines.size {
     expect lines[at - 1].size + 1 + lines[at].trim().cut(' ').0.size > 80
   }
 }
 
-fn first_reply(seed: u64, line: Str) -> Text {
-  var session = Session(seed)
-  session.respond(line).join("\n")
-}
-
 test "a long list of grafts goes on indented" {
-  expect first_reply(153, "vines").lines().last_items(2) == [
+  var session = Session(153)
+  expect say(edit session, "vines").lines().last_items(2) == [
     "  Grafts, which carry sap both ways: H9=W11 W12=W10 H6=W2 H8=H7 H5=C3 R14=R9",
     "                                     R11=R8",
   ]
 }
 
 test "a member's notes go on in their own column" {
-  expect first_reply(7, "inspect S").lines()[15..18] == [
+  var session = Session(7)
+  expect say(edit session, "inspect S").lines()[15..18] == [
     "S2  beam          4         2            10         8  blocked by vine, too weak",
     "                                                       to open",
     "S3  post                    5             7        12",
@@ -49,26 +47,27 @@ test "a member's notes go on in their own column" {
 }
 
 test "a long sentence goes on at the next line" {
-  expect first_reply(7, "cut").lines()
+  var session = Session(7)
+  expect say(edit session, "cut").lines()
     == ["Name one stem by the member it's on, such as C4, or a trunk: well, lake or", "railway."]
 }
 
-pub fn too_wide(reply: [Text]) -> List<Text> {
-  reply.join("\n").lines().filter(line => line.size > 80).map(line => "{line}")
+pub fn too_wide(text: Str) -> List<Text> {
+  text.lines().filter(line => line.size > 80).map(line => "{line}")
 }
 
 test "the welcome, the help and the reply to each mistake fit" {
   var session = Session(u64.max_value())
-  expect too_wide(session.opening()) == []
+  expect too_wide(session.opening().join("\n")) == []
   for line in ["help", "dance", "next 5", "inspect", "prop", "cut", "trace", "quit"] {
-    expect too_wide(session.respond(line)) == []
+    expect too_wide(say(edit session, line)) == []
   }
 }
 
 test "so do a plan that withers every vine, and the reply to each mistake in planning" {
   var session = Session(u64(each(7, 153)))
   for rest in ["cut well, cut lake, cut railway", "next", "cut", "drop", "drop {Int.min_value()}"] {
-    expect too_wide(session.respond("plan {rest}")) == []
+    expect too_wide(say(edit session, "plan {rest}")) == []
   }
 }
 
@@ -87,12 +86,12 @@ test "every reply in a season fits, but for the drawn vine trees" (seed: u32, sk
 
     _ = park.end_week()
     for line in lines + Ride.all.map(ride => "look {ride.letter}") + ["park", "next"] {
-      expect too_wide(session.respond(line)) == []
+      expect too_wide(say(edit session, line)) == []
     }
 
-    map = session.respond("vines")
-    grafts = map.find_where(line => line.contains("Grafts")) else continue
-    expect too_wide(map[grafts..]) == []
+    map = say(edit session, "vines")
+    grafts = map.cut_text("  Grafts").1 else continue
+    expect too_wide("  Grafts{grafts}") == []
   }
 }
 
@@ -108,10 +107,9 @@ test "a report fits with every member in every list, and leaves none out" {
   })
 
   report = WeekReport { week: 20, rides: news, takings: 215, withered: sites, sprouted: sites }
-  lines = reports.week(park, report)
-  expect too_wide(lines) == []
+  text = reports.week(park, report).join("\n")
+  expect too_wide(text) == []
 
-  text = lines.join("\n")
   for id in all_members {
     mentions = text.words().filter(word => word == id.label()).size
     expect mentions == if park.member(id).kind == :beam { 5 } else { 4 }

@@ -5,7 +5,7 @@ import ./frame { Collapse }
 import ./reports
 import ./rides { all_members }
 import ./screens
-import ./session { playing }
+import ./testing/typing { reply_in }
 import ./wood { Wood }
 
 fn swing(number: Size) -> MemberId { MemberId { ride: :swingboats, at: number - 1 } }
@@ -240,8 +240,7 @@ test "the foreman is out of ideas just when he'd waste a whole week with $180 in
     "The foreman sucks his teeth, and suggests: next"
   }
 
-  var session = playing(park)
-  expect session.respond("hint") == [expected]
+  expect reply_in(park, "hint") == expected
 }
 
 test "the takings name every ride that's in doubt on one line, in the board's order" {

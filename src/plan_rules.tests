@@ -8,11 +8,12 @@ import ./park { Order, Park }
 import ./rides { Ride }
 import ./rules
 import ./session { plain_warnings, playing }
+import ./testing/typing { reply_in, say }
 
 type Model { park: Park, steps: List<Order> = [] }
 
 // The park after the orders, or none if any is refused.
-fn after(park: Park, orders: [Order]) -> Park? {
+fn after_all(park: Park, orders: [Order]) -> Park? {
   var later = copy park
   for order in orders {
     _ = later.carry_out(order) catch _ { return none }
@@ -22,21 +23,15 @@ fn after(park: Park, orders: [Order]) -> Park? {
 }
 
 fn Model.after_steps(self, count: Size) -> Park {
-  after(@park, @steps[..count]) else panic("a planned step was refused")
+  after_all(@park, @steps[..count]) else panic("a planned step was refused")
 }
 
 fn Model.end(self) -> Park { @after_steps(@steps.size) }
 
-// The reply in a game that has never had a plan.
-fn usual_reply(park: Park, line: Str) -> List<Text> {
-  var plain = playing(park)
-  plain.respond(line)
-}
-
 // The ride's rows, read off the whole board.
 fn rows_of(park: Park, ride: Ride) -> List<Text> {
   var rows = List<Text>(), is_inside = false
-  for row in usual_reply(park, "park")[1..] {
+  for row in reply_in(park, "park").lines()[1..] {
     if not row.starts_with("   ") { is_inside = row.starts_with("  {ride.letter}") }
     if is_inside { rows.push(row) }
   }
@@ -44,8 +39,8 @@ fn rows_of(park: Park, ride: Ride) -> List<Text> {
   rows
 }
 
-fn Model.show(self) -> List<Text> {
-  if @steps.is_empty() { return ["There's no plan."] }
+fn Model.show(self) -> Text {
+  if @steps.is_empty() { return "There's no plan." }
 
   var lines: List<Text> = ["THE PLAN"]
   for at, step in @steps {
@@ -68,20 +63,21 @@ fn Model.show(self) -> List<Text> {
   }
 
   if not withering.is_empty() { lines.push("These stems wither:") }
-  purse = usual_reply(end, "park")[0].cut_text(": ").1 else panic("the board gives the purse")
-  lines + withering + warnings + rows + ["You would have {purse}."]
+  board = reply_in(end, "park")
+  purse = board.lines()[0].cut_text(": ").1 else panic("the board gives the purse")
+  (lines + withering + warnings + rows + ["You would have {purse}."]).join("\n")
 }
 
-fn Model.add(edit self, steps: List<Order>) -> List<Text> {
+fn Model.add(edit self, steps: List<Order>) -> Text {
   var longer = copy self
   for step in steps {
-    heading = "Can't plan {spell(step)}:"
+    heading = "Can't plan {spell(step)}:\n"
     if step is :inspect(_) {
-      return [heading, "An inspection can't be planned. Order it yourself."]
+      return heading + "An inspection can't be planned. Order it yourself."
     }
 
-    if after(longer.end(), [step]) is none {
-      return [heading] + usual_reply(longer.end(), spell(step))
+    if after_all(longer.end(), [step]) is none {
+      return heading + reply_in(longer.end(), spell(step))
     }
 
     longer.steps.push(step)
@@ -94,7 +90,7 @@ fn Model.add(edit self, steps: List<Order>) -> List<Text> {
 fn Model.judge_again(edit self, done: Order?) -> List<Text> {
   var lines = List<Text>(), unmatched = done
   for step in replace(edit @steps, []) {
-    if step != unmatched and after(@end(), [step]) is not none {
+    if step != unmatched and after_all(@end(), [step]) is not none {
       @steps.push(step)
     } else {
       lines.push("Dropped from the plan: {spell(step)}")
@@ -106,41 +102,40 @@ fn Model.judge_again(edit self, done: Order?) -> List<Text> {
   lines
 }
 
-fn Model.drop(edit self, at: Int) -> List<Text> {
+fn Model.drop(edit self, at: Int) -> Text {
   if at >= @steps.size {
-    return ["There's no step {at + 1} to drop. Type plan to see what's planned."]
+    return "There's no step {at + 1} to drop. Type plan to see what's planned."
   }
 
   _ = @steps.remove(at)
   dropped = @judge_again(none)
-  dropped + @show()
+  (dropped + [@show()]).join("\n")
 }
 
-fn Model.give(edit self, order: Order) -> List<Text> {
-  reply = usual_reply(@park, spell(order))
-  @park = after(@park, [order]) else return reply
-  reply + @judge_again(order)
+fn Model.give(edit self, order: Order) -> Text {
+  reply = reply_in(@park, spell(order))
+  @park = after_all(@park, [order]) else return reply
+  ([reply] + @judge_again(order)).join("\n")
 }
 
-fn Model.clear(edit self) -> List<Text> {
+fn Model.clear(edit self) -> Text {
   @steps = []
   @show()
 }
 
-fn Model.go(edit self) -> List<Text> {
+fn Model.go(edit self) -> Text {
   if @steps.is_empty() { return @show() }
-  replies =
-    List.filled_by(@steps.size, at => usual_reply(@after_steps(at), spell(@steps[at])).join("\n"))
+  replies = List.filled_by(@steps.size, at => reply_in(@after_steps(at), spell(@steps[at])))
   self = Model { park: @end() }
-  [replies.join("\n\n")]
+  replies.join("\n\n")
 }
 
-fn Model.next(edit self) -> List<Text> {
+fn Model.next(edit self) -> Text {
   if not @steps.is_empty() {
-    return ["You have a plan. Type go to carry it out, or plan clear."]
+    return "You have a plan. Type go to carry it out, or plan clear."
   }
 
-  reply = usual_reply(@park, "next")
+  reply = reply_in(@park, "next")
   _ = @park.end_week()
   reply
 }
@@ -156,7 +151,7 @@ fn Model.random_order(self, edit rng: Rng) -> Order {
 }
 
 // A line to type, and the reply that it should get.
-fn Model.random_turn(edit self, edit rng: Rng) -> (Text, List<Text>) {
+fn Model.random_turn(edit self, edit rng: Rng) -> (Text, Text) {
   match rng.below(12) {
     0..=3 => {
       var steps = List.filled_by(rng.between(1, 2), _ => @random_order(edit rng))
@@ -173,9 +168,9 @@ fn Model.random_turn(edit self, edit rng: Rng) -> (Text, List<Text>) {
     }
     7 => {
       look = "look {Ride.all[rng.below(5)].letter}"
-      if rng.chance(0.5) { return ("plan {look}", usual_reply(@end(), look)) }
+      if rng.chance(0.5) { return ("plan {look}", reply_in(@end(), look)) }
       line = [look, "park", "vines", "hint", "trace lake"][rng.below(5)]
-      (line, usual_reply(@park, line))
+      (line, reply_in(@park, line))
     }
     8 | 9 => if rng.chance(0.7) { ("go", @go()) } else { ("plan clear", @clear()) }
     else => ("next", @next())
@@ -188,12 +183,12 @@ fn check_season(seed: u32) -> Text {
   var session = playing(model.park)
   while not session.is_over() {
     (line, expected) = model.random_turn(edit rng)
-    reply = session.respond(line).join("\n")
-    expect (line, reply) == (line, expected.join("\n"))
-    expect session.respond("takings") == usual_reply(model.park, "takings")
-    expect session.respond("plan takings") == usual_reply(model.end(), "takings")
-    expect session.respond("plan") == model.show()
-    if line != "vines" { expect layout.too_wide([reply]) == [] }
+    reply = say(edit session, line)
+    expect (line, reply) == (line, expected)
+    expect say(edit session, "takings") == reply_in(model.park, "takings")
+    expect say(edit session, "plan takings") == reply_in(model.end(), "takings")
+    expect say(edit session, "plan") == model.show()
+    if line != "vines" { expect layout.too_wide(reply) == [] }
     transcript.add("> {line}\n{reply}\n")
   }
 

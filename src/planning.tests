@@ -1,23 +1,11 @@
 // Plans weeks as a player would, by typing lines and reading the replies.
 import ./session { Session }
-
-// Types the lines, which have semicolons between them, and returns the last reply.
-fn Session.say(edit self, lines: Str) -> Text {
-  var reply = List<Text>()
-  for line in lines.split(';') { reply = @respond(line) }
-  reply.join("\n")
-}
-
-pub fn after(seed: u64, lines: Str) -> Session {
-  var session = Session(seed)
-  _ = session.say(lines)
-  session
-}
+import ./testing/typing { after, say }
 
 test "a plan shows where it ends, and not a danger that a later step mends" {
   var session = after(7, "inspect S; inspect C")
-  board = session.say("park")
-  expect session.say("plan cut C6, prop S2") == """
+  board = say(edit session, "park")
+  expect say(edit session, "plan cut C6, prop S2") == """
     THE PLAN
       1. cut C6 (1 day)
       2. prop S2 (1 day, $15)
@@ -30,18 +18,19 @@ test "a plan shows where it ends, and not a danger that a later step mends" {
                          too weak to open: C3 C6 C7 C8
     You would have $155 and 2 days of work left.
     """
-  expect session.say("park") == board
+  expect say(edit session, "park") == board
   expect board.contains("$170 and 4 days") and board.contains("blocked by vine: S2")
 }
 
 test "a line with a step that would be refused adds nothing" {
   var session = after(7, "inspect S")
-  expect session.say("plan timber S2")
+  expect say(edit session, "plan timber S2")
     == "Can't plan timber S2:\nThere's a vine around S2. Cut that first."
-  expect session.say("plan cut S2, cut S4") == "Can't plan cut S4:\nThere's no living stem at S4."
-  expect session.say("plan") == "There's no plan."
+  expect say(edit session, "plan cut S2, cut S4")
+    == "Can't plan cut S4:\nThere's no living stem at S4."
+  expect say(edit session, "plan") == "There's no plan."
 
-  shown = session.say("PLAN prop s5,cut s2 , timber s2")
+  shown = say(edit session, "PLAN prop s5,cut s2 , timber s2")
   expect shown == """
     THE PLAN
       1. prop S5 (1 day, $15)
@@ -53,18 +42,22 @@ test "a line with a step that would be refused adds nothing" {
       S  Swingboats      ready to open
     You would have $120 and 1 day of work left.
     """
-  expect session.say("plan timber S1")
+  expect say(edit session, "plan timber S1")
     == "Can't plan timber S1:\nThat takes 2 days, and too little of the week is left."
-  expect session.say("plan") == shown
+  expect say(edit session, "plan") == shown
 }
 
 test "an order is done at once, and says which steps it takes out of the plan" {
   var session = after(7, "inspect S; plan prop S5, cut S2, timber S2")
   var plain = after(7, "inspect S")
-  expect session.say("timber S2") == plain.say("timber S2")  // It's refused, so its step stays.
-  expect session.say("cut C6") == plain.say("cut C6") + "\nDropped from the plan: cut S2"
-  expect session.say("prop S5") == plain.say("prop S5") + "\nDropped from the plan: prop S5"
-  expect session.say("plan") == """
+
+  // It's refused, so its step stays.
+  expect say(edit session, "timber S2") == say(edit plain, "timber S2")
+  expect say(edit session, "cut C6")
+    == say(edit plain, "cut C6") + "\nDropped from the plan: cut S2"
+  expect say(edit session, "prop S5")
+    == say(edit plain, "prop S5") + "\nDropped from the plan: prop S5"
+  expect say(edit session, "plan") == """
     THE PLAN
       1. timber S2 (2 days, $50)
     The Swingboats will hold.
@@ -75,15 +68,15 @@ test "an order is done at once, and says which steps it takes out of the plan" {
 
 test "a plan only knows what's been inspected, and can't inspect" {
   var session = Session(7)
-  expect session.say("plan prop S2, cut C6").lines()[5..8] == [
+  expect say(edit session, "plan prop S2, cut C6").lines()[5..8] == [
     "Risky: nobody has inspected the Swingboats.",
     "Risky: nobody has inspected the Carousel.",
     "  S  Swingboats      not inspected",
   ]
-  expect session.say("plan inspect S")
+  expect say(edit session, "plan inspect S")
     == "Can't plan inspect S:\nAn inspection can't be planned. Order it yourself."
 
-  shown = session.say("inspect S; plan")
+  shown = say(edit session, "inspect S; plan")
   expect shown.starts_with("THE PLAN\n  1. prop S2 (1 day, $15)\n  2. cut C6 (1 day)\nThese")
   expect shown.contains("The Swingboats will hold.")
   expect shown.ends_with("You would have $170 and 3 days of work left.")
@@ -91,7 +84,7 @@ test "a plan only knows what's been inspected, and can't inspect" {
 
 test "a line that can't be read is explained, and leaves the plan alone" {
   var session = after(7, "plan prop S2, cut C6; inspect S")
-  shown = session.say("plan")
+  shown = say(edit session, "plan")
   (line, advice) = each(
     ("plan next", "Plan cuts, props or timber"),
     ("plan prop S1,", "Plan cuts, props or timber"),
@@ -107,54 +100,55 @@ test "a line that can't be read is explained, and leaves the plan alone" {
     ("plan cut Z9", "Name one stem"),
     ("plan prop S2, cut Z9", "Name one stem"),
   )
-  expect session.say(line).starts_with(advice)
-  expect session.say("plan") == shown
+  expect say(edit session, line).starts_with(advice)
+  expect say(edit session, "plan") == shown
 }
 
 test "a plan can rebuild from the ground up" {
   var session = after(109, "prop H8; cut well; next; cut lake; next")
-  expect session.say("plan timber W9")
+  expect say(edit session, "plan timber W9")
     == "Can't plan timber W9:\nW9 has nothing to rest on. Rebuild from the ground up."
 
-  shown = session.say("plan timber W11, timber W9")
+  shown = say(edit session, "plan timber W11, timber W9")
   expect shown.lines()[1..3] == ["  1. timber W11 (3 days, $90)", "  2. timber W9 (3 days, $90)"]
   expect shown.ends_with("You would have $45 and 0 days of work left.")
 }
 
 test "a plan can't cost more than there is" {
   var session = after(7, "timber S1; timber S3; timber C1; next")
-  expect session.say("plan timber H1, timber W1")
+  expect say(edit session, "plan timber H1, timber W1")
     == "Can't plan timber W1:\nThat costs $50, which is more than you have."
-  expect session.say("go") == "There's no plan."
+  expect say(edit session, "go") == "There's no plan."
 }
 
 test "a plan can't keep timber that would change nothing" {
   var session = Session(7)
-  expect session.say("plan timber S1, timber S1")
+  expect say(edit session, "plan timber S1, timber S1")
     == "Can't plan timber S1:\nS1 is already as strong as new timber."
-  expect session.say("plan") == "There's no plan."
-  expect session.say("plan timber S3; inspect S").ends_with("\nDropped from the plan: timber S3")
+  expect say(edit session, "plan") == "There's no plan."
+  expect say(edit session, "plan timber S3; inspect S")
+    .ends_with("\nDropped from the plan: timber S3")
 }
 
 test "the week waits for go, which gives each step's usual reply" {
   var session = after(7, "inspect S; inspect C; plan cut C6, prop S2")
   var plain = after(7, "inspect S; inspect C")
-  expect session.say("next") == "You have a plan. Type go to carry it out, or plan clear."
+  expect say(edit session, "next") == "You have a plan. Type go to carry it out, or plan clear."
 
-  reply = session.say("go")
-  expect reply == plain.say("cut C6") + "\n\n" + plain.say("prop S2")
+  reply = say(edit session, "go")
+  expect reply == say(edit plain, "cut C6") + "\n\n" + say(edit plain, "prop S2")
   expect reply.contains("DANGER: S5")
-  expect session.say("plan") == "There's no plan."
+  expect say(edit session, "plan") == "There's no plan."
 
-  report = session.say("next")
+  report = say(edit session, "next")
   expect report.contains("Swingboats      OPENED, with 23 visitors")
   expect report.contains("New shoots: C6 H3 W8\n")
 }
 
 test "a plan that's cleared leaves no trace" {
   var session = after(7, "plan cut well, timber S1"), plain = Session(7)
-  expect session.say("Plan Clear") == "There's no plan."
-  expect session.say("next") == plain.say("next")
+  expect say(edit session, "Plan Clear") == "There's no plan."
+  expect say(edit session, "next") == say(edit plain, "next")
 }
 
 test "a plan doesn't stop the player from quitting" {
@@ -170,17 +164,17 @@ fn figures_of(screen: Str, label: Str) -> Text {
 
 test "without the step that mended it, a danger shows" {
   var session = after(7, "inspect S; inspect C; plan cut C6, prop S2")
-  shown = session.say("plan drop 2")
+  shown = say(edit session, "plan drop 2")
   expect shown.contains("DANGER: S5 has to carry 5, and its strength is 4.")
   expect shown.contains("OVERLOADED: S5\n") and shown.contains("too weak to open: S2 S5\n")
   expect shown.ends_with("You would have $170 and 3 days of work left.")
-  expect figures_of(session.say("plan look S"), "S5") == "5 7 4"
-  expect figures_of(session.say("look S"), "S5") == "2 1 7 4"
+  expect figures_of(say(edit session, "plan look S"), "S5") == "5 7 4"
+  expect figures_of(say(edit session, "look S"), "S5") == "2 1 7 4"
 }
 
 test "a drop first names the other steps that go" {
   var session = after(7, "inspect S; plan prop S5, cut S2, timber S2")
-  expect session.say("plan drop 2") == """
+  expect say(edit session, "plan drop 2") == """
     Dropped from the plan: timber S2
     THE PLAN
       1. prop S5 (1 day, $15)
@@ -189,26 +183,26 @@ test "a drop first names the other steps that go" {
                          too weak to open: S2
     You would have $170 and 4 days of work left.
     """
-  expect session.say("plan drop 1") == "There's no plan."
-  expect session.say("plan drop 1").starts_with("There's no step 1 to drop.")
-  expect session.say("plan cut S2, timber S2; plan drop 1")
+  expect say(edit session, "plan drop 1") == "There's no plan."
+  expect say(edit session, "plan drop 1").starts_with("There's no step 1 to drop.")
+  expect say(edit session, "plan cut S2, timber S2; plan drop 1")
     == "Dropped from the plan: timber S2\nThere's no plan."
 }
 
 test "plan look shows no strength that isn't known" {
   var session = after(7, "plan prop S2, cut C6")
-  screen = session.say("plan look S")
+  screen = say(edit session, "plan look S")
   for number in 1..=5 { expect figures_of(screen, "S{number}").ends_with(" ?") }
 }
 
 test "with no plan, plan look shows a ride as it stands" {
   var session = Session(7)
-  expect session.say("plan look Helter Skelter") == session.say("look H")
+  expect say(edit session, "plan look Helter Skelter") == say(edit session, "look H")
 }
 
 test "the help's examples of planning work" {
   var session = Session(7)
-  help = session.say("help")
+  help = say(edit session, "help")
   for (line, start) in [
     ("plan prop S2, cut C6", "THE PLAN"),
     ("plan look S", "SWINGBOATS"),
@@ -216,6 +210,6 @@ test "the help's examples of planning work" {
     ("go", "The crew"),
     ("plan clear", "There's no plan."),
   ] {
-    expect help.contains("\n  {line}") and session.say(line).starts_with(start)
+    expect help.contains("\n  {line}") and say(edit session, line).starts_with(start)
   }
 }

@@ -7,6 +7,7 @@ import ./park { Order, Park, swap_wood }
 import ./rides { MemberId, Ride, all_members }
 import ./rules
 import ./session { playing }
+import ./testing/typing { say }
 import ./wood { Wood, load_borne }
 
 // Wood with the same survey and the same openings, and any strength that those allow.
@@ -38,8 +39,8 @@ fn twin_of(park: Park, edit rng: Rng, stays_hidden: fn(Park, MemberId) -> Bool) 
 fn expect_same_replies(park: Park, twin: Park, lines: [Text]) -> Text {
   var first = playing(park), second = playing(twin), replies = List<Text>()
   for line in lines {
-    reply = first.respond(line).join("\n")
-    expect second.respond(line).join("\n") == reply
+    reply = say(edit first, line)
+    expect say(edit second, line) == reply
     replies.push(reply)
   }
 

@@ -1,41 +1,21 @@
 import random
 import ./rides { MemberId, Ride, all_members }
 import ./rules
+import ./testing/typing { after, follow_hints, hinted_line, say }
 import ./vines
 
 pub fn playing(take park: Park) -> Session { Session { seed: 0, park, par: 0 } }
 
-// Types each line, and returns the last reply.
-fn Session.type_in(edit self, lines: Str) -> List<Text> {
-  var reply = List<Text>()
-  for line in lines.split(',') { reply = @respond(line) }
-  reply
-}
-
-fn Session.hinted_line(edit self) -> Text {
-  hint = @respond("hint")[0]
-  hint.cut_text(": ").1 else panic("a hint ends with a command")
-}
-
-// Types every hint, up to and including next, and returns the week's report.
-fn Session.follow_hints(edit self) -> Text {
-  loop {
-    line = @hinted_line()
-    reply = @respond(line)
-    if line == "next" { return reply.join("\n") }
-  }
-}
-
 test "a player who types every hint wins in par, however much they look around" {
-  var session = Session(u64(each(0..4))), reply = List<Text>()
+  var session = Session(u64(each(0..4))), reply = ""
   while not session.is_over() {
-    for line in ["park", "look r", "vines", "trace lake", "help"] { _ = session.respond(line) }
-    line = session.hinted_line()
-    reply = session.respond(line)
+    _ = say(edit session, "park; look r; vines; trace lake; help")
+    line = hinted_line(edit session)
+    reply = say(edit session, line)
   }
 
-  expect reply.has("THE FAIRGROUND IS OPEN!")
-  expect reply.last() == "That's just what the foreman had reckoned on."
+  expect reply.lines().has("THE FAIRGROUND IS OPEN!")
+  expect reply.lines().last() == "That's just what the foreman had reckoned on."
 }
 
 test "any park that's dealt stands through an idle week, and its hints win in par" (seed: u64) {
@@ -43,107 +23,105 @@ test "any park that's dealt stands through an idle week, and its hints win in pa
   var session = Session(seed), idle = copy session.park
   expect idle.end_week().rides.all(report => report.falls.is_empty())
 
-  while not session.is_over() { _ = session.follow_hints() }
+  while not session.is_over() { _ = follow_hints(edit session) }
   expect session.park.ending() == :reopened and session.park.week - 1 == session.par
   expect session.par <= 20
 }
 
 fn park_198_with_two_days_left() -> Session {
-  var session = Session(198)
-  _ = session.type_in("inspect S, prop S1, cut S2, prop S2, prop S5, inspect C, next")
-  _ = session.type_in("prop C3, prop C4, cut well")
+  var session = after(198, "inspect S; prop S1; cut S2; prop S2; prop S5; inspect C; next")
+  _ = say(edit session, "prop C3; prop C4; cut well")
   session
 }
 
 test "the foreman doesn't take away a prop when it's too late to shore up what's below" {
   var session = park_198_with_two_days_left()
   expect session.park.week == 2 and session.park.days_left == 2
-  expect not session.follow_hints().contains("SNAPPED")
+  expect not follow_hints(edit session).contains("SNAPPED")
 }
 
 test "the foreman doesn't make a cut that overloads more than he can mend" {
-  var session = Session(203)
-  _ = session.type_in("inspect S, prop S4, cut S2, timber S4, next")
-  _ = session.type_in("prop S5, inspect C, cut C7, prop C1, prop C4, prop C8, next")
-  _ = session.type_in("cut C3, prop C3, inspect H, cut well, next")
-  _ = session.type_in("prop H1, prop H6, prop H9, inspect W, cut W4, prop W10, next")
-  expect not session.follow_hints().contains("SNAPPED")
+  var session = after(203, "inspect S; prop S4; cut S2; timber S4; next")
+  _ = say(edit session, "prop S5; inspect C; cut C7; prop C1; prop C4; prop C8; next")
+  _ = say(edit session, "cut C3; prop C3; inspect H; cut well; next")
+  _ = say(edit session, "prop H1; prop H6; prop H9; inspect W; cut W4; prop W10; next")
+  expect not follow_hints(edit session).contains("SNAPPED")
 }
 
 test "the foreman inspects a ride whose unknown wood has sagged" {
-  var session = Session(84)
-  _ = session.type_in("inspect S, prop S4, cut S2, timber S4, prop S5, next")
-  _ = session.type_in("inspect C, cut well, prop C4, timber C5, next")
-  _ = session.type_in("prop C8, cut C8, timber C8, inspect H, prop H3, next")
-  expect session.respond("hint") == ["The foreman sucks his teeth, and suggests: inspect R"]
-  while not session.is_over() { expect not session.follow_hints().contains("SNAPPED") }
+  var session = after(84, "inspect S; prop S4; cut S2; timber S4; prop S5; next")
+  _ = say(edit session, "inspect C; cut well; prop C4; timber C5; next")
+  _ = say(edit session, "prop C8; cut C8; timber C8; inspect H; prop H3; next")
+  expect say(edit session, "hint") == "The foreman sucks his teeth, and suggests: inspect R"
+  while not session.is_over() { expect not follow_hints(edit session).contains("SNAPPED") }
 }
 
 test "the foreman owns up when he's stuck, but not when he's done some work" {
   var session = Session(813)
-  while session.park.week < 10 { _ = session.follow_hints() }
-  expect session.hinted_line() == "cut R17"
-  expect session.type_in("cut R17, hint") == ["The foreman sucks his teeth, and suggests: next"]
+  while session.park.week < 10 { _ = follow_hints(edit session) }
+  expect hinted_line(edit session) == "cut R17"
+  expect say(edit session, "cut R17; hint") == "The foreman sucks his teeth, and suggests: next"
   expect session.park.days_left == 5
-  expect session.type_in("next, hint") == ["The foreman is out of ideas, and suggests: next"]
+  expect say(edit session, "next; hint") == "The foreman is out of ideas, and suggests: next"
 }
 
 fn park_11033_in_its_last_week() -> Session {
   var session = Session(11033)
   weeks = """
-    inspect S, prop S1, cut S1, cut S5, prop C7, prop C6, next
-    prop S4, prop S5, inspect C, cut well, prop C2, next
-    prop C3, timber C7, inspect H, prop H9, cut H4, next
-    prop H1, timber H4, prop W11, prop W13, next
-    cut H1, timber H1, cut W10, prop H2, next
-    inspect H, inspect W, cut H9, cut H3, cut W8, cut W9, next
-    prop R16, prop R17, prop R13, timber W10, next
-    cut H8, cut well, timber W9, inspect R, next
-    cut lake, cut R14, prop R3, prop R5, next
-    timber W8, timber W7, next
-    cut R3, timber W6, cut R12, next
-    timber R12, next
-    cut R12, timber W5, next
-    timber W4, inspect R, next
-    timber W3, next
-    prop R11, prop R2, prop R7, cut R5, next
-    cut well, cut R14, timber W2, next
-    cut R11, prop R15, prop R8, timber W1, next
-    inspect W, cut railway, timber W11, prop W12, next
+    inspect S; prop S1; cut S1; cut S5; prop C7; prop C6; next
+    prop S4; prop S5; inspect C; cut well; prop C2; next
+    prop C3; timber C7; inspect H; prop H9; cut H4; next
+    prop H1; timber H4; prop W11; prop W13; next
+    cut H1; timber H1; cut W10; prop H2; next
+    inspect H; inspect W; cut H9; cut H3; cut W8; cut W9; next
+    prop R16; prop R17; prop R13; timber W10; next
+    cut H8; cut well; timber W9; inspect R; next
+    cut lake; cut R14; prop R3; prop R5; next
+    timber W8; timber W7; next
+    cut R3; timber W6; cut R12; next
+    timber R12; next
+    cut R12; timber W5; next
+    timber W4; inspect R; next
+    timber W3; next
+    prop R11; prop R2; prop R7; cut R5; next
+    cut well; cut R14; timber W2; next
+    cut R11; prop R15; prop R8; timber W1; next
+    inspect W; cut railway; timber W11; prop W12; next
     timber W13
     """
-  for week in weeks.lines() { _ = session.type_in(week) }
+  for week in weeks.lines() { _ = say(edit session, week) }
   session
 }
 
 test "the foreman takes a win that takings promises" {
   var session = park_11033_in_its_last_week()
-  expect session.respond("hint") == ["The foreman sucks his teeth, and suggests: next"]
-  expect session.respond("next").has("It took you 20 weeks, and you have $347 in the tin.")
+  expect say(edit session, "hint") == "The foreman sucks his teeth, and suggests: next"
+  expect say(edit session, "next")
+    .lines()
+    .has("It took you 20 weeks, and you have $347 in the tin.")
 }
 
 fn park_140_with_its_carousel_open() -> Session {
-  var session = Session(140)
-  _ = session.type_in("inspect S, prop S1, cut S5, prop S2, inspect C, next")
-  _ = session.type_in("prop C3, prop C4, prop C5, cut C6, inspect H, next")
+  var session = after(140, "inspect S; prop S1; cut S5; prop S2; inspect C; next")
+  _ = say(edit session, "prop C3; prop C4; prop C5; cut C6; inspect H; next")
   session
 }
 
 test "the foreman spends nothing on a ride that's sure to open" {
   var session = park_140_with_its_carousel_open()
   loop {
-    line = session.hinted_line()
+    line = hinted_line(edit session)
     if line == "next" { break }
     expect not ["inspect C", "prop C", "timber C"].any(work => line.starts_with(work))
-    _ = session.respond(line)
+    _ = say(edit session, line)
   }
 
-  expect session.respond("next").has("  Carousel        open, with 24 visitors")
+  expect say(edit session, "next").lines().has("  Carousel        open, with 24 visitors")
 }
 
 test "the board doesn't doubt wood whose survey has gone stale, if it has borne the load since" {
   var session = park_11033_in_its_last_week()
-  expect session.respond("park")[1..] == [
+  expect say(edit session, "park").lines()[1..] == [
     "  S  Swingboats      open",
     "  C  Carousel        open",
     "  H  Helter-skelter  open",
@@ -153,111 +131,113 @@ test "the board doesn't doubt wood whose survey has gone stale, if it has borne 
   expect session.row_of(MemberId { ride: :coaster, at: 4 }).ends_with(" 4-6  propped")
 
   session = park_140_with_its_carousel_open()
-  expect session.respond("park").has("  C  Carousel        open")
+  expect say(edit session, "park").lines().has("  C  Carousel        open")
 }
 
 test "nor wood that has opened with no inspection, until a vine may have rotted it" {
   var session = Session(7)
-  expect session.type_in("prop S2, cut C6, next, park")[1..3]
+  expect say(edit session, "prop S2; cut C6; next; park").lines()[1..3]
     == ["  S  Swingboats      open", "  C  Carousel        blocked by vine: C4 C5"]
   for id in Ride.swingboats.member_ids() { expect session.row_of(id).contains(" ?") }
-  expect session.hinted_line() != "inspect S"
+  expect hinted_line(edit session) != "inspect S"
 
-  expect session.type_in("next, next, next, park").has("  S  Swingboats      open")
-  expect session.respond("trace S5").last() == "The Swingboats will hold."
-  expect session.type_in("next, park")[1..3]
+  expect say(edit session, "next; next; next; park").lines().has("  S  Swingboats      open")
+  expect say(edit session, "trace S5").lines().last() == "The Swingboats will hold."
+  expect say(edit session, "next; park").lines()[1..3]
     == ["  S  Swingboats      blocked by vine: S2", "                     not inspected"]
 }
 
 test "new timber that overloads another member is warned of" {
   var session = Session(7)
-  expect session.type_in("inspect S, inspect C, prop S2, cut C6, next, timber S2") == [
-    "The crew fits new timber at S2, of strength 15.",
-    "DANGER: S5 has to carry 5, and its strength is 4.",
-    "Warning: you can no longer count on the Swingboats opening.",
-    "  S  Swingboats      OVERLOADED: S5",
-    "                     too weak to open: S5",
-    "You have $148 and 4 days of work left.",
-  ]
+  expect say(edit session, "inspect S; inspect C; prop S2; cut C6; next; timber S2") == """
+    The crew fits new timber at S2, of strength 15.
+    DANGER: S5 has to carry 5, and its strength is 4.
+    Warning: you can no longer count on the Swingboats opening.
+      S  Swingboats      OVERLOADED: S5
+                         too weak to open: S5
+    You have $148 and 4 days of work left.
+    """
 
   session = park_198_with_two_days_left()
-  expect session.respond("timber C4") == [
-    "The crew fits new timber at C4, of strength 22.",
-    "Risky: C6 has to carry 8, and its strength is 7-8.",
-    "DANGER: C7 has to carry 9, and its strength is 6-7.",
-    "You have $84 and 0 days of work left.",
-  ]
+  expect say(edit session, "timber C4") == """
+    The crew fits new timber at C4, of strength 22.
+    Risky: C6 has to carry 8, and its strength is 7-8.
+    DANGER: C7 has to carry 9, and its strength is 6-7.
+    You have $84 and 0 days of work left.
+    """
 }
 
 test "so is new timber that's overloaded itself" {
   var session = Session(109)
-  expect session.type_in("prop H8, cut well, next, cut lake, next, timber H8") == [
-    "The crew fits new timber at H8, of strength 26.",
-    "DANGER: H8 has to carry 28, and its strength is 26.",
-    "Risky: nobody has inspected the Helter-skelter.",
-    "You have $175 and 4 days of work left.",
-  ]
+  expect say(edit session, "prop H8; cut well; next; cut lake; next; timber H8") == """
+    The crew fits new timber at H8, of strength 26.
+    DANGER: H8 has to carry 28, and its strength is 26.
+    Risky: nobody has inspected the Helter-skelter.
+    You have $175 and 4 days of work left.
+    """
 }
 
 test "new timber that takes a ride out of the takings says so, though the ride will hold" {
   var session = park_140_with_its_carousel_open(), planner = park_140_with_its_carousel_open()
-  reply = session.respond("timber C4")
-  expect reply == [
-    "The crew fits new timber at C4, of strength 22.",
-    "The Carousel will hold.",
-    "Warning: you can no longer count on the Carousel opening.",
-    "  C  Carousel        may be too weak to open: C6",
-    "You have $136 and 4 days of work left.",
-  ]
-  expect session.respond("takings").last_items(2)
+  reply = say(edit session, "timber C4")
+  expect reply == """
+    The crew fits new timber at C4, of strength 22.
+    The Carousel will hold.
+    Warning: you can no longer count on the Carousel opening.
+      C  Carousel        may be too weak to open: C6
+    You have $136 and 4 days of work left.
+    """
+  expect say(edit session, "takings").lines().last_items(2)
     == ["That's $41, which brings you to $177.", "In doubt: Carousel"]
 
-  expect not planner.respond("plan timber C4").join("\n").contains("Warning")
-  expect planner.respond("go") == reply
+  expect not say(edit planner, "plan timber C4").contains("Warning")
+  expect say(edit planner, "go") == reply
 }
 
 test "it says so of a ride that has yet to open too, but not of one that keeps its row" {
   var session = Session(7)
-  expect session.type_in("inspect S, prop S2, cut C6, timber S2") == [
-    "The crew fits new timber at S2, of strength 15.",
-    "DANGER: S5 has to carry 5, and its strength is 4.",
-    "Warning: you can no longer count on the Swingboats opening.",
-    "  S  Swingboats      OVERLOADED: S5",
-    "                     too weak to open: S5",
-    "You have $120 and 1 day of work left.",
-  ]
-  expect middle_of_reply_in_park_7("inspect S, prop S2, cut C6, timber S1") == []
+  expect say(edit session, "inspect S; prop S2; cut C6; timber S2") == """
+    The crew fits new timber at S2, of strength 15.
+    DANGER: S5 has to carry 5, and its strength is 4.
+    Warning: you can no longer count on the Swingboats opening.
+      S  Swingboats      OVERLOADED: S5
+                         too weak to open: S5
+    You have $120 and 1 day of work left.
+    """
+  expect middle_of_reply_in_park_7("inspect S; prop S2; cut C6; timber S1") == []
 }
 
+// The last reply, without its first line, on the work, and its last, on the money and days left.
 fn middle_of_reply_in_park_7(lines: Str) -> List<Text> {
   var session = Session(7)
-  reply = session.type_in(lines)
+  reply = say(edit session, lines).lines().map(line => "{line}")
   copy reply[1..reply.size - 1]
 }
 
 test "new timber only speaks of the ride if it raises a load, and only says what's known" {
-  expect middle_of_reply_in_park_7("prop S1, timber S1")
+  expect middle_of_reply_in_park_7("prop S1; timber S1")
     == ["Risky: nobody has inspected the Swingboats."]
-  expect middle_of_reply_in_park_7("inspect S, prop S1, timber S1") == ["The Swingboats will hold."]
-  expect middle_of_reply_in_park_7("inspect S, timber S1") == []
+  expect middle_of_reply_in_park_7("inspect S; prop S1; timber S1") == ["The Swingboats will hold."]
+  expect middle_of_reply_in_park_7("inspect S; timber S1") == []
 }
 
 test "timber that would change nothing is refused, until there's a prop to take away" {
   var session = Session(7)
-  expect session.type_in("timber S1, timber S1") == ["S1 is already as strong as new timber."]
-  expect session.respond("park")[0].ends_with("$150 and 4 days of work left")
-  expect session.type_in("prop S1, timber S1").last() == "You have $85 and 1 day of work left."
+  expect say(edit session, "timber S1; timber S1") == "S1 is already as strong as new timber."
+  expect say(edit session, "park").lines()[0].ends_with("$150 and 4 days of work left")
+  expect say(edit session, "prop S1; timber S1").lines().last()
+    == "You have $85 and 1 day of work left."
 }
 
 test "that goes by the strength on screen, after any vine, and before the days and the money" {
   (lines, reply) = each(
     ("timber S3", "The crew fits new timber at S3, of strength 12."),
-    ("inspect S, timber S3", "S3 is already as strong as new timber."),
-    ("inspect C, timber C4", "There's a vine around C4. Cut that first."),
-    ("timber S1, timber S3, timber C1, timber S1", "S1 is already as strong as new timber."),
+    ("inspect S; timber S3", "S3 is already as strong as new timber."),
+    ("inspect C; timber C4", "There's a vine around C4. Cut that first."),
+    ("timber S1; timber S3; timber C1; timber S1", "S1 is already as strong as new timber."),
   )
   var session = Session(7)
-  expect session.type_in(lines)[0] == reply
+  expect say(edit session, lines).lines()[0] == reply
 }
 
 // What can be said of a ride's loads from its surveys and its openings.
@@ -284,14 +264,14 @@ fn Session.check_warnings(edit self, order: Order) {
   before = rules.loads_now(@park)
   counted = Ride.all.filter(ride => @park.is_sure_to_open(ride))
   reply = @respond(commands.spell(order))
-  after = rules.loads_now(@park)
+  loads = rules.loads_now(@park)
   var warnings = List<Text>()
   for ride in Ride.all {
     is_strained = ride.member_ids().any(id => {
-      after[id] > if order == :timber(id) { @park.member(id).wood.strength } else { before[id] }
+      loads[id] > if order == :timber(id) { @park.member(id).wood.strength } else { before[id] }
     })
 
-    if is_strained { warnings.append(plain_warnings(@park, ride, after)) }
+    if is_strained { warnings.append(plain_warnings(@park, ride, loads)) }
   }
 
   for ride in counted.filter(ride => not @park.is_sure_to_open(ride)) {
@@ -303,7 +283,7 @@ fn Session.check_warnings(edit self, order: Order) {
   if order is :timber(_) { expect reply[1..reply.size - 1] == warnings }
 
   // Whatever the rule for speaking of a ride, no order may doom a member in silence.
-  for id, load in after {
+  for id, load in loads {
     survey = @park.member(id).wood.survey else continue
     if load > before[id] and load > survey.at_most {
       expect reply.any(line => line.starts_with("DANGER: {id.label()} "))
@@ -321,7 +301,7 @@ test "any order that raises another member's load says how that ride stands" (se
       if session.park.refusal(order) is none { session.check_warnings(order) }
     }
 
-    _ = session.respond("next")
+    _ = say(edit session, "next")
   }
 }
 
@@ -346,9 +326,9 @@ fn check_warnings_among_wreckage(seed: u32) -> Int {
       session.check_warnings(order)
 
       :timber(id) = order else continue
-      after = rules.loads_now(session.park)
-      is_alone = all_members.all(other => other == id or after[other] <= before[other])
-      if is_alone and after[id] > session.park.member(id).wood.strength { lone_overloads += 1 }
+      loads = rules.loads_now(session.park)
+      is_alone = all_members.all(other => other == id or loads[other] <= before[other])
+      if is_alone and loads[id] > session.park.member(id).wood.strength { lone_overloads += 1 }
     }
   }
 
@@ -372,7 +352,7 @@ fn Session.row_of(edit self, id: MemberId) -> Text {
 test "the strength that's shown is exact after an inspection, and stays true" (seed: u32) {
   var session = playing(Park(random.new(seed)))
   ride = Ride.all[seed % 5]
-  _ = session.respond("inspect {ride.letter}")
+  _ = say(edit session, "inspect {ride.letter}")
   for week in 0..8 {
     lines = screens.table_rows(session.respond("look {ride.letter}"))
     for id in ride.member_ids().filter(id => session.park.member(id).is_standing()) {
@@ -383,40 +363,38 @@ test "the strength that's shown is exact after an inspection, and stays true" (s
       if week == 0 { expect range.size == 1 }
     }
 
-    _ = session.respond("next")
+    _ = say(edit session, "next")
   }
 }
 
 test "new timber isn't marked as sagged, but wood that's only been propped is" {
-  var session = Session(9)
-  _ = session.type_in("inspect S, cut S2, prop S5, inspect C, cut well, next, prop C4")
+  var session = after(9, "inspect S; cut S2; prop S5; inspect C; cut well; next; prop C4")
   c4 = MemberId { ride: :carousel, at: 3 }
   c7 = MemberId { ride: :carousel, at: 6 }
   expect session.row_of(c7).ends_with("sagged")
 
-  _ = session.respond("timber C7")
+  _ = say(edit session, "timber C7")
   expect session.row_of(c7).ends_with(" 25")
   expect session.row_of(c4).ends_with("sagged, propped")
 }
 
 test "a prop that fell with its member doesn't count toward opening" {
-  var session = Session(7)
-  _ = session.type_in("inspect C, prop C2, cut well, cut lake, next")
+  var session = after(7, "inspect C; prop C2; cut well; cut lake; next")
   expect session.row_of(MemberId { ride: :carousel, at: 1 }).words().list()[..3]
     == ["C2", "post", "7"]
 }
 
 test "nor does it hide that the wood below is too weak" {
-  var session = Session(11895)
-  _ = session.type_in("next, next, next, inspect H, prop C6, prop W11, cut H6, prop H5, next")
+  var session =
+    after(11895, "next; next; next; inspect H; prop C6; prop W11; cut H6; prop H5; next")
   expect not session.park.member(MemberId { ride: :helter_skelter, at: 4 }).is_standing()
   expect session.row_of(MemberId { ride: :helter_skelter, at: 6 }).contains("too weak to open")
 }
 
 test "the Helter-skelter can be named without its hyphen" {
   var spelled = Session(7), lettered = Session(7)
-  expect spelled.respond("look Helter Skelter") == lettered.respond("look H")
-  expect spelled.respond("inspect helter skelter") == lettered.respond("inspect H")
-  expect spelled.respond("look helter")
-    == ["Name one ride, by its name or its letter: S, C, H, W or R."]
+  expect say(edit spelled, "look Helter Skelter") == say(edit lettered, "look H")
+  expect say(edit spelled, "inspect helter skelter") == say(edit lettered, "inspect H")
+  expect say(edit spelled, "look helter")
+    == "Name one ride, by its name or its letter: S, C, H, W or R."
 }

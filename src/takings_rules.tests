@@ -9,6 +9,7 @@ import ./rides { MemberId, Ride, all_members }
 import ./rules
 import ./screens
 import ./session { Session, plain_warnings, playing }
+import ./testing/typing { reply_in, say }
 import ./wood { Wood }
 
 // `loads_borne` is what openings have shown, as a player might keep it on paper.
@@ -37,7 +38,7 @@ fn Model.is_in_doubt(self, ride: Ride) -> Bool {
   })
 }
 
-fn Model.takings(self) -> List<Text> {
+fn Model.takings(self) -> Text {
   var lines: List<Text> = ["TAKINGS FOR WEEK {@park.week}"], total = 20
   for ride in Ride.all.filter(ride => @is_set_to_open(ride)) {
     dollars = ride.visitors - 2 * ride.member_ids().count(id => @park.member(id).is_propped)
@@ -48,7 +49,8 @@ fn Model.takings(self) -> List<Text> {
   lines.push("  Sightseers      $20")
   lines.push("That's ${total}, which brings you to ${@park.cash + total}.")
   in_doubt = Ride.all.filter(ride => @is_in_doubt(ride)).map(ride => ride.title)
-  if in_doubt.is_empty() { lines } else { lines + ["In doubt: {in_doubt.join(", ")}"] }
+  if not in_doubt.is_empty() { lines.push("In doubt: {in_doubt.join(", ")}") }
+  lines.join("\n")
 }
 
 fn Model.end_week(edit self) {
@@ -91,8 +93,8 @@ fn Model.play(edit self, choice: Order?) -> Text {
 }
 
 // The money that a reply says the player would have.
-fn promised_cash(reply: [Text]) -> Int {
-  reply.join("\n").cut_last('$').1?.cut('.').0.to_int() else panic("its last figure is a sum")
+fn promised_cash(reply: Str) -> Int {
+  reply.cut_last('$').1?.cut('.').0.to_int() else panic("its last figure is a sum")
 }
 
 // How often a ride had a row thanks to an opening, and how often one that would open had none.
@@ -102,7 +104,7 @@ fn check_season(seed: u32) -> Tally {
   var model = Model { park: Park(random.new(seed)) }, rng = random.new(seed), tally = Tally {}
   var session = playing(model.park), never_asks = playing(model.park)
   while not session.is_over() {
-    reply = session.respond("takings")
+    reply = say(edit session, "takings")
     expect reply == model.takings()
     expect layout.too_wide(reply) == []
 
@@ -111,12 +113,12 @@ fn check_season(seed: u32) -> Tally {
     expect ended.cash >= promised_cash(reply)
 
     // No ride opens that the reply didn't name.
-    expect Ride.all.all(ride => not ended.is_open(ride) or reply.join("\n").contains(ride.title))
+    expect Ride.all.all(ride => not ended.is_open(ride) or reply.contains(ride.title))
     if ended.cash > promised_cash(reply) { tally.withheld += 1 }
     if reply != (Model { park: model.park }).takings() { tally.learned += 1 }
 
     line = model.random_turn(edit rng)
-    expect session.respond(line) == never_asks.respond(line)
+    expect say(edit session, line) == say(edit never_asks, line)
   }
 
   tally
@@ -148,12 +150,12 @@ fn check_twins(seed: u32) -> Int {
   var session = playing(model.park)
   var twins = rng.sample(all_members, 20).map(id => with_weaker_member(model.park, id))
   while not session.is_over() {
-    takings = session.respond("takings")
+    takings = say(edit session, "takings")
     line = model.random_turn(edit rng)
-    reply = session.respond(line).join("\n")
+    reply = say(edit session, line)
     for at in reverse 0..twins.size {
-      expect twins[at].respond("takings") == takings
-      other = twins[at].respond(line).join("\n")
+      expect say(edit twins[at], "takings") == takings
+      other = say(edit twins[at], line)
       if other.count(" visitors") != reply.count(" visitors") { close_calls += 1 }
       if other != reply { _ = twins.remove(at) }
     }
@@ -215,11 +217,6 @@ test "no hint spends on wood that's known to be sound, loses a sure ride or dela
   at_each_turn(seed, model => model.check_hint())
 }
 
-fn Model.reply_to(self, line: Str) -> List<Text> {
-  var session = playing(@park)
-  session.respond(line)
-}
-
 // The board and the notes in `look` doubt just the loads that a member isn't known to bear.
 fn Model.check_doubts(self, ride: Ride) {
   board = screens.board_rows(@park, ride).join("\n")
@@ -259,17 +256,17 @@ fn Model.check_warnings(self, order: Order) {
   loads = rules.loads_now(after)
   var lines: List<Text> = [commands.spell(order), "plan {commands.spell(order)}"]
   if order is :cut(site) { lines.push("trace {site.label()}") }
-  for reply in lines.map(line => @reply_to(line)) {
+  for reply in lines.map(line => reply_in(@park, line)) {
     for ride in Ride.all {
       holds = "The {ride.title} will hold."
-      warnings = reply.filter(line => {
+      warnings = reply.lines().map(line => "{line}").filter(line => {
         line == holds
           or line == "Risky: nobody has inspected the {ride.title}."
           or ["Risky", "DANGER"].any(word => line.starts_with("{word}: {ride.letter}"))
       })
 
       expect warnings == [] or warnings == plain_warnings(after, ride, loads)
-      if reply.has(holds) { expect rules.plain_week(after, ride).falls == [] }
+      if reply.lines().has(holds) { expect rules.plain_week(after, ride).falls == [] }
     }
   }
 }
@@ -285,14 +282,14 @@ fn Model.check_lost_rows(self, order: Order) -> Size {
   if @park.refusal(order) is not none { return 0 }
   var after = copy self, planner = playing(@park)
   line = after.play(order)
-  reply = @reply_to(line)
+  reply = reply_in(@park, line)
   lost = Ride.all.filter(ride => @is_set_to_open(ride) and not after.is_set_to_open(ride))
-  expect reply.filter(row => row.starts_with("Warning"))
+  expect reply.lines().filter(row => row.starts_with("Warning")).map(row => "{row}")
     == lost.map(ride => "Warning: you can no longer count on the {ride.title} opening.")
   expect layout.too_wide(reply) == []
 
-  expect not planner.respond("plan {line}").any(row => row.starts_with("Warning"))
-  if order is not :inspect(_) { expect planner.respond("go") == reply }
+  expect not say(edit planner, "plan {line}").contains("Warning")
+  if order is not :inspect(_) { expect say(edit planner, "go") == reply }
   lost.size
 }
 
