@@ -8,13 +8,9 @@ import ./reports
 import ./rides { Ride, all_members }
 import ./rules
 import ./session { Session, playing }
+import ./testing/reading { too_wide, unwrapped }
 import ./testing/typing { say }
 import ./vines { Site }
-
-// Puts back together the lines that go on at this column.
-pub fn unwrapped(text: Str, column: Size) -> List<Text> {
-  text.replace("\n" + " ".repeat(column), " ").lines().map(line => "{line}")
-}
 
 expect wrap("open  ", "") == ["open"]
 
@@ -50,10 +46,6 @@ test "a long sentence goes on at the next line" {
   var session = Session(7)
   expect say(edit session, "cut").lines()
     == ["Name one stem by the member it's on, such as C4, or a trunk: well, lake or", "railway."]
-}
-
-pub fn too_wide(text: Str) -> List<Text> {
-  text.lines().filter(line => line.size > 80).map(line => "{line}")
 }
 
 test "the welcome, the help and the reply to each mistake fit" {

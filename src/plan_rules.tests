@@ -3,11 +3,11 @@
 import random { Rng }
 import ./commands { spell }
 import ./foreman
-import ./layout
 import ./park { Order, Park }
 import ./rides { Ride }
 import ./rules
 import ./session { plain_warnings, playing }
+import ./testing/reading { too_wide }
 import ./testing/typing { reply_in, say }
 
 type Model { park: Park, steps: List<Order> = [] }
@@ -188,7 +188,7 @@ fn check_season(seed: u32) -> Text {
     expect say(edit session, "takings") == reply_in(model.park, "takings")
     expect say(edit session, "plan takings") == reply_in(model.end(), "takings")
     expect say(edit session, "plan") == model.show()
-    if line != "vines" { expect layout.too_wide(reply) == [] }
+    if line != "vines" { expect too_wide(reply) == [] }
     transcript.add("> {line}\n{reply}\n")
   }
 

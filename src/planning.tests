@@ -1,5 +1,6 @@
 // Plans weeks as a player would, by typing lines and reading the replies.
 import ./session { Session }
+import ./testing/reading { row_in, table_in }
 import ./testing/typing { after, say }
 
 test "a plan shows where it ends, and not a danger that a later step mends" {
@@ -155,21 +156,18 @@ test "a plan doesn't stop the player from quitting" {
   expect after(7, "plan prop S1; quit").is_over()
 }
 
-// The figures in a member's row of its ride's screen: any grip, its two loads, and its strength.
-fn figures_of(screen: Str, label: Str) -> Text {
-  heading = screen.lines().first_where(line => line.ends_with("Strength")) else panic("no table")
-  row = screen.lines().first_where(line => line.starts_with("{label} ")) else panic("no {label}")
-  row[..heading.size].words().list()[2..].join(" ")
-}
-
 test "without the step that mended it, a danger shows" {
   var session = after(7, "inspect S; inspect C; plan cut C6, prop S2")
   shown = say(edit session, "plan drop 2")
   expect shown.contains("DANGER: S5 has to carry 5, and its strength is 4.")
   expect shown.contains("OVERLOADED: S5\n") and shown.contains("too weak to open: S2 S5\n")
   expect shown.ends_with("You would have $170 and 3 days of work left.")
-  expect figures_of(say(edit session, "plan look S"), "S5") == "5 7 4"
-  expect figures_of(say(edit session, "look S"), "S5") == "2 1 7 4"
+
+  planned = row_in(say(edit session, "plan look S"), "S5")
+  now = row_in(say(edit session, "look S"), "S5")
+  expect (planned.grip, planned.load_now, planned.load_to_open, planned.strength)
+    == ("", "5", "7", "4")
+  expect (now.grip, now.load_now, now.load_to_open, now.strength) == ("2", "1", "7", "4")
 }
 
 test "a drop first names the other steps that go" {
@@ -191,8 +189,8 @@ test "a drop first names the other steps that go" {
 
 test "plan look shows no strength that isn't known" {
   var session = after(7, "plan prop S2, cut C6")
-  screen = say(edit session, "plan look S")
-  for number in 1..=5 { expect figures_of(screen, "S{number}").ends_with(" ?") }
+  expect table_in(say(edit session, "plan look S")).map(row => row.strength)
+    == ["?", "?", "?", "?", "?"]
 }
 
 test "with no plan, plan look shows a ride as it stands" {

@@ -2,11 +2,11 @@
 import random
 import ./foreman
 import ./frame { Collapse, Fall, Member }
-import ./layout
 import ./park { Order, Park, WeekReport, swap_wood }
 import ./reports
 import ./rides { MemberId, Ride, all_members }
 import ./screens
+import ./testing/reading { unwrapped }
 import ./vines { Site, Vines }
 import ./wood { Wood }
 
@@ -168,7 +168,7 @@ fn check_printed_falls(before: Park, report: WeekReport) {
 
   // A long list of fallen members goes on at column 42.
   text = reports.week(before, report).join("\n")
-  printed = layout.unwrapped(text, 42).map(line => "{line.trim()}")
+  printed = unwrapped(text, 42).map(line => "{line.trim()}")
   expect printed.filter(line => line.contains("SNAPPED") or line.contains("down with")) == expected
 }
 

@@ -1,6 +1,7 @@
 import random
 import ./park { Order, swap_wood }
 import ./rules
+import ./testing/reading { table_in }
 import ./wood { Wood }
 
 fn inspected_carousel() -> Park {
@@ -70,15 +71,10 @@ test "vines are drawn, and wood that hasn't been inspected has no figure" {
     == "S1  beam          2         4            10         ?  blocked by vine"
 }
 
-// A ride's table, with each member's notes put back on one row.
-pub fn table_rows(screen: [Text]) -> List<Text> {
-  layout.unwrapped(screen.last() else panic("a look ends with a table"), 55)
-}
-
 fn marked_as_sagged(park: Park) -> List<MemberId> {
   Ride.all.flat_map(ride => {
-    rows = table_rows(look(park, ride))
-    ride.member_ids().filter(id => rows[id.at + 1].contains("sagged"))
+    rows = table_in(look(park, ride).join("\n"))
+    ride.member_ids().filter(id => rows[id.at].notes.contains("sagged"))
   })
 }
 
@@ -101,24 +97,19 @@ test "just the wood that sagged in the last report is marked, whatever the crew 
   }
 }
 
-// What a member's row has under a heading. The figures are aligned with the heading's end.
-fn cell(table: [Text], id: MemberId, heading: Str) -> Text {
-  start = table[0].cut_text(heading).0.size
-  table[id.at + 1][start..start + heading.size].trim()
-}
-
 fn check_loads(park: Park) {
   now = rules.loads_now(park)
   for ride in Ride.all {
-    rows = table_rows(look(park, ride))
+    rows = table_in(look(park, ride).join("\n"))
     to_open = rules.loads_once_rebuilt(park, ride)
     for id in ride.member_ids() {
       member = park.member(id)
-      expect cell(rows, id, "Load now") == if member.is_standing() { "{now[id]}" } else { "" }
-      expect cell(rows, id, "Load to open") == "{to_open[id.at]}"
+      expect rows[id.at].load_now == if member.is_standing() { "{now[id]}" } else { "" }
+      expect rows[id.at].load_to_open == "{to_open[id.at]}"
 
       is_in_doubt = member.wood.survey is not none and to_open[id.at] > rules.can_bear(park, id)
-      expect rows[id.at + 1].contains("too weak to open") == (member.is_standing() and is_in_doubt)
+      expect rows[id.at].notes.contains("too weak to open")
+        == (member.is_standing() and is_in_doubt)
     }
   }
 }

@@ -1,6 +1,7 @@
 import random
 import ./rides { MemberId, Ride, all_members }
 import ./rules
+import ./testing/reading { row_in, table_in }
 import ./testing/typing { after, follow_hints, hinted_line, say }
 import ./vines
 
@@ -128,7 +129,9 @@ test "the board doesn't doubt wood whose survey has gone stale, if it has borne 
     "  W  Big Wheel       ready to open",
     "  R  Roller Coaster  open",
   ]
-  expect session.row_of(MemberId { ride: :coaster, at: 4 }).ends_with(" 4-6  propped")
+
+  r5 = row_in(say(edit session, "look R"), "R5")
+  expect r5.strength == "4-6" and r5.notes == "propped"
 
   session = park_140_with_its_carousel_open()
   expect say(edit session, "park").lines().has("  C  Carousel        open")
@@ -138,7 +141,7 @@ test "nor wood that has opened with no inspection, until a vine may have rotted 
   var session = Session(7)
   expect say(edit session, "prop S2; cut C6; next; park").lines()[1..3]
     == ["  S  Swingboats      open", "  C  Carousel        blocked by vine: C4 C5"]
-  for id in Ride.swingboats.member_ids() { expect session.row_of(id).contains(" ?") }
+  expect table_in(say(edit session, "look S")).map(row => row.strength) == ["?", "?", "?", "?", "?"]
   expect hinted_line(edit session) != "inspect S"
 
   expect say(edit session, "next; next; next; park").lines().has("  S  Swingboats      open")
@@ -344,20 +347,14 @@ test "that wreckage has places where only the new timber is overloaded" {
   expect List.filled_by(40, seed => check_warnings_among_wreckage(u32(seed))).sum() >= 5
 }
 
-// The member's line in its ride's table.
-fn Session.row_of(edit self, id: MemberId) -> Text {
-  screens.table_rows(@respond("look {id.ride.letter}"))[id.at + 1]
-}
-
 test "the strength that's shown is exact after an inspection, and stays true" (seed: u32) {
   var session = playing(Park(random.new(seed)))
   ride = Ride.all[seed % 5]
   _ = say(edit session, "inspect {ride.letter}")
   for week in 0..8 {
-    lines = screens.table_rows(session.respond("look {ride.letter}"))
+    rows = table_in(say(edit session, "look {ride.letter}"))
     for id in ride.member_ids().filter(id => session.park.member(id).is_standing()) {
-      // The figures are aligned with the end of the last heading.
-      cell = lines[id.at + 1][..lines[0].trim_end().size].words().last() else panic("it has a name")
+      cell = rows[id.at].strength
       range = cell.split('-').map(figure => figure.to_int() else panic("{cell} isn't a range"))
       expect range[0] <= session.park.member(id).wood.strength <= range[range.size - 1]
       if week == 0 { expect range.size == 1 }
@@ -369,26 +366,24 @@ test "the strength that's shown is exact after an inspection, and stays true" (s
 
 test "new timber isn't marked as sagged, but wood that's only been propped is" {
   var session = after(9, "inspect S; cut S2; prop S5; inspect C; cut well; next; prop C4")
-  c4 = MemberId { ride: :carousel, at: 3 }
-  c7 = MemberId { ride: :carousel, at: 6 }
-  expect session.row_of(c7).ends_with("sagged")
+  expect row_in(say(edit session, "look C"), "C7").notes.ends_with("sagged")
 
-  _ = say(edit session, "timber C7")
-  expect session.row_of(c7).ends_with(" 25")
-  expect session.row_of(c4).ends_with("sagged, propped")
+  screen = say(edit session, "timber C7; look C")
+  expect row_in(screen, "C7").strength == "25" and row_in(screen, "C7").notes == ""
+  expect row_in(screen, "C4").notes.ends_with("sagged, propped")
 }
 
 test "a prop that fell with its member doesn't count toward opening" {
   var session = after(7, "inspect C; prop C2; cut well; cut lake; next")
-  expect session.row_of(MemberId { ride: :carousel, at: 1 }).words().list()[..3]
-    == ["C2", "post", "7"]
+  c2 = row_in(say(edit session, "look C"), "C2")
+  expect (c2.name, c2.grip, c2.load_now, c2.load_to_open) == ("C2 post", "", "", "7")
 }
 
 test "nor does it hide that the wood below is too weak" {
   var session =
     after(11895, "next; next; next; inspect H; prop C6; prop W11; cut H6; prop H5; next")
   expect not session.park.member(MemberId { ride: :helter_skelter, at: 4 }).is_standing()
-  expect session.row_of(MemberId { ride: :helter_skelter, at: 6 }).contains("too weak to open")
+  expect row_in(say(edit session, "look H"), "H7").notes.contains("too weak to open")
 }
 
 test "the Helter-skelter can be named without its hyphen" {

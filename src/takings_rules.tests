@@ -3,12 +3,12 @@
 import random { Rng }
 import ./commands
 import ./foreman
-import ./layout
 import ./park { Order, Park, swap_wood }
 import ./rides { MemberId, Ride, all_members }
 import ./rules
 import ./screens
 import ./session { Session, plain_warnings, playing }
+import ./testing/reading { table_in, too_wide }
 import ./testing/typing { reply_in, say }
 import ./wood { Wood }
 
@@ -106,7 +106,7 @@ fn check_season(seed: u32) -> Tally {
   while not session.is_over() {
     reply = say(edit session, "takings")
     expect reply == model.takings()
-    expect layout.too_wide(reply) == []
+    expect too_wide(reply) == []
 
     var ended = copy model.park
     _ = ended.end_week()
@@ -229,10 +229,10 @@ fn Model.check_doubts(self, ride: Ride) {
 
   now = rules.loads_now(@park)
   to_open = rules.loads_once_rebuilt(@park, ride)
-  rows = screens.table_rows(screens.look(@park, ride))
+  rows = table_in(screens.look(@park, ride).join("\n"))
   var needs_inspection = false
   for id in ride.member_ids().filter(id => @park.member(id).is_standing()) {
-    notes = rows[id.at + 1].lower_ascii()
+    notes = rows[id.at].notes.lower_ascii()
     is_surveyed = @park.member(id).wood.survey is not none
     expect notes.contains("overloaded") == (is_surveyed and now[id] > @can_bear(id))
     expect notes.contains("too weak") == (is_surveyed and to_open[id.at] > @can_bear(id))
@@ -286,7 +286,7 @@ fn Model.check_lost_rows(self, order: Order) -> Size {
   lost = Ride.all.filter(ride => @is_set_to_open(ride) and not after.is_set_to_open(ride))
   expect reply.lines().filter(row => row.starts_with("Warning")).map(row => "{row}")
     == lost.map(ride => "Warning: you can no longer count on the {ride.title} opening.")
-  expect layout.too_wide(reply) == []
+  expect too_wide(reply) == []
 
   expect not say(edit planner, "plan {line}").contains("Warning")
   if order is not :inspect(_) { expect say(edit planner, "go") == reply }
