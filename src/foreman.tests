@@ -1,5 +1,6 @@
 import ./park { season_weeks }
 import ./rules
+import ./testing/plain
 import ./vines { Root }
 
 test "the foreman's advice reopens the park in par" {
@@ -62,9 +63,9 @@ fn could_help(park: Park, order: Order, weak: MemberId) -> Bool {
 }
 
 fn is_rescue(park: Park, order: Order) -> Bool {
-  rules.loads_now(park).any((id, load) => {
+  plain.loads_now(park).any((id, load) => {
     park.member(id).wood.survey is not none
-      and load > rules.can_bear(park, id)
+      and load > plain.can_bear(park, id)
       and could_help(park, order, id)
   })
 }

@@ -6,7 +6,8 @@ import ./foreman
 import ./park { Order, Park }
 import ./rides { Ride }
 import ./rules
-import ./session { plain_warnings, playing }
+import ./session { playing }
+import ./testing/plain
 import ./testing/reading { too_wide }
 import ./testing/typing { reply_in, say }
 
@@ -44,7 +45,7 @@ fn Model.show(self) -> Text {
 
   var lines: List<Text> = ["THE PLAN"]
   for at, step in @steps {
-    (dollars, days) = rules.price(@after_steps(at), step)
+    (dollars, days) = plain.price(@after_steps(at), step)
     price = if dollars > 0 { ", ${dollars}" } else { "" }
     lines.push("  {at + 1}. {spell(step)} ({days} day{if days > 1 { "s" } else { "" }}{price})")
   }
@@ -57,7 +58,7 @@ fn Model.show(self) -> Text {
     withered = lost.filter(id => not @steps.has(:cut(:member(id)))).map(id => id.label())
     if not withered.is_empty() { withering.push("  {ride.title}: {withered.join(" ")}") }
     if not lost.is_empty() or @steps.any(step => spell(step).contains(" {ride.letter}")) {
-      warnings.append(plain_warnings(end, ride, rules.loads_now(end)))
+      warnings.append(plain.warnings(end, ride, plain.loads_now(end)))
       rows.append(rows_of(end, ride))
     }
   }

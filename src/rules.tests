@@ -6,135 +6,10 @@ import ./park { Order, Park, WeekReport, swap_wood }
 import ./reports
 import ./rides { MemberId, Ride, all_members }
 import ./screens
+import ./testing/plain
 import ./testing/reading { unwrapped }
 import ./vines { Site, Vines }
 import ./wood { Wood }
-
-// Those of the stems that still lead back to a trunk, by spreading out from the trunks.
-fn rooted(network: Vines, is_gone: fn(Site) -> Bool) -> Set<Site> {
-  living = network.stems.keys().filter(site => not is_gone(site))
-  var reached = living.filter(site => site is :trunk(_)), done = 0
-  while done < reached.size {
-    for (a, b) in network.joins {
-      if a == reached[done] and living.has(b) { reached.push_unique(b) }
-      if b == reached[done] and living.has(a) { reached.push_unique(a) }
-    }
-
-    done += 1
-  }
-
-  Set.of(reached)
-}
-
-// What each member carries. Weight is handed down from the top.
-fn plain_loads(members: [Member], beam_weight: Int, help: fn(Size) -> Int) -> List<Int> {
-  var received = List.filled(members.size, 0), loads = List.filled(members.size, 0)
-  for at, member in members {
-    if member.fell_in is not none { continue }
-    own = if member.kind == :beam { beam_weight } else { 2 }
-    loads[at] = max(own + received[at] - help(at) - if member.is_propped { 6 } else { 0 }, 0)
-
-    supports = member.rests_on.filter(below => members[below].fell_in is none)
-    for below in supports {
-      received[below] += (loads[at] + supports.size - 1) / supports.size
-    }
-  }
-
-  loads
-}
-
-// The first member that can't bear its load, and that load.
-fn weakest_link(members: [Member], beam_weight: Int, help: fn(Size) -> Int) -> (Int, Int)? {
-  for at, load in plain_loads(members, beam_weight, help) {
-    if load > members[at].wood.strength { return (at, load) }
-  }
-
-  none
-}
-
-// Snaps one member at a time, and drops whatever is then left in the air.
-fn plain_settle(ride: Ride, edit members: List<Member>, network: Vines) -> List<Fall> {
-  ids = ride.member_ids()
-  grip_on = ids.map(id => network.stems.get(:member(id)) else 0)
-  var falls = List<Fall>()
-  while weakest_link(members, 6, at => grip_on[at]) is some((at, load)) {
-    collapse = Collapse { member: Size(at), load: Size(load), strength: members[at].wood.strength }
-    members[at].fell_in = collapse
-    var dropped = List<Size>()
-    while ids.find_where(id => is_in_the_air(members, members[id.at])) is some(loose) {
-      members[loose].fell_in = collapse
-      dropped.push(loose)
-    }
-
-    falls.push(Fall { collapse, dragged_down: dropped.sorted() })
-  }
-
-  falls
-}
-
-fn is_in_the_air(members: [Member], member: Member) -> Bool {
-  member.fell_in is none
-    and not member.rests_on.is_empty()
-    and member.rests_on.all(below => members[below].fell_in is not none)
-}
-
-// All that the end of a week may tell the player about a ride's wood.
-pub data Outcome {
-  falls: List<Fall>,
-  fell_in: List<Collapse?>,
-  sagging: List<MemberId>,
-  opens: Bool,
-}
-
-pub fn plain_week(park: Park, ride: Ride) -> Outcome {
-  var members = copy park.frames[ride].members
-  ids = ride.member_ids()
-  opens = weakest_link(members, 10, _ => 0) is none and ids.all(id => {
-    members[id.at].fell_in is none
-      and (members[id.at].kind == :post or not park.vines.has(:member(id)))
-  })
-
-  falls = plain_settle(ride, edit members, park.vines)
-  loads = plain_loads(members, 6, at => park.vines.stems.get(:member(ids[at])) else 0)
-  sagging = ids.filter(id => loads[id.at] > 0 and members[id.at].wood.strength - loads[id.at] <= 1)
-  Outcome { falls, fell_in: members.map(member => member.fell_in), sagging, opens }
-}
-
-// The "load now" of every member in the park.
-pub fn loads_now(park: Park) -> Map<MemberId, Int> {
-  var loads = Map<MemberId, Int>()
-  for ride, frame in park.frames {
-    grip_on = ride.member_ids().map(id => park.vines.stems.get(:member(id)) else 0)
-    for at, load in plain_loads(frame.members, 6, at => grip_on[at]) {
-      loads[MemberId { ride, at }] = load
-    }
-  }
-
-  loads
-}
-
-// What each member would have to carry with riders aboard, once all that's down was rebuilt.
-pub fn loads_once_rebuilt(park: Park, ride: Ride) -> List<Int> {
-  var frame = copy park.frames[ride]
-  for at in reverse 0..frame.members.size {
-    if not frame.members[at].is_standing() and frame.can_support(at) { frame.rebuild(at, 0) }
-  }
-
-  plain_loads(frame.members, 10, _ => 0)
-}
-
-// The most that a member is known to bear, from a survey or from its ride's openings.
-pub fn can_bear(park: Park, id: MemberId) -> Int {
-  max(park.member(id).wood.survey?.at_least else 0, wood.load_borne(park.member(id).wood))
-}
-
-pub fn price(park: Park, order: Order) -> (Int, Int) {
-  match order {
-    :inspect(_) | :prop(_) => (15, 1)
-    :cut(site) => (0, if park.vines.stems[site] >= 5 { 2 } else { 1 })
-    :timber(id) => if park.member(id).fell_in is none { (50, 2) } else { (90, 3) }
-  }
-}
 
 fn check_order(edit park: Park, order: Order) {
   before = copy park
@@ -144,8 +19,8 @@ fn check_order(edit park: Park, order: Order) {
     return
   }
 
-  expect (before.cash - park.cash, before.days_left - park.days_left) == price(before, order)
-  expect Set.of(park.vines.stems.keys()) == rooted(before.vines, site => order == :cut(site))
+  expect (before.cash - park.cash, before.days_left - park.days_left) == plain.price(before, order)
+  expect Set.of(park.vines.stems.keys()) == plain.rooted(before.vines, site => order == :cut(site))
   expect fallen(park) == fallen(before).filter(id => order != :timber(id))
 }
 
@@ -177,7 +52,7 @@ fn check_printed_news(before: Park, report: WeekReport) {
   printed = reports.week(before, report)
   for ride in Ride.all {
     lines = printed.filter(line => line.starts_with("  {ride.title}  "))
-    expect lines.map(line => line.ends_with(" visitors")) == [plain_week(before, ride).opens]
+    expect lines.map(line => line.ends_with(" visitors")) == [plain.week(before, ride).opens]
   }
 
   named = printed
@@ -199,7 +74,7 @@ fn check_week(edit park: Park) -> WeekReport {
     members = before.frames[ride].members
     ids = ride.member_ids()
 
-    expected = plain_week(before, ride)
+    expected = plain.week(before, ride)
     expect news.falls == expected.falls and news.sagging == expected.sagging
     expect ids.map(id => park.member(id).fell_in) == expected.fell_in
 
@@ -216,7 +91,7 @@ fn check_week(edit park: Park) -> WeekReport {
 
   expect park.cash == before.cash + takings
   survivors =
-    rooted(before.vines, site => site is :member(id) and park.member(id).fell_in is not none)
+    plain.rooted(before.vines, site => site is :member(id) and park.member(id).fell_in is not none)
   expect Set.of(park.vines.stems.keys()) == survivors.union(Set.of(report.sprouted))
   expect not report.sprouted.any(site => survivors.has(site))
 
@@ -286,12 +161,12 @@ test "so does a week in which several members of a ride snap" {
 fn check_hints(edit park: Park) {
   var earlier = List<Map<MemberId, Int>>()
   while foreman.next_order(park) is some(order) {
-    earlier.push(loads_now(park))
+    earlier.push(plain.loads_now(park))
     _ = park.carry_out(order)
   }
 
-  for id, load in loads_now(park) {
-    is_at_risk = load > can_bear(park, id)
+  for id, load in plain.loads_now(park) {
+    is_at_risk = load > plain.can_bear(park, id)
     if is_at_risk {
       expect earlier.map(loads => loads[id]).all(was => load <= was)
     }
@@ -314,18 +189,9 @@ test "wherever he takes over, the foreman adds no load to what he leaves at risk
   }
 }
 
-// The strength of new timber is 5 more than its place needs with riders aboard and no props.
-fn is_as_good_as_new(park: Park, id: MemberId) -> Bool {
-  member = park.member(id)
-  needed = plain_loads(id.ride.members(_ => 0), 10, _ => 0)[id.at]
-  member.fell_in is none
-    and not member.is_propped
-    and (member.wood.survey?.at_least else 0) >= needed + 5
-}
-
 fn check_order_is_worth_it(park: Park, order: Order) {
   if order is :timber(id) {
-    is_pointless = is_as_good_as_new(park, id) and not park.vines.has(:member(id))
+    is_pointless = plain.is_as_good_as_new(park, id) and not park.vines.has(:member(id))
     reply = park.refusal(order).map(reason => reports.refusal(reason))
     expect (reply == "{id.label()} is already as strong as new timber.") == is_pointless
   }

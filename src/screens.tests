@@ -1,6 +1,7 @@
 import random
 import ./park { Order, swap_wood }
 import ./rules
+import ./testing/plain
 import ./testing/reading { table_in }
 import ./wood { Wood }
 
@@ -98,16 +99,16 @@ test "just the wood that sagged in the last report is marked, whatever the crew 
 }
 
 fn check_loads(park: Park) {
-  now = rules.loads_now(park)
+  now = plain.loads_now(park)
   for ride in Ride.all {
     rows = table_in(look(park, ride).join("\n"))
-    to_open = rules.loads_once_rebuilt(park, ride)
+    to_open = plain.loads_once_rebuilt(park, ride)
     for id in ride.member_ids() {
       member = park.member(id)
       expect rows[id.at].load_now == if member.is_standing() { "{now[id]}" } else { "" }
       expect rows[id.at].load_to_open == "{to_open[id.at]}"
 
-      is_in_doubt = member.wood.survey is not none and to_open[id.at] > rules.can_bear(park, id)
+      is_in_doubt = member.wood.survey is not none and to_open[id.at] > plain.can_bear(park, id)
       expect rows[id.at].notes.contains("too weak to open")
         == (member.is_standing() and is_in_doubt)
     }

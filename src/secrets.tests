@@ -7,6 +7,7 @@ import ./park { Order, Park, swap_wood }
 import ./rides { MemberId, Ride, all_members }
 import ./rules
 import ./session { playing }
+import ./testing/plain
 import ./testing/typing { say }
 import ./wood { Wood, load_borne }
 
@@ -72,9 +73,8 @@ fn check_plan(park: Park, edit rng: Rng) {
 // The twin has the same snaps, sags and openings. The plain model judges that, since the game's own
 // report might say too much.
 fn check_week(park: Park, edit rng: Rng) -> Text {
-  outcomes = Map.of(Ride.all, ride => (ride, rules.plain_week(park, ride)))
-  twin =
-    twin_of(park, edit rng, (other, id) => rules.plain_week(other, id.ride) == outcomes[id.ride])
+  outcomes = Map.of(Ride.all, ride => (ride, plain.week(park, ride)))
+  twin = twin_of(park, edit rng, (other, id) => plain.week(other, id.ride) == outcomes[id.ride])
   traces = rng.sample(park.vines.stems.keys(), 4).map(site => "trace {site.label()}")
   expect_same_replies(park, twin, ["next", "vines", "hint"] + looks() + traces)
 }

@@ -1,6 +1,7 @@
 import random
 import ./rides { MemberId, Ride, all_members }
 import ./rules
+import ./testing/plain
 import ./testing/reading { row_in, table_in }
 import ./testing/typing { after, follow_hints, hinted_line, say }
 import ./vines
@@ -243,38 +244,18 @@ test "that goes by the strength on screen, after any vine, and before the days a
   expect say(edit session, lines).lines()[0] == reply
 }
 
-// What can be said of a ride's loads from its surveys and its openings.
-pub fn plain_warnings(park: Park, ride: Ride, loads: Map<MemberId, Int>) -> List<Text> {
-  in_doubt = ride.member_ids().filter(id => loads[id] > rules.can_bear(park, id))
-  var lines = List<Text>()
-  for id in in_doubt {
-    survey = park.member(id).wood.survey else continue
-    word = if loads[id] > survey.at_most { "DANGER" } else { "Risky" }
-    low = if survey.at_least < survey.at_most { "{survey.at_least}-" } else { "" }
-    lines.push(
-      "{word}: {id.label()} has to carry {loads[id]}, and its strength is {low}{survey.at_most}."
-    )
-  }
-
-  if in_doubt.any(id => park.member(id).wood.survey is none) {
-    lines.push("Risky: nobody has inspected the {ride.title}.")
-  }
-
-  if lines.is_empty() { ["The {ride.title} will hold."] } else { lines }
-}
-
 fn Session.check_warnings(edit self, order: Order) {
-  before = rules.loads_now(@park)
+  before = plain.loads_now(@park)
   counted = Ride.all.filter(ride => @park.is_sure_to_open(ride))
   reply = @respond(commands.spell(order))
-  loads = rules.loads_now(@park)
+  loads = plain.loads_now(@park)
   var warnings = List<Text>()
   for ride in Ride.all {
     is_strained = ride.member_ids().any(id => {
       loads[id] > if order == :timber(id) { @park.member(id).wood.strength } else { before[id] }
     })
 
-    if is_strained { warnings.append(plain_warnings(@park, ride, loads)) }
+    if is_strained { warnings.append(plain.warnings(@park, ride, loads)) }
   }
 
   for ride in counted.filter(ride => not @park.is_sure_to_open(ride)) {
@@ -321,7 +302,7 @@ fn check_warnings_among_wreckage(seed: u32) -> Int {
     _ = park.carry_out(:inspect(Ride.all[rng.below(5)])) catch _ { [] }
     _ = park.end_week()
 
-    before = rules.loads_now(park)
+    before = plain.loads_now(park)
     cuts = park.vines.stems.keys().map(site => Order.cut(site))
     for order in cuts + all_members.map(id => Order.timber(id)) {
       if park.refusal(order) is not none { continue }
@@ -329,7 +310,7 @@ fn check_warnings_among_wreckage(seed: u32) -> Int {
       session.check_warnings(order)
 
       :timber(id) = order else continue
-      loads = rules.loads_now(session.park)
+      loads = plain.loads_now(session.park)
       is_alone = all_members.all(other => other == id or loads[other] <= before[other])
       if is_alone and loads[id] > session.park.member(id).wood.strength { lone_overloads += 1 }
     }

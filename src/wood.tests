@@ -1,2 +1,2 @@
-// What openings have shown, for the plain models. takings_rules.tests checks it against its own.
+// What openings have shown, for the plain models. Random seasons check it against a Notebook.
 pub fn load_borne(wood: Wood) -> Size { wood.load_borne }
