@@ -1,6 +1,6 @@
 import ./park { season_weeks }
-import ./rules
 import ./testing/plain
+import ./testing/seasons { Meddling, meddled_season }
 import ./vines { Root }
 
 test "the foreman's advice reopens the park in par" {
@@ -70,32 +70,16 @@ fn is_rescue(park: Park, order: Order) -> Bool {
   })
 }
 
-// Follows the hints for the rest of the week.
-fn check_sags_are_heeded(edit park: Park) {
-  loop {
-    hint = next_order(park)
-    can_inspect = park.days_left >= 1 and park.cash >= 15
-    if can_inspect and ride_with_unknown_sag(park) is some(ride) {
-      expect hint == :inspect(ride) or (hint is some(order) and is_rescue(park, order))
-    }
-
-    obey(edit park, hint else return)
-  }
-}
-
 test "wherever he takes over, only a rescue comes before inspecting unknown wood that sagged" (
   seed: u32,
-  meddling: u8,
+  meddling: Meddling,
 ) {
   set_time_limit(120s)
-  var park = Park(random.new(seed)), rng = random.new(seed)
-  for _ in 0..rng.below(8) { _ = park.end_week() }  // Neglected wood rots until it sags.
-  while park.ending() is none {
-    for _ in 0..rng.below(Int(meddling % 7) + 1) {
-      _ = park.carry_out(rules.random_order(park, edit rng)) catch _ { continue }
+  for turn in meddled_season(seed, meddling, most_idle_weeks: 7) {
+    can_inspect = turn.park.days_left >= 1 and turn.park.cash >= 15
+    if turn.is_hint and can_inspect and ride_with_unknown_sag(turn.park) is some(ride) {
+      expect turn.order == :inspect(ride)
+        or (turn.order is some(hint) and is_rescue(turn.park, hint))
     }
-
-    check_sags_are_heeded(edit park)
-    _ = park.end_week()
   }
 }

@@ -1,15 +1,13 @@
 // Checks that what the game prints fits a terminal of 80 columns.
 import random
-import ./commands
-import ./foreman
 import ./frame { Collapse, Fall }
-import ./park { Park, RideReport, WeekReport }
+import ./park { Park, RideReport, WeekReport, days_per_week }
 import ./reports
 import ./rides { Ride, all_members }
-import ./rules
 import ./session { Session, playing }
 import ./testing/reading { too_wide, unwrapped }
-import ./testing/typing { say }
+import ./testing/seasons { Skill, mixed_season }
+import ./testing/typing { reply_in, say }
 import ./vines { Site }
 
 expect wrap("open  ", "") == ["open"]
@@ -63,25 +61,19 @@ test "so do a plan that withers every vine, and the reply to each mistake in pla
   }
 }
 
-test "every reply in a season fits, but for the drawn vine trees" (seed: u32, skill: u8) {
+test "every reply in a season fits, but for the drawn vine trees" (seed: u32, skill: Skill) {
   set_time_limit(120s)
-  var park = Park(random.new(seed)), session = playing(park), rng = random.new(seed)
-  while not session.is_over() {
-    var lines: List<Text> = ["hint"]
-    for _ in 0..4 {
-      advice = if rng.below(4) < skill % 5 { foreman.next_order(park) } else { none }
-      order = advice else rules.random_order(park, edit rng)
-      if order is :cut(site) { lines.push("trace {site.label()}") }
-      lines.push(commands.spell(order))
-      _ = park.carry_out(order) catch _ { continue }
+  for turn in mixed_season(seed, skill, orders_per_week: 4) {
+    var lines: List<Text> = [turn.line()]
+    if turn.park.days_left == days_per_week { lines.push("hint") }
+    if turn.order is some(:cut(site)) { lines.push("trace {site.label()}") }
+    if turn.order is none {
+      lines.append(Ride.all.map(ride => "look {ride.letter}") + ["park"])
     }
 
-    _ = park.end_week()
-    for line in lines + Ride.all.map(ride => "look {ride.letter}") + ["park", "next"] {
-      expect too_wide(say(edit session, line)) == []
-    }
+    for line in lines { expect too_wide(reply_in(turn.park, line)) == [] }
 
-    map = say(edit session, "vines")
+    map = reply_in(turn.outcome(), "vines")
     grafts = map.cut_text("  Grafts").1 else continue
     expect too_wide("  Grafts{grafts}") == []
   }

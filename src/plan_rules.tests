@@ -5,10 +5,10 @@ import ./commands { spell }
 import ./foreman
 import ./park { Order, Park }
 import ./rides { Ride }
-import ./rules
 import ./session { playing }
 import ./testing/plain
 import ./testing/reading { too_wide }
+import ./testing/seasons { random_order }
 import ./testing/typing { reply_in, say }
 
 type Model { park: Park, steps: List<Order> = [] }
@@ -148,7 +148,7 @@ fn Model.random_order(self, edit rng: Rng) -> Order {
   }
 
   advice = if rng.chance(0.4) { foreman.next_order(@end()) } else { none }
-  advice else rules.random_order(@park, edit rng)
+  advice else random_order(@park, edit rng)
 }
 
 // A line to type, and the reply that it should get.

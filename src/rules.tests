@@ -1,6 +1,5 @@
 // Plays whole games at random, and checks each step against a plain reading of the rules.
 import random
-import ./foreman
 import ./frame { Collapse, Fall, Member }
 import ./park { Order, Park, WeekReport, swap_wood }
 import ./reports
@@ -8,6 +7,7 @@ import ./rides { MemberId, Ride, all_members }
 import ./screens
 import ./testing/plain
 import ./testing/reading { unwrapped }
+import ./testing/seasons { Meddling, Skill, meddled_season, mixed_season, random_order }
 import ./vines { Site, Vines }
 import ./wood { Wood }
 
@@ -103,18 +103,6 @@ fn check_week(edit park: Park) -> WeekReport {
   report
 }
 
-pub fn random_order(park: Park, edit rng: random.Rng) -> Order {
-  id = all_members[rng.below(all_members.size)]
-  sites = park.vines.stems.keys() + [Site.member(id)]
-  orders: List<Order> = [
-    :inspect(id.ride),
-    :prop(id),
-    :timber(id),
-    :cut(sites[rng.below(sites.size)]),
-  ]
-  orders[rng.below(4)]
-}
-
 // Some of its wood snaps at a touch and the rest holds, which leaves frames lopsided.
 pub fn patchy_park(seed: u32, edit rng: random.Rng) -> Park {
   var park = Park(random.new(seed))
@@ -125,17 +113,15 @@ pub fn patchy_park(seed: u32, edit rng: random.Rng) -> Park {
   park
 }
 
-// The foreman gets rides open, and the random orders knock them down.
-test "a whole season follows the rules" (seed: u32, skill: u8) {
+test "a whole season follows the rules" (seed: u32, skill: Skill) {
   set_time_limit(120s)
-  var park = Park(random.new(seed)), rng = random.new(seed)
-  while park.ending() is none {
-    for _ in 0..6 {
-      advice = if rng.below(4) < skill % 4 { foreman.next_order(park) } else { none }
-      check_order(edit park, advice else random_order(park, edit rng))
+  for turn in mixed_season(seed, skill) {
+    var park = copy turn.park
+    if turn.order is some(order) {
+      check_order(edit park, order)
+    } else {
+      _ = check_week(edit park)
     }
-
-    _ = check_week(edit park)
   }
 }
 
@@ -156,36 +142,29 @@ test "so does a week in which several members of a ride snap" {
   expect most_snaps >= 4 and dragged_by_later_snaps >= 10
 }
 
-// Follows the foreman until he says next. A player could have begun to at any of his hints, so a
-// member that's then at risk has to carry no more than it did at each of them.
-fn check_hints(edit park: Park) {
-  var earlier = List<Map<MemberId, Int>>()
-  while foreman.next_order(park) is some(order) {
-    earlier.push(plain.loads_now(park))
-    _ = park.carry_out(order)
-  }
-
-  for id, load in plain.loads_now(park) {
-    is_at_risk = load > plain.can_bear(park, id)
-    if is_at_risk {
-      expect earlier.map(loads => loads[id]).all(was => load <= was)
-    }
-  }
-}
-
+// A player could have begun to follow him at any of his hints, so a member that's at risk when he
+// says next has to carry no more than it did at each of them.
 test "wherever he takes over, the foreman adds no load to what he leaves at risk" (
   seed: u32,
-  meddling: u8,
+  meddling: Meddling,
 ) {
   set_time_limit(120s)
-  var park = Park(random.new(seed)), rng = random.new(seed)
-  while park.ending() is none {
-    for _ in 0..rng.below(Int(meddling % 7) + 1) {
-      _ = park.carry_out(random_order(park, edit rng)) catch _ { continue }
+  var earlier = List<Map<MemberId, Int>>()
+  for turn in meddled_season(seed, meddling) {
+    if not turn.is_hint { continue }
+    if turn.order is not none {
+      earlier.push(plain.loads_now(turn.park))
+      continue
     }
 
-    check_hints(edit park)
-    _ = park.end_week()
+    for id, load in plain.loads_now(turn.park) {
+      is_at_risk = load > plain.can_bear(turn.park, id)
+      if is_at_risk {
+        expect earlier.map(loads => loads[id]).all(was => load <= was)
+      }
+    }
+
+    earlier.clear()
   }
 }
 
@@ -206,17 +185,14 @@ test "whatever is paid for shows, even if it's ordered twice, and useful timber 
   seed: u32,
 ) {
   set_time_limit(120s)
-  var park = Park(random.new(seed)), rng = random.new(seed), given = List<Order>()
-  while park.ending() is none {
-    for _ in 0..3 {
-      given.push(random_order(park, edit rng))
-      order = given[given.size - 1]
-      check_order_is_worth_it(park, order)
-      _ = park.carry_out(order) catch _ { [] }
-      check_order_is_worth_it(park, order)
-      check_order_is_worth_it(park, given[rng.below(given.size)])
-    }
+  var rng = random.new(seed), given = List<Order>()
+  for turn in mixed_season(seed, :clueless, orders_per_week: 3) {
+    order = turn.order else continue
+    given.push(order)
+    check_order_is_worth_it(turn.park, order)
 
-    _ = park.end_week()
+    later = turn.outcome()
+    check_order_is_worth_it(later, order)
+    check_order_is_worth_it(later, given[rng.below(given.size)])
   }
 }

@@ -1,8 +1,8 @@
 import random
 import ./park { Order, swap_wood }
-import ./rules
 import ./testing/plain
 import ./testing/reading { table_in }
+import ./testing/seasons { mixed_season, random_order }
 import ./wood { Wood }
 
 fn inspected_carousel() -> Park {
@@ -86,7 +86,7 @@ test "just the wood that sagged in the last report is marked, whatever the crew 
     var sagged = park.end_week().rides.flat_map(report => report.sagging)
     expect marked_as_sagged(park) == sagged
 
-    var orders: List<Order> = [rules.random_order(park, edit rng)]
+    var orders: List<Order> = [random_order(park, edit rng)]
     if rng.choice(sagged) is some(id) { orders.extend([:prop(id), :cut(:member(id)), :timber(id)]) }
     rng.shuffle(edit orders)
     for order in orders {
@@ -119,14 +119,8 @@ test "the loads on screen are what members carry now, and will once the ride is 
   seed: u32,
 ) {
   set_time_limit(120s)
-  var park = Park(random.new(seed)), rng = random.new(seed)
-  for _ in 0..12 {
-    for _ in 0..6 {
-      _ = park.carry_out(rules.random_order(park, edit rng)) catch _ { continue }
-    }
-
-    check_loads(park)
-    _ = park.end_week()
-    check_loads(park)
+  for turn in mixed_season(seed, :clueless).filter(turn => turn.order is none) {
+    check_loads(turn.park)
+    check_loads(turn.outcome())
   }
 }

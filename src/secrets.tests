@@ -2,12 +2,11 @@
 // Any difference in the replies would give those away.
 import random { Rng }
 import ./commands
-import ./foreman
 import ./park { Order, Park, swap_wood }
 import ./rides { MemberId, Ride, all_members }
-import ./rules
 import ./session { playing }
 import ./testing/plain
+import ./testing/seasons { Skill, mixed_season, random_order }
 import ./testing/typing { say }
 import ./wood { Wood, load_borne }
 
@@ -65,7 +64,7 @@ fn check_order(park: Park, order: Order, edit rng: Rng) -> Text {
 // A plan reveals nothing at all, even when it's asked to inspect, or is carried out.
 fn check_plan(park: Park, edit rng: Rng) {
   twin = twin_of(park, edit rng, (_, _) => true)
-  steps = List.filled_by(6, _ => "plan {commands.spell(rules.random_order(park, edit rng))}")
+  steps = List.filled_by(6, _ => "plan {commands.spell(random_order(park, edit rng))}")
   previews = Ride.all.map(ride => "plan look {ride.letter}")
   _ = expect_same_replies(park, twin, steps + previews + ["plan drop 1", "go", "park"])
 }
@@ -79,33 +78,29 @@ fn check_week(park: Park, edit rng: Rng) -> Text {
   expect_same_replies(park, twin, ["next", "vines", "hint"] + looks() + traces)
 }
 
-// The foreman gets rides open, and the random orders knock them down. Returns the replies to the
-// orders, and the weekly reports.
-fn check_season(seed: u32, skill: F64) -> Text {
-  var park = Park(random.new(seed)), rng = random.new(seed), transcript = ""
-  while park.ending() is none {
-    for _ in 0..4 {
-      advice = if rng.chance(skill) { foreman.next_order(park) } else { none }
-      order = advice else rules.random_order(park, edit rng)
-      transcript.add(check_order(park, order, edit rng))
-      _ = park.carry_out(order) catch _ { continue }
-    }
-
-    transcript.add(check_week(park, edit rng))
-    _ = park.end_week()
+// Returns the replies to the orders, and the weekly reports.
+fn check_season(seed: u32, skill: Skill) -> Text {
+  var rng = random.new(seed), transcript = ""
+  for turn in mixed_season(seed, skill, orders_per_week: 4) {
+    transcript.add(match turn.order {
+      some(order) => check_order(turn.park, order, edit rng)
+      none => check_week(turn.park, edit rng)
+    })
   }
 
   transcript
 }
 
-test "no reply in a season depends on a hidden strength" (seed: u32, skill: u8) {
+test "no reply in a season depends on a hidden strength" (seed: u32, skill: Skill) {
   set_time_limit(120s)
-  _ = check_season(seed, F64(skill % 5) / 4.0)
+  _ = check_season(seed, skill)
 }
 
 test "those seasons reach each kind of reply that could give one away" {
   set_time_limit(120s)
-  transcript = List.filled_by(8, seed => check_season(u32(seed), F64(seed + 1) / 8.0)).join("")
+  transcript = [Skill.poor, :fair, :good, :expert]
+    .flat_map(skill => List.filled_by(2, at => check_season(u32(2 * Int(skill) + at), skill)))
+    .join("")
   phrases = [
     "taps its way",
     "would tell you nothing new",
@@ -133,13 +128,9 @@ test "those seasons reach each kind of reply that could give one away" {
 
 test "no reply about a plan depends on a hidden strength" (seed: u32) {
   set_time_limit(120s)
-  var park = Park(random.new(seed)), rng = random.new(seed)
-  while park.ending() is none {
-    check_plan(park, edit rng)
-    for _ in 0..2 {
-      _ = park.carry_out(rules.random_order(park, edit rng)) catch _ { continue }
-    }
-
-    _ = park.end_week()
+  var rng = random.new(seed), week = 0
+  for turn in mixed_season(seed, :clueless, orders_per_week: 2) {
+    if turn.park.week > week { check_plan(turn.park, edit rng) }
+    week = turn.park.week
   }
 }

@@ -3,6 +3,7 @@ import ./rides { MemberId, Ride, all_members }
 import ./rules
 import ./testing/plain
 import ./testing/reading { row_in, table_in }
+import ./testing/seasons { mixed_season }
 import ./testing/typing { after, follow_hints, hinted_line, say }
 import ./vines
 
@@ -277,15 +278,11 @@ fn Session.check_warnings(edit self, order: Order) {
 
 test "any order that raises another member's load says how that ride stands" (seed: u32) {
   set_time_limit(120s)
-  var session = playing(Park(random.new(seed))), rng = random.new(seed)
-  while not session.is_over() {
-    for _ in 0..6 {
-      advice = if rng.chance(0.5) { foreman.next_order(session.park) } else { none }
-      order = advice else rules.random_order(session.park, edit rng)
-      if session.park.refusal(order) is none { session.check_warnings(order) }
+  for turn in mixed_season(seed, :fair) {
+    if turn.order is some(order) and turn.park.refusal(order) is none {
+      var session = playing(turn.park)
+      session.check_warnings(order)
     }
-
-    _ = say(edit session, "next")
   }
 }
 

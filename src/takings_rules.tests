@@ -5,12 +5,12 @@ import ./commands
 import ./foreman
 import ./park { Order, Park, swap_wood }
 import ./rides { MemberId, Ride, all_members }
-import ./rules
 import ./screens
 import ./session { Session, playing }
-import ./testing/notebook { Notebook }
+import ./testing/notebook { Notebook, notebooks_for }
 import ./testing/plain
 import ./testing/reading { table_in, too_wide }
+import ./testing/seasons { Skill, lucky_season, random_order }
 import ./testing/typing { reply_in, say }
 import ./wood { Wood }
 
@@ -39,18 +39,6 @@ fn Notebook.takings(self) -> Text {
   lines.join("\n")
 }
 
-// What the foreman would do if he could see into the wood, which opens rides with no inspection.
-fn lucky_order(park: Park) -> Order? {
-  var known = copy park
-  for id in all_members { swap_wood(edit known, id, park.member(id).wood.inspected()) }
-
-  foreman.next_order(known)
-}
-
-fn Notebook.random_turn(edit self, edit rng: Rng) -> Text {
-  @play(if rng.chance(0.85) { lucky_order(@park) } else { rules.random_order(@park, edit rng) })
-}
-
 // The money that a reply says the player would have.
 fn promised_cash(reply: Str) -> Int {
   reply.cut_last('$').1?.cut('.').0.to_int() else panic("its last figure is a sum")
@@ -60,9 +48,9 @@ fn promised_cash(reply: Str) -> Int {
 type Tally { learned: Int = 0, withheld: Int = 0 }
 
 fn check_season(seed: u32) -> Tally {
-  var notebook = Notebook { park: Park(random.new(seed)) }, rng = random.new(seed), tally = Tally {}
-  var session = playing(notebook.park), never_asks = playing(notebook.park)
-  while not session.is_over() {
+  turns = lucky_season(seed, :clueless)
+  var session = playing(turns[0].park), never_asks = playing(turns[0].park), tally = Tally {}
+  for at, notebook in notebooks_for(turns) {
     reply = say(edit session, "takings")
     expect reply == notebook.takings()
     expect too_wide(reply) == []
@@ -76,7 +64,7 @@ fn check_season(seed: u32) -> Tally {
     if ended.cash > promised_cash(reply) { tally.withheld += 1 }
     if reply != (Notebook { park: notebook.park }).takings() { tally.learned += 1 }
 
-    line = notebook.random_turn(edit rng)
+    line = turns[at].line()
     expect say(edit session, line) == say(edit never_asks, line)
   }
 
@@ -105,12 +93,12 @@ fn with_weaker_member(park: Park, id: MemberId) -> Session {
 // Plays the same season in parks that each began with one weaker member, for as long as their
 // other replies are the same. Returns how many were first told apart by a ride that stayed shut.
 fn check_twins(seed: u32) -> Int {
-  var notebook = Notebook { park: Park(random.new(seed)) }, rng = random.new(seed), close_calls = 0
-  var session = playing(notebook.park)
-  var twins = rng.sample(all_members, 20).map(id => with_weaker_member(notebook.park, id))
-  while not session.is_over() {
+  turns = lucky_season(seed, :clueless)
+  var session = playing(turns[0].park), rng = random.new(seed), close_calls = 0
+  var twins = rng.sample(all_members, 20).map(id => with_weaker_member(turns[0].park, id))
+  for turn in turns {
     takings = say(edit session, "takings")
-    line = notebook.random_turn(edit rng)
+    line = turn.line()
     reply = say(edit session, line)
     for at in reverse 0..twins.size {
       expect say(edit twins[at], "takings") == takings
@@ -133,22 +121,6 @@ test "some of those parks differ in just whether a ride will open" {
   expect List.filled_by(8, seed => check_twins(u32(seed))).sum() >= 5
 }
 
-// Runs the check at each turn of a season. The real foreman has a hand in most seasons, so that
-// some rides open on surveys that then go stale, and others with none.
-fn at_each_turn(seed: u32, check: fn(Notebook)) {
-  var notebook = Notebook { park: Park(random.new(seed)) }, rng = random.new(seed)
-  hint_chance = F64(seed % 4) * 0.3
-  while notebook.park.ending() is none {
-    expect all_members.all(id => plain.can_bear(notebook.park, id) == notebook.can_bear(id))
-    check(notebook)
-    _ = if rng.chance(hint_chance) {
-      notebook.play(foreman.next_order(notebook.park))
-    } else {
-      notebook.random_turn(edit rng)
-    }
-  }
-}
-
 fn Notebook.check_hint(self) {
   hint = foreman.next_order(@park) else return
   counted = Ride.all.filter(ride => @is_set_to_open(ride))
@@ -165,15 +137,16 @@ fn Notebook.check_hint(self) {
   }
 
   var after = copy self
-  _ = after.play(hint)
+  after.play(hint)
   expect counted.all(ride => after.is_set_to_open(ride))
 }
 
 test "no hint spends on wood that's known to be sound, loses a sure ride or delays a sure win" (
   seed: u32,
+  skill: Skill,
 ) {
   set_time_limit(120s)
-  at_each_turn(seed, notebook => notebook.check_hint())
+  for notebook in notebooks_for(lucky_season(seed, skill)) { notebook.check_hint() }
 }
 
 // The board and the notes in `look` doubt just the loads that a member isn't known to bear.
@@ -201,11 +174,11 @@ fn Notebook.check_doubts(self, ride: Ride) {
   expect board.contains("not inspected") == needs_inspection
 }
 
-test "the board calls a ride open or ready just when takings counts it" (seed: u32) {
+test "the board calls a ride open or ready just when takings counts it" (seed: u32, skill: Skill) {
   set_time_limit(120s)
-  at_each_turn(seed, notebook => {
+  for notebook in notebooks_for(lucky_season(seed, skill)) {
     for ride in Ride.all { notebook.check_doubts(ride) }
-  })
+  }
 }
 
 // Whatever the order, its plan or its trace says of a ride's loads is all that's known of them.
@@ -230,20 +203,23 @@ fn Notebook.check_warnings(self, order: Order) {
   }
 }
 
-test "no warning doubts a load that's known to be borne, and what's said to hold does" (seed: u32) {
+test "no warning doubts a load that's known to be borne, and what's said to hold does" (
+  seed: u32,
+  skill: Skill,
+) {
   set_time_limit(120s)
   var rng = random.new(seed)
-  at_each_turn(
-    seed,
-    notebook => notebook.check_warnings(rules.random_order(notebook.park, edit rng)),
-  )
+  for notebook in notebooks_for(lucky_season(seed, skill)) {
+    notebook.check_warnings(random_order(notebook.park, edit rng))
+  }
 }
 
 // Returns how many rides the order takes out of the takings.
 fn Notebook.check_lost_rows(self, order: Order) -> Size {
   if @park.refusal(order) is not none { return 0 }
   var after = copy self, planner = playing(@park)
-  line = after.play(order)
+  after.play(order)
+  line = commands.spell(order)
   reply = reply_in(@park, line)
   lost = Ride.all.filter(ride => @is_set_to_open(ride) and not after.is_set_to_open(ride))
   expect reply.lines().filter(row => row.starts_with("Warning")).map(row => "{row}")
@@ -256,23 +232,26 @@ fn Notebook.check_lost_rows(self, order: Order) -> Size {
 }
 
 // Tries a random order at each turn, and new timber in place of a propped member.
-fn check_lost_rows_in_season(seed: u32) -> Int {
+fn check_lost_rows_in_season(seed: u32, skill: Skill) -> Int {
   var rng = random.new(seed), losses = 0
-  at_each_turn(seed, notebook => {
-    losses += notebook.check_lost_rows(rules.random_order(notebook.park, edit rng))
+  for notebook in notebooks_for(lucky_season(seed, skill)) {
+    losses += notebook.check_lost_rows(random_order(notebook.park, edit rng))
     propped = all_members.filter(id => notebook.park.member(id).is_propped)
     if rng.choice(propped) is some(id) { losses += notebook.check_lost_rows(:timber(id)) }
-  })
+  }
 
   losses
 }
 
-test "any order that takes a ride out of the takings warns of it, and no other does" (seed: u32) {
+test "any order that takes a ride out of the takings warns of it, and no other does" (
+  seed: u32,
+  skill: Skill,
+) {
   set_time_limit(120s)
-  _ = check_lost_rows_in_season(seed)
+  _ = check_lost_rows_in_season(seed, skill)
 }
 
 test "those seasons have such orders" {
   set_time_limit(120s)
-  expect List.filled_by(4, seed => check_lost_rows_in_season(u32(seed))).sum() >= 20
+  expect List.filled_by(4, at => check_lost_rows_in_season(u32(at), Skill.all[at])).sum() >= 20
 }

@@ -1,9 +1,9 @@
-// What openings have shown of the wood, as a player might keep it on paper. It never reads the
-// game's own record of that.
-import ../commands
+// What openings have shown of the wood, as a player might keep it on paper. It doesn't go by
+// the game's own record of that.
 import ../park { Order, Park }
-import ../rides { MemberId, Ride }
+import ../rides { MemberId, Ride, all_members }
 import ./plain
+import ./seasons { Turn }
 
 pub data Notebook { park: Park, loads_borne: Map<MemberId, Int> = Map() }
 
@@ -34,15 +34,21 @@ fn Notebook.end_week(edit self) {
   }
 }
 
-// Gives an order or ends the week, and returns the line that does the same.
-pub fn Notebook.play(edit self, choice: Order?) -> Text {
-  order = choice else {
-    @end_week()
-    return "next"
+// Gives an order, or ends the week if there's none.
+pub fn Notebook.play(edit self, choice: Order?) {
+  order = choice else return @end_week()
+  _ = @park.carry_out(order) catch _ { return }
+  if order is :timber(id) { @loads_borne[id] = 0 }
+}
+
+// The notebook before each of the turns. The game's own record has to agree with every one.
+pub fn notebooks_for(turns: [Turn]) -> List<Notebook> {
+  var notebook = Notebook { park: turns[0].park }, notebooks = List<Notebook>()
+  for turn in turns {
+    expect all_members.all(id => plain.can_bear(turn.park, id) == notebook.can_bear(id))
+    notebooks.push(notebook)
+    notebook.play(turn.order)
   }
 
-  line = commands.spell(order)
-  _ = @park.carry_out(order) catch _ { return line }
-  if order is :timber(id) { @loads_borne[id] = 0 }
-  line
+  notebooks
 }
