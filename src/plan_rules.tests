@@ -7,7 +7,7 @@ import ./park { Order, Park }
 import ./rides { Ride }
 import ./session { playing }
 import ./testing/plain
-import ./testing/reading { too_wide }
+import ./testing/reading { board_rows_in, too_wide }
 import ./testing/seasons { random_order }
 import ./testing/typing { reply_in, say }
 
@@ -29,17 +29,6 @@ fn Model.after_steps(self, count: Size) -> Park {
 
 fn Model.end(self) -> Park { @after_steps(@steps.size) }
 
-// The ride's rows, read off the whole board.
-fn rows_of(park: Park, ride: Ride) -> List<Text> {
-  var rows = List<Text>(), is_inside = false
-  for row in reply_in(park, "park").lines()[1..] {
-    if not row.starts_with("   ") { is_inside = row.starts_with("  {ride.letter}") }
-    if is_inside { rows.push(row) }
-  }
-
-  rows
-}
-
 fn Model.show(self) -> Text {
   if @steps.is_empty() { return "There's no plan." }
 
@@ -51,6 +40,7 @@ fn Model.show(self) -> Text {
   }
 
   end = @end()
+  board = reply_in(end, "park")
   var withering = List<Text>(), warnings = List<Text>(), rows = List<Text>()
   for ride in Ride.all {
     lost = ride.member_ids()
@@ -59,12 +49,11 @@ fn Model.show(self) -> Text {
     if not withered.is_empty() { withering.push("  {ride.title}: {withered.join(" ")}") }
     if not lost.is_empty() or @steps.any(step => spell(step).contains(" {ride.letter}")) {
       warnings.append(plain.warnings(end, ride, plain.loads_now(end)))
-      rows.append(rows_of(end, ride))
+      rows.append(board_rows_in(board, ride))
     }
   }
 
   if not withering.is_empty() { lines.push("These stems wither:") }
-  board = reply_in(end, "park")
   purse = board.lines()[0].cut_text(": ").1 else panic("the board gives the purse")
   (lines + withering + warnings + rows + ["You would have {purse}."]).join("\n")
 }

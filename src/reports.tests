@@ -1,4 +1,6 @@
 import random
+import ./session { Session }
+import ./testing/typing { after, follow_hints_to_the_end, say }
 
 test "a rash cut is warned of, and the week's report traces what it brought down" {
   var park = Park(random.new(3))
@@ -47,4 +49,67 @@ test "tracing a stem foretells just what cutting it does" (seed: u32, choice: u8
   withered = park.carry_out(:cut(site))
   expect preview[1..] == effects_of_cut(park, site, withered, park.vines)
   expect preview_of_cut(park, site) == ["There's no living stem at {site.label()}."]
+}
+
+test "the foreman takes his hat off to a win in less than his par" {
+  var session = after(9, "inspect R")
+  expect follow_hints_to_the_end(edit session).lines().last_items(4).join("\n") == """
+    THE FAIRGROUND IS OPEN!
+    The organ wheezes into life, and the queue runs all the way down to the lake.
+    It took you 8 weeks, and you have $604 in the tin.
+    The foreman had reckoned on 11, and takes his hat off to you.
+    """
+}
+
+test "the foreman mutters at a win in more than his par" {
+  var session = after(7, "next")
+  expect follow_hints_to_the_end(edit session).lines().last_items(2) == [
+    "It took you 14 weeks, and you have $596 in the tin.",
+    "The foreman mutters that it could have been done in 10.",
+  ]
+}
+
+test "a season that runs out says how many rides were open" {
+  var session = Session(3)
+  for _ in 0..12 { _ = say(edit session, "next") }
+  expect follow_hints_to_the_end(edit session).lines().last_items(3).join("\n") == """
+    THE SEASON IS OVER
+    You had 3 of the 5 rides open. The gates are chained, and the vines have all
+    winter.
+    """
+}
+
+test "the week's report names the stems that withered when a fall tore the vines" {
+  var session = after(21, "cut lake")
+  reply = say(edit session, "next")
+  (report, _) = reply.cut_text("\n\n")
+  expect report.lines().last_items(4) == [
+    "  Falling timber tore the vines, and these withered:",
+    "    Carousel: C3 C5",
+    "  New shoots: lake",
+    "  Tickets: $0 from the rides, and $20 from sightseers.",
+  ]
+}
+
+test "a ride that's wholly down can't be propped or inspected" {
+  var session = after(7, "cut well; cut lake; next")
+  expect say(edit session, "prop C2")
+    == "C2 is down, so there's nothing to prop. It needs new timber."
+  expect say(edit session, "inspect C")
+    == "An inspection of the Carousel would tell you nothing new."
+}
+
+test "a day's work is refused once the week's days are used up" {
+  var session = after(7, "cut lake; cut railway; cut well")
+  expect say(edit session, "prop S1") == "That takes 1 day, and too little of the week is left."
+}
+
+test "a trace of a stem that feeds no other says so, and is free" {
+  var session = Session(7)
+  expect say(edit session, "trace S4") == """
+    If the crew spends 1 day cutting S4:
+    Nothing else withers.
+    Risky: nobody has inspected the Swingboats.
+    """
+  expect say(edit session, "park").starts_with("WEEK 1 OF 20: $200 and 6 days of work left\n")
 }

@@ -1,8 +1,9 @@
 import random
 import ./park { Order, swap_wood }
 import ./testing/plain
-import ./testing/reading { table_in }
+import ./testing/reading { board_rows_in, table_in }
 import ./testing/seasons { mixed_season, random_order }
+import ./testing/typing { after, say }
 import ./wood { Wood }
 
 fn inspected_carousel() -> Park {
@@ -123,4 +124,12 @@ test "the loads on screen are what members carry now, and will once the ride is 
     check_loads(turn.park)
     check_loads(turn.outcome())
   }
+}
+
+test "a ride that's wholly down has one row on the board, and is drawn with no roof" {
+  var session = after(7, "cut well; cut lake; next")
+  expect board_rows_in(say(edit session, "park"), :carousel)
+    == ["  C  Carousel        down: C1 C2 C3 C4 C5 C6 C7 C8"]
+  expect say(edit session, "look C").lines()[..3]
+    == ["CAROUSEL, for 30 visitors a week", "", "          +. .[C1] . .+"]
 }

@@ -371,3 +371,8 @@ test "the Helter-skelter can be named without its hyphen" {
   expect say(edit spelled, "look helter")
     == "Name one ride, by its name or its letter: S, C, H, W or R."
 }
+
+test "a question mark asks for help" {
+  var session = after(7, "cut lake; cut railway; cut well")
+  expect say(edit session, "?") == say(edit session, "help")
+}

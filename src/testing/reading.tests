@@ -1,4 +1,5 @@
 // Reads what the game prints.
+import ../rides { Ride }
 
 // Puts back together the lines that go on at this column.
 pub fn unwrapped(text: Str, column: Size) -> List<Text> {
@@ -45,4 +46,15 @@ fn cell(headings: Str, line: Str, heading: Str) -> Text {
 // The row of a member, such as "S5".
 pub fn row_in(screen: Str, label: Str) -> Row {
   table_in(screen).first_where(row => row.name.starts_with("{label} ")) else panic("no {label}")
+}
+
+// The ride's rows, read off the whole board.
+pub fn board_rows_in(board: Str, ride: Ride) -> List<Text> {
+  var rows = List<Text>(), is_inside = false
+  for row in board.lines()[1..] {
+    if not row.starts_with("   ") { is_inside = row.starts_with("  {ride.letter}") }
+    if is_inside { rows.push(row) }
+  }
+
+  rows
 }

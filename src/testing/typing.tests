@@ -36,3 +36,11 @@ pub fn follow_hints(edit session: Session) -> Text {
     if line == "next" { return reply }
   }
 }
+
+// Types every hint until the game is over, and returns the last reply.
+pub fn follow_hints_to_the_end(edit session: Session) -> Text {
+  loop {
+    report = follow_hints(edit session)
+    if session.is_over() { return report }
+  }
+}
