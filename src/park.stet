@@ -10,7 +10,7 @@ import ./ruin
 import ./vines { Site, Vines }
 import ./wood { Survey }
 
-part orders, week, proofs/week
+part orders, week, takings, proofs/week
 
 pub const season_weeks = 20
 pub const starting_cash = 200
