@@ -117,26 +117,33 @@ fn stems_on_wreckage(frames: Frames, network: Vines) -> List<Site> {
     .filter(site => site is :member(id) and not frames[id.ride].members[id.at].is_standing())
 }
 
-// The wood of each ride that opened has shown its strength, and then what's under a vine rots.
-fn age_wood(edit frames: Frames, reports: [RideReport], network: Vines, edit rng: Rng) {
+// Whether every member is as it was, but for its wood.
+spec fn differs_only_in_wood(frames: Frames, before: Frames) -> Bool {
+  frames.keys() == before.keys() and every ride, frame in frames {
+    has_same_wreckage(frame.members, before[ride].members) and every at, member in frame.members {
+      member == Member { ..before[ride].members[at], wood: member.wood }
+    }
+  }
+}
+
+// The wood of each ride that opened has shown what it can bear.
+fn record_openings(edit frames: Frames, reports: [RideReport]) {
   proved require every report in reports {
     if report.verdict is :open(_) {
       frames.get(report.ride) is some(frame) and needs_no_vines(frame.members)
     }
   }
 
-  claim frames.keys() == (old frames).keys()
-  claim every ride, frame in frames { has_same_wreckage(frame.members, (old frames)[ride].members) }
-  claim every ride, frame in frames {
-    every at, member in frame.members {
-      member == Member { ..(old frames)[ride].members[at], wood: member.wood }
-    }
-  }
+  claim differs_only_in_wood(frames, old frames)
 
   for ride, edit frame in frames {
     has_opened = reports.any(report => report.ride == ride and report.verdict is :open(_))
     if has_opened { frame.note_opening() }
   }
+}
+
+fn rot_under_vines(edit frames: Frames, network: Vines, edit rng: Rng) {
+  claim differs_only_in_wood(frames, old frames)
 
   for site, _ in network.stems {
     if site is :member(id) { frames[id.ride].rot(id.at, weakens: rng.chance(rot_chance)) }
@@ -231,7 +238,10 @@ pub fn Park.end_week(edit self) -> WeekReport {
   }
 
   withered = @vines.sever(torn)
-  age_wood(edit @frames, reports, @vines, edit @rng)
+
+  // The rot comes second, so that it takes its toll of what this week's openings have shown.
+  record_openings(edit @frames, reports)
+  rot_under_vines(edit @frames, @vines, edit @rng)
   proof found_stems_are_torn(old @vines, old @frames, settled, @frames, torn)
   prove every site, _ in @vines.stems { not is_on_wreckage(@frames, site) }
 
