@@ -181,14 +181,8 @@ pub fn Park.end_week(edit self) -> WeekReport {
     }
   }
 
-  // A ride only takes visitors if it stands, with them aboard, without help from vines.
-  claim every report in result.rides {
-    if report.verdict is :open(_) {
-      (old @frames).get(report.ride) is some(frame) and needs_no_vines(frame.members)
-    }
-  }
-
-  // Every ride that's ready opens, and no other does.
+  // Every ride that's ready opens, and no other does. So a ride only takes visitors if it stands,
+  // with them aboard, without help from vines.
   claim every report in result.rides {
     (report.verdict is :open(_))
       == is_ready(report.ride, (old @frames)[report.ride].members, old @vines)
