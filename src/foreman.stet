@@ -7,21 +7,6 @@ import ./plan
 import ./rides { MemberId, Ride }
 import ./vines { Site }
 
-// A new game, and how many weeks the foreman would take to win it.
-pub data Inheritance { park: Park, par: Int }
-
-// Draws parks until it finds one that the foreman can reopen, so that no game is hopeless.
-pub fn inherit(seed: u64) -> Inheritance {
-  var attempt = 0
-  loop {
-    park = Park(random.stream(seed, attempt))
-    var trial = copy park
-    play_out(edit trial)
-    if trial.ending() == :reopened { return Inheritance { park, par: trial.week - 1 } }
-    attempt += 1
-  }
-}
-
 // The next thing to do this week, or none if it's time to end the week.
 pub fn next_order(park: Park) -> Order? {
   // No hint takes a ride out of the takings, or costs it a visitor.
@@ -216,7 +201,8 @@ fn obey(edit park: Park, order: Order) {
   _ = park.carry_out(order) catch _ { panic("the foreman only gives orders that are allowed") }
 }
 
-fn play_out(edit park: Park) {
+// Follows his own advice until the game is over.
+pub fn play_out(edit park: Park) {
   while park.ending() is none {
     while next_order(park) is some(order) { obey(edit park, order) }
     _ = park.end_week()

@@ -3,13 +3,6 @@ import ./testing/plain
 import ./testing/seasons { Meddling, meddled_season }
 import ./vines { Root }
 
-test "the foreman's advice reopens the park in par" {
-  Inheritance { park: start, par } = inherit(u64(each(0..8)))
-  var park = copy start
-  play_out(edit park)
-  expect park.ending() == :reopened and park.week == par + 1 and par <= season_weeks
-}
-
 // If this fails after a change to the prices or the vines, the game has lost its point.
 test "care usually wins, and hacking through the trunks usually loses" {
   set_time_limit(120s)
@@ -25,13 +18,6 @@ test "care usually wins, and hacking through the trunks usually loses" {
   }
 
   expect careful_wins >= 18 and reckless_wins <= 3
-}
-
-test "the parks that players have reported are still dealt" {
-  seed = u64(each(7, 9, 84, 109, 140, 153, 198, 203, 813, 11033))
-  dealt = inherit(seed).park
-  first_draw = Park(random.stream(seed, 0))
-  expect dealt.frames == first_draw.frames and dealt.vines == first_draw.vines
 }
 
 // The first ride on the board with a member that's marked as sagged and has "?" for its strength,

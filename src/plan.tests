@@ -1,7 +1,7 @@
 import ./commands
-import ./foreman
+import ./inheritance
 
-fn park_7() -> Park { foreman.inherit(7).park }
+fn park_7() -> Park { inheritance.inherit(7).park }
 
 fn order(line: Str) -> Order {
   command = commands.parse(line) catch _ { panic("{line} can't be read") }

@@ -8,13 +8,14 @@ import ./plan { Plan }
 import ./reports
 import ./screens
 import ./vine_map
+import ./inheritance
 
 pub type Session { seed: u64, park: Park, par: Int, plan: Plan = Plan(), has_quit: Bool = false }
   // Whatever has been typed, no step of the plan would be refused.
   claim plan.can_be_done(@park, @plan.steps)
 
 pub fn Session.new(seed: u64) -> Session {
-  foreman.Inheritance { park, par } = foreman.inherit(seed)
+  inheritance.Inheritance { park, par } = inheritance.inherit(seed)
   Session { seed, park, par }
 }
 
