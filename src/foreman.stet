@@ -80,7 +80,7 @@ fn safe_step_toward(park: Park, goal: Order) -> Order? {
   var order = goal, tried = List<Order>()
   while park.refusal(order) is none and not tried.has(order) {
     tried.push(order)
-    (id, load) = left_at_risk(park, order) else return order
+    (id, load) = beyond_mending(park, order) else return order
     order = try strengthen(park, id, load)
   }
 
@@ -92,11 +92,11 @@ fn safe_step_toward(park: Park, goal: Order) -> Order? {
 //
 // The rehearsal can stop once the risk is gone. Each later hint passes this same test, and no order
 // lowers a known strength, so the risk can't come back.
-fn left_at_risk(park: Park, first: Order) -> (MemberId, Size)? {
+fn beyond_mending(park: Park, first: Order) -> (MemberId, Size)? {
   var trial = copy park, order = first
   loop {
     obey(edit trial, order)
-    risk = try added_risk(park, trial)
+    risk = try newly_burdened(park, trial)
     order = next_order(trial) else return risk
 
     // To rehearse an inspection would show him strengths that the player hasn't learned.
@@ -105,26 +105,28 @@ fn left_at_risk(park: Park, first: Order) -> (MemberId, Size)? {
 }
 
 // A member that's at risk `after` and carries more than it did `before`, and its load.
-fn added_risk(before: Park, after: Park) -> (MemberId, Size)? {
+fn newly_burdened(before: Park, after: Park) -> (MemberId, Size)? {
   for ride in Ride.all {
     loads_before = before.loads_now(ride)
     for at, load in after.loads_now(ride) {
       id = MemberId { ride, at }
-      if load > loads_before[at] and load > least_strength(after, id) { return (id, load) }
+      if load > loads_before[at] and is_at_risk(after, id, load) { return (id, load) }
     }
   }
 
   none
 }
 
-// The least that a member's strength is known to be. A member that carries more is at risk.
-fn least_strength(park: Park, id: MemberId) -> Size { park.member(id).wood.least_strength() }
+// Whether the load is more than the least that the member's strength is known to be.
+fn is_at_risk(park: Park, id: MemberId, load: Size) -> Bool {
+  not park.member(id).wood.is_known_to_bear(load)
+}
 
 // Shores up a surveyed member that may snap this week.
 fn rescue(park: Park, ride: Ride) -> Order? {
   loads = park.loads_now(ride)
   id = try ride.member_ids().first_where(id => {
-    park.member(id).wood.survey is not none and loads[id.at] > least_strength(park, id)
+    park.member(id).wood.survey is not none and is_at_risk(park, id, loads[id.at])
   })
 
   strengthen(park, id, loads[id.at])
@@ -140,7 +142,7 @@ fn inspections_of_sags(park: Park) -> List<Order> {
 fn best_safe_cut(park: Park) -> List<Order> {
   cuts = park.vines.stems.keys()
     .map(site => (site, park.vines.withered_by([site]).size))
-    .filter(((site, cleared)) => cleared >= 2 and at_risk(park, site) is none)
+    .filter(((site, cleared)) => cleared >= 2 and exposed_by_cut(park, site) is none)
   (site, _) = cuts.max_by(((_, cleared)) => cleared) else return []
   [:cut(site)]
 }
@@ -151,16 +153,23 @@ fn step_toward_opening(park: Park, ride: Ride) -> Order? {
   if ids.last_where(id => not park.member(id).is_standing()) is some(id) { return :timber(id) }
 
   loads = frame.loads_to_open()
-  weak = ids.first_where(id => loads[id.at] > least_strength(park, id))
+  weak = ids.first_where(id => is_at_risk(park, id, loads[id.at]))
   if weak is some(id) { return strengthen(park, id, loads[id.at]) }
   cut_with_care(park, :member(try growth.blocked_beams(park.vines, ride, frame).last()))
 }
 
+// Each week under a vine widens the range of a member's strength by 1, but wood rots in fewer than
+// half of those weeks. So the wider the range, the likelier it is that a new inspection would show
+// that the member needs no work. Up to this width, he'd rather spend the day on the work itself.
+// The figure is a matter of judgment, and changing it changes pars, and so which parks are dealt.
+const widest_trusted_range = 2
+
+// The next thing to do for a member that's at risk under this load.
 fn strengthen(park: Park, id: MemberId, load: Size) -> Order? {
   member = park.member(id)
   survey = member.wood.survey else return :inspect(id.ride)
-  least = least_strength(park, id)
-  is_stale = survey.at_most - least > 2
+  least = member.wood.least_strength()
+  is_stale = survey.at_most - least > widest_trusted_range
   if is_stale and load <= survey.at_most { return :inspect(id.ride) }
   if not member.is_propped and load - least <= prop_capacity { return :prop(id) }
 
@@ -170,7 +179,7 @@ fn strengthen(park: Park, id: MemberId, load: Size) -> Order? {
 
 // Makes the cut once whatever leans on the stem has been inspected and propped.
 fn cut_with_care(park: Park, site: Site) -> Order? {
-  id = at_risk(park, site) else return :cut(site)
+  id = exposed_by_cut(park, site) else return :cut(site)
   if park.member(id).wood.survey is none { return :inspect(id.ride) }
   if not park.member(id).is_propped { return :prop(id) }
 
@@ -181,7 +190,7 @@ fn cut_with_care(park: Park, site: Site) -> Order? {
 }
 
 // The highest member that might snap if the stem were cut.
-fn at_risk(park: Park, site: Site) -> MemberId? {
+fn exposed_by_cut(park: Park, site: Site) -> MemberId? {
   var left = copy park.vines
   _ = left.sever([site])
   for ride in Ride.all {
@@ -190,7 +199,7 @@ fn at_risk(park: Park, site: Site) -> MemberId? {
 
     loads = park.frames[ride].loads_at_rest(grips)
     for id in ride.member_ids() {
-      if loads[id.at] > least_strength(park, id) { return id }
+      if is_at_risk(park, id, loads[id.at]) { return id }
     }
   }
 
