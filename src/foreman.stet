@@ -7,6 +7,8 @@ import ./plan
 import ./rides { MemberId, Ride }
 import ./vines { Site }
 
+part proofs/foreman
+
 // The next thing to do this week, or none if it's time to end the week.
 pub fn next_order(park: Park) -> Order? {
   // No hint takes a ride out of the takings, or costs it a visitor.
@@ -25,101 +27,18 @@ pub fn next_order(park: Park) -> Order? {
 
   claim if Ride.all.all(ride => park.is_sure_to_open(ride)) { result is none }
 
-  if Ride.all.all(ride => park.is_sure_to_open(ride)) { return none }
+  rides = Ride.all.filter(ride => not park.is_sure_to_open(ride))
+  if rides.is_empty() { return none }
 
-  rescues = Ride.all.filter_map(ride => rescue(park, ride))
-  repairs = Ride.all.filter_map(ride => step_toward_opening(park, ride))
-  for goal in rescues + inspections_of_sags(park) + best_safe_cut(park) + repairs {
-    order = safe_step_toward(park, goal) else continue
-    if is_work_on_sure_ride(park, order) { continue }
+  // These are his priorities, most urgent first. Within each, he takes the rides in the board's
+  // order.
+  order = try (first_safe_step(park, rides.filter_map(ride => rescue(park, ride)))
+    else first_safe_step(park, rides.filter_map(ride => inspection_of_sag(park, ride)))
+    else step_toward_clearing_vines(park)
+    else first_safe_step(park, rides.filter_map(ride => step_toward_opening(park, ride))))
 
-    proof sure_rides_stay_sure(park, order)
-    return order
-  }
-
-  none
-}
-
-fn is_work_on_sure_ride(park: Park, order: Order) -> Bool {
-  match order {
-    :inspect(ride) => park.is_sure_to_open(ride)
-    :prop(id) | :timber(id) => park.is_sure_to_open(id.ride)
-    :cut(_) => false  // A ride that's sure to open needs no vine.
-  }
-}
-
-// Any other order leaves a sure ride's frame alone, and can only take vines off it.
-proof fn sure_rides_stay_sure(park: Park, order: Order) {
-  require not is_work_on_sure_ride(park, order)
-  claim if plan.after_order(park, order) is some(after) {
-    every ride: Ride {
-      if park.sure_visitors(ride) is some(visitors) { after.sure_visitors(ride) == visitors }
-    }
-  }
-
-  after = plan.after_order(park, order) else return
-  prove every ride: Ride {
-    if park.is_sure_to_open(ride) { after.frames[ride] == park.frames[ride] }
-  }
-
-  prove every site: Site {
-    if after.vines.has(site) { park.vines.has(site) }
-  }
-}
-
-// With this much in hand, he can't be said to be saving up.
-const ample_cash = 180
-
-// Whether only a lack of ideas, and not of days or money, could make him end the week now.
-pub fn has_no_excuse(park: Park) -> Bool {
-  park.days_left == days_per_week and park.cash >= ample_cash
-}
-
-// The goal itself if it's safe, or else an order that strengthens what it would leave at risk.
-fn safe_step_toward(park: Park, goal: Order) -> Order? {
-  var order = goal, tried = List<Order>()
-  while park.refusal(order) is none and not tried.has(order) {
-    tried.push(order)
-    (id, load) = beyond_mending(park, order) else return order
-    order = try strengthen(park, id, load)
-  }
-
-  none
-}
-
-// A member that the order would put at risk, and its load, unless his own next hints mend that
-// within the week. He has no memory, so he rehearses those hints to learn what they'd be.
-//
-// The rehearsal can stop once the risk is gone. Each later hint passes this same test, and no order
-// lowers a known strength, so the risk can't come back.
-fn beyond_mending(park: Park, first: Order) -> (MemberId, Size)? {
-  var trial = copy park, order = first
-  loop {
-    obey(edit trial, order)
-    risk = try newly_burdened(park, trial)
-    order = next_order(trial) else return risk
-
-    // To rehearse an inspection would show him strengths that the player hasn't learned.
-    if order is :inspect(_) { return risk }
-  }
-}
-
-// A member that's at risk `after` and carries more than it did `before`, and its load.
-fn newly_burdened(before: Park, after: Park) -> (MemberId, Size)? {
-  for ride in Ride.all {
-    loads_before = before.loads_now(ride)
-    for at, load in after.loads_now(ride) {
-      id = MemberId { ride, at }
-      if load > loads_before[at] and is_at_risk(after, id, load) { return (id, load) }
-    }
-  }
-
-  none
-}
-
-// Whether the load is more than the least that the member's strength is known to be.
-fn is_at_risk(park: Park, id: MemberId, load: Size) -> Bool {
-  not park.member(id).wood.is_known_to_bear(load)
+  proof sure_rides_stay_sure(park, order)
+  order
 }
 
 // Shores up a surveyed member that may snap this week.
@@ -133,20 +52,25 @@ fn rescue(park: Park, ride: Ride) -> Order? {
 }
 
 // A sag is the only warning that wood of unknown strength gives before it snaps.
-fn inspections_of_sags(park: Park) -> List<Order> {
-  unknown = park.sagged.filter(id => park.member(id).wood.survey is none)
-  Ride.all.filter(ride => unknown.any(id => id.ride == ride)).map(ride => Order.inspect(ride))
+fn inspection_of_sag(park: Park, ride: Ride) -> Order? {
+  has_unknown_sag = park.sagged.any(id => id.ride == ride and park.member(id).wood.survey is none)
+  if has_unknown_sag { :inspect(ride) } else { none }
+}
+
+fn step_toward_clearing_vines(park: Park) -> Order? {
+  safe_step_toward(park, :cut(try best_safe_cut(park)))
 }
 
 // The cut that clears the most stems without putting anything at risk, if it clears several.
-fn best_safe_cut(park: Park) -> List<Order> {
+fn best_safe_cut(park: Park) -> Site? {
   cuts = park.vines.stems.keys()
     .map(site => (site, park.vines.withered_by([site]).size))
     .filter(((site, cleared)) => cleared >= 2 and exposed_by_cut(park, site) is none)
-  (site, _) = cuts.max_by(((_, cleared)) => cleared) else return []
-  [:cut(site)]
+  (site, _) = try cuts.max_by(((_, cleared)) => cleared)
+  site
 }
 
+// Rebuilds what's down from the ground up, then strengthens what's weak, and then clears the beams.
 fn step_toward_opening(park: Park, ride: Ride) -> Order? {
   frame = park.frames[ride]
   ids = ride.member_ids()
@@ -189,6 +113,32 @@ fn cut_with_care(park: Park, site: Site) -> Order? {
   if can_replace { :cut(site) } else { none }
 }
 
+// A safe step toward the first of the goals that has one.
+fn first_safe_step(park: Park, goals: [Order]) -> Order? {
+  for goal in goals {
+    if safe_step_toward(park, goal) is some(order) { return order }
+  }
+
+  none
+}
+
+// The goal itself if it's safe, or else an order that strengthens what it would leave at risk.
+fn safe_step_toward(park: Park, goal: Order) -> Order? {
+  var order = goal, tried = List<Order>()
+  while park.refusal(order) is none and not tried.has(order) {
+    tried.push(order)
+    (id, load) = beyond_mending(park, order) else return order
+    order = try strengthen(park, id, load)
+  }
+
+  none
+}
+
+// Whether the load is more than the least that the member's strength is known to be.
+fn is_at_risk(park: Park, id: MemberId, load: Size) -> Bool {
+  not park.member(id).wood.is_known_to_bear(load)
+}
+
 // The highest member that might snap if the stem were cut.
 fn exposed_by_cut(park: Park, site: Site) -> MemberId? {
   var left = copy park.vines
@@ -206,8 +156,42 @@ fn exposed_by_cut(park: Park, site: Site) -> MemberId? {
   none
 }
 
-fn obey(edit park: Park, order: Order) {
-  _ = park.carry_out(order) catch _ { panic("the foreman only gives orders that are allowed") }
+// A member that the order would put at risk, and its load, unless his own next hints mend that
+// within the week. He has no memory, so he rehearses those hints to learn what they'd be.
+//
+// The rehearsal can stop once the risk is gone. Each later hint passes this same test, and no order
+// lowers a known strength, so the risk can't come back.
+fn beyond_mending(park: Park, first: Order) -> (MemberId, Size)? {
+  var trial = copy park, order = first
+  loop {
+    obey(edit trial, order)
+    risk = try newly_burdened(park, trial)
+    order = next_order(trial) else return risk
+
+    // To rehearse an inspection would show him strengths that the player hasn't learned.
+    if order is :inspect(_) { return risk }
+  }
+}
+
+// A member that's at risk `after` and carries more than it did `before`, and its load.
+fn newly_burdened(before: Park, after: Park) -> (MemberId, Size)? {
+  for ride in Ride.all {
+    loads_before = before.loads_now(ride)
+    for at, load in after.loads_now(ride) {
+      id = MemberId { ride, at }
+      if load > loads_before[at] and is_at_risk(after, id, load) { return (id, load) }
+    }
+  }
+
+  none
+}
+
+// With this much in hand, he can't be said to be saving up.
+const ample_cash = 180
+
+// Whether only a lack of ideas, and not of days or money, could make him end the week now.
+pub fn has_no_excuse(park: Park) -> Bool {
+  park.days_left == days_per_week and park.cash >= ample_cash
 }
 
 // Follows his own advice until the game is over.
@@ -216,4 +200,8 @@ pub fn play_out(edit park: Park) {
     while next_order(park) is some(order) { obey(edit park, order) }
     _ = park.end_week()
   }
+}
+
+fn obey(edit park: Park, order: Order) {
+  _ = park.carry_out(order) catch _ { panic("the foreman only gives orders that are allowed") }
 }
