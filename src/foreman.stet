@@ -1,6 +1,6 @@
 // The foreman is a careful but unimaginative player, who knows just what a real one would.
 import random
-import ./frame { prop_capacity }
+import ./frame { Grips, load_on, prop_capacity }
 import ./growth
 import ./park { Job, Order, Park, days_per_week }
 import ./plan
@@ -43,6 +43,8 @@ pub fn next_order(park: Park) -> Order? {
 
 // Shores up a surveyed member that may snap this week.
 fn rescue(park: Park, ride: Ride) -> Order? {
+  claim park.is_sure_to_open(ride) or spares_sure_rides(park, result)
+
   loads = park.loads_now(ride)
   id = try ride.member_ids().first_where(id => {
     park.member(id).wood.survey is not none and is_at_risk(park, id, loads[id.at])
@@ -53,11 +55,15 @@ fn rescue(park: Park, ride: Ride) -> Order? {
 
 // A sag is the only warning that wood of unknown strength gives before it snaps.
 fn inspection_of_sag(park: Park, ride: Ride) -> Order? {
+  claim park.is_sure_to_open(ride) or spares_sure_rides(park, result)
+
   has_unknown_sag = park.sagged.any(id => id.ride == ride and park.member(id).wood.survey is none)
   if has_unknown_sag { :inspect(ride) } else { none }
 }
 
 fn step_toward_clearing_vines(park: Park) -> Order? {
+  claim spares_sure_rides(park, result)
+
   safe_step_toward(park, :cut(try best_safe_cut(park)))
 }
 
@@ -72,6 +78,8 @@ fn best_safe_cut(park: Park) -> Site? {
 
 // Rebuilds what's down from the ground up, then strengthens what's weak, and then clears the beams.
 fn step_toward_opening(park: Park, ride: Ride) -> Order? {
+  claim park.is_sure_to_open(ride) or spares_sure_rides(park, result)
+
   frame = park.frames[ride]
   ids = ride.member_ids()
   if ids.last_where(id => not park.member(id).is_standing()) is some(id) { return :timber(id) }
@@ -90,6 +98,8 @@ const widest_trusted_range = 2
 
 // The next thing to do for a member that's at risk under this load.
 fn strengthen(park: Park, id: MemberId, load: Size) -> Order? {
+  claim park.is_sure_to_open(id.ride) or spares_sure_rides(park, result)
+
   member = park.member(id)
   survey = member.wood.survey else return :inspect(id.ride)
   least = member.wood.least_strength()
@@ -103,6 +113,8 @@ fn strengthen(park: Park, id: MemberId, load: Size) -> Order? {
 
 // Makes the cut once whatever leans on the stem has been inspected and propped.
 fn cut_with_care(park: Park, site: Site) -> Order? {
+  claim spares_sure_rides(park, result)
+
   id = exposed_by_cut(park, site) else return :cut(site)
   if park.member(id).wood.survey is none { return :inspect(id.ride) }
   if not park.member(id).is_propped { return :prop(id) }
@@ -115,6 +127,9 @@ fn cut_with_care(park: Park, site: Site) -> Order? {
 
 // A safe step toward the first of the goals that has one.
 fn first_safe_step(park: Park, goals: [Order]) -> Order? {
+  proved require every goal in goals { not is_work_on_sure_ride(park, goal) }
+  claim spares_sure_rides(park, result)
+
   for goal in goals {
     if safe_step_toward(park, goal) is some(order) { return order }
   }
@@ -124,8 +139,13 @@ fn first_safe_step(park: Park, goals: [Order]) -> Order? {
 
 // The goal itself if it's safe, or else an order that strengthens what it would leave at risk.
 fn safe_step_toward(park: Park, goal: Order) -> Order? {
+  proved require not is_work_on_sure_ride(park, goal)
+  claim spares_sure_rides(park, result)
+
   var order = goal, tried = List<Order>()
   while park.refusal(order) is none and not tried.has(order) {
+    invariant not is_work_on_sure_ride(park, order)
+
     tried.push(order)
     (id, load) = beyond_mending(park, order) else return order
     order = try strengthen(park, id, load)
@@ -141,12 +161,15 @@ fn is_at_risk(park: Park, id: MemberId, load: Size) -> Bool {
 
 // The highest member that might snap if the stem were cut.
 fn exposed_by_cut(park: Park, site: Site) -> MemberId? {
+  claim if result is some(id) { not park.is_sure_to_open(id.ride) }
+
   var left = copy park.vines
   _ = left.sever([site])
   for ride in Ride.all {
     grips = growth.grips_on(left, ride)
     if grips == park.grips_on(ride) { continue }
 
+    proof sure_ride_is_never_at_risk(park, ride, grips)
     loads = park.frames[ride].loads_at_rest(grips)
     for id in ride.member_ids() {
       if is_at_risk(park, id, loads[id.at]) { return id }
@@ -162,8 +185,17 @@ fn exposed_by_cut(park: Park, site: Site) -> MemberId? {
 // The rehearsal can stop once the risk is gone. Each later hint passes this same test, and no order
 // lowers a known strength, so the risk can't come back.
 fn beyond_mending(park: Park, first: Order) -> (MemberId, Size)? {
+  proved require not is_work_on_sure_ride(park, first)
+  claim if result is some((id, _)) { not park.is_sure_to_open(id.ride) }
+
   var trial = copy park, order = first
   loop {
+    invariant not is_work_on_sure_ride(trial, order)
+    invariant every ride: Ride {
+      if park.is_sure_to_open(ride) { trial.is_sure_to_open(ride) }
+    }
+
+    proof sure_rides_stay_sure(trial, order)
     obey(edit trial, order)
     risk = try newly_burdened(park, trial)
     order = next_order(trial) else return risk
@@ -175,7 +207,10 @@ fn beyond_mending(park: Park, first: Order) -> (MemberId, Size)? {
 
 // A member that's at risk `after` and carries more than it did `before`, and its load.
 fn newly_burdened(before: Park, after: Park) -> (MemberId, Size)? {
+  claim if result is some((id, _)) { not after.is_sure_to_open(id.ride) }
+
   for ride in Ride.all {
+    proof sure_ride_is_never_at_risk(after, ride, after.grips_on(ride))
     loads_before = before.loads_now(ride)
     for at, load in after.loads_now(ride) {
       id = MemberId { ride, at }
@@ -203,5 +238,7 @@ pub fn play_out(edit park: Park) {
 }
 
 fn obey(edit park: Park, order: Order) {
+  claim plan.after_order(old park, order) is some(after) and identical(park, after)
+
   _ = park.carry_out(order) catch _ { panic("the foreman only gives orders that are allowed") }
 }

@@ -415,7 +415,7 @@ pub fn Frame.rebuild(edit self, at: Size, strength: Size) {
 }
 
 // No member ever carries more than it does with riders aboard and no vines.
-proof fn opening_is_heaviest(members: [Member], grips: Grips, below: Int, count: Int) {
+pub proof fn opening_is_heaviest(members: [Member], grips: Grips, below: Int, count: Int) {
   require 0 <= count <= members.size
   claim borne_from(members, grips, false, below, count)
     <= borne_from(members, Map(), true, below, count)

@@ -235,7 +235,9 @@ pub fn Park.end_week(edit self) -> WeekReport {
 
   // The rot comes second, so that it takes its toll of what this week's openings have shown.
   record_openings(edit @frames, reports)
+  spec recorded = @frames
   rot_under_vines(edit @frames, @vines, edit @rng)
+  proof only_wood_has_changed(settled, recorded, @frames)
   proof found_stems_are_torn(old @vines, old @frames, settled, @frames, torn)
   prove every site, _ in @vines.stems { not is_on_wreckage(@frames, site) }
 

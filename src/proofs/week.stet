@@ -34,3 +34,10 @@ proof fn promises_add_up(park: Park, reports: [RideReport]) {
 
   sum_le(reports, report => park.sure_visitors(report.ride) else 0, report => report.visitors())
 }
+
+// Two changes to the wood alone add up to one, which brings nothing down.
+proof fn only_wood_has_changed(first: Frames, second: Frames, third: Frames) {
+  require differs_only_in_wood(second, first) and differs_only_in_wood(third, second)
+  claim differs_only_in_wood(third, first)
+  claim every site: Site { is_on_wreckage(third, site) == is_on_wreckage(first, site) }
+}
