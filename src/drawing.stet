@@ -75,7 +75,7 @@ fn Canvas.draw_post(edit self, piece: Piece, post: Outlook) {
   @write(row + 3, x, stroke)
 }
 
-pub fn draw(ride: Ride, members: [Outlook]) -> List<Text> {
+pub fn draw(ride: Ride, outlooks: [Outlook]) -> List<Text> {
   shape = ride.shape()
   last = shape[shape.size - 1]  // This is the post at the bottom right.
   ground = (last.tier + 1) * tier_height
@@ -83,13 +83,13 @@ pub fn draw(ride: Ride, members: [Outlook]) -> List<Text> {
   canvas.write(ground, margin - 2, `"`.repeat(last.right * column_width + 5))
   for at, piece in shape {
     match piece.kind {
-      :beam => canvas.draw_beam(piece, members[at])
-      :post => canvas.draw_post(piece, members[at])
+      :beam => canvas.draw_beam(piece, outlooks[at])
+      :post => canvas.draw_post(piece, outlooks[at])
     }
   }
 
   rows = canvas.rows.map(row => row.utf8_lossy())
-  if members[0].member.is_standing() {
+  if outlooks[0].member.is_standing() {
     crown(ride).lines().map(line => "{line}") + rows
   } else {
     rows

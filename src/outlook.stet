@@ -4,12 +4,16 @@ import ./growth
 import ./park { Park }
 import ./rides { MemberId, Ride }
 import ./vines { Vines }
+import ./wood { Forecast }
 
 pub data Outlook { id: MemberId, member: Member, grip: Size?, load_now: Size, load_to_open: Size }
 
-// The vines are passed in, so that a caller can ask what would happen after a cut.
-pub fn of_ride(park: Park, ride: Ride, vines: Vines) -> List<Outlook> {
-  frame = park.frames[ride]
+pub fn of_ride(park: Park, ride: Ride) -> List<Outlook> {
+  of_frame(ride, park.frames[ride], park.vines)
+}
+
+// The same for a frame among other vines, such as those that a cut would leave.
+pub fn of_frame(ride: Ride, frame: Frame, vines: Vines) -> List<Outlook> {
   grips = growth.grips_on(vines, ride)
   loads_now = frame.loads_at_rest(grips)
 
@@ -18,12 +22,14 @@ pub fn of_ride(park: Park, ride: Ride, vines: Vines) -> List<Outlook> {
   loads_to_open = whole.loads_to_open()
   ride.member_ids().map(id => Outlook {
     id,
-    member: park.member(id),
+    member: frame.members[id.at],
     grip: grips.get(id.at),
     load_now: loads_now[id.at],
     load_to_open: loads_to_open[id.at],
   })
 }
+
+pub fn Outlook.forecast_now(self) -> Forecast { @member.wood.forecast(@load_now) }
 
 // What's wrong with a member, from the most urgent down.
 pub table Concern   | words: Str {
@@ -40,7 +46,7 @@ pub fn Outlook.concerns(self) -> List<Concern> {
   if not @member.is_standing() { return [:down] }
 
   var concerns = List<Concern>()
-  match @member.wood.forecast(@load_now) {
+  match @forecast_now() {
     :snaps => concerns.push(:overloaded)
     :may_snap => concerns.push(:may_be_overloaded)
     :holds | :unknown => {}

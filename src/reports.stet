@@ -4,12 +4,13 @@ import ./commands
 import ./frame { Collapse }
 import ./guide
 import ./layout
-import ./outlook { Outlook }
+import ./outlook
 import ./park { Ending, Order, Park, Refusal, RideReport, WeekReport, gate_money }
 import ./plan { BadStep, Plan, Rehearsal }
+import ./reports/warnings
 import ./rides { MemberId, Ride }
 import ./screens { labels }
-import ./vines { Site, Vines }
+import ./vines { Site }
 
 pub fn refusal(reason: Refusal) -> Text {
   match reason {
@@ -26,74 +27,14 @@ pub fn refusal(reason: Refusal) -> Text {
   }
 }
 
-// A line for each ride that has any of the sites.
-fn by_ride(sites: [Site]) -> List<Text> {
-  Ride.all.filter_map(ride => {
-    ids = ride.member_ids().filter(id => sites.has(:member(id)))
-    if ids.is_empty() { none } else { "  {ride.title}: {labels(ids)}" }
-  })
-}
-
-fn withering(sites: [Site]) -> List<Text> {
-  if sites.is_empty() {
-    ["Nothing else withers."]
-  } else {
-    ["These stems wither:"] + by_ride(sites)
-  }
-}
-
-// What a cut withers, and what's known of the rides that lose its help. `left` is what survives.
-pub fn effects_of_cut(park: Park, cut: Site, withered: [Site], left: Vines) -> List<Text> {
-  var lines = withering(withered)
-  for ride in Ride.all {
-    if ride.member_ids().any(id => cut == :member(id) or withered.has(:member(id))) {
-      lines.append(strain(ride, outlook.of_ride(park, ride, left)))
-    }
-  }
-
-  lines
-}
-
 pub fn preview_of_cut(park: Park, site: Site) -> List<Text> {
   if not park.vines.has(site) { return [refusal(:no_stem(site))] }
 
   var left = copy park.vines
   withered = left.sever([site])
   days = park.job_for(:cut(site)).days.with_noun("day", "days")
-  ["If the crew spends {days} cutting {site.label()}:"] + effects_of_cut(park, site, withered, left)
-}
-
-// What's known of the ride, if new timber is overloaded or has raised the load on another member,
-// and a warning if the ride is no longer sure to open.
-pub fn effects_of_timber(before: Park, after: Park, id: MemberId) -> List<Text> {
-  loads_before = before.loads_now(id.ride)
-  outlooks = outlook.of_ride(after, id.ride, after.vines)
-  adds_load = outlooks.any(other => other.id != id and other.load_now > loads_before[other.id.at])
-  is_overloaded = outlooks[id.at].concerns().has(:overloaded)
-  var lines = if adds_load or is_overloaded { strain(id.ride, outlooks) } else { [] }
-  if before.is_sure_to_open(id.ride) and not after.is_sure_to_open(id.ride) {
-    lines.push("Warning: you can no longer count on the {id.ride.title} opening.")
-    lines.append(screens.board_rows(after, id.ride))
-  }
-
-  lines
-}
-
-fn strain(ride: Ride, outlooks: [Outlook]) -> List<Text> {
-  var lines = List<Text>(), is_unknown = false
-  for member in outlooks {
-    figures = "{member.id.label()} has to carry {member.load_now}, and its strength is {member.known_strength()}"
-    match member.member.wood.forecast(member.load_now) {
-      :snaps => lines.push("DANGER: {figures}.")
-      :may_snap => lines.push("Risky: {figures}.")
-      :unknown => is_unknown = true
-      :holds => {}
-    }
-  }
-
-  if is_unknown { lines.push("Risky: nobody has inspected the {ride.title}.") }
-  if lines.is_empty() { lines.push("The {ride.title} will hold.") }
-  lines
+  ["If the crew spends {days} cutting {site.label()}:"]
+    + warnings.effects_of_cut(park.frames, left, site, withered)
 }
 
 pub const no_plan = "There's no plan."
@@ -108,11 +49,11 @@ pub fn preview_of_plan(park: Park, plan: Plan) -> List<Text> {
     lines.push("  {at + 1}. {commands.spell(step)} ({guide.price(jobs[at])})")
   }
 
-  if not withered.is_empty() { lines.append(withering(withered)) }
+  if not withered.is_empty() { lines.append(warnings.withering(withered)) }
   touched =
     Ride.all.filter(ride => ride.member_ids().any(id => is_touched(id, plan.steps, withered)))
   for ride in touched {
-    lines.append(strain(ride, outlook.of_ride(after, ride, after.vines)))
+    lines.append(warnings.strain(ride, outlook.of_ride(after, ride)))
   }
 
   for ride in touched { lines.append(screens.board_rows(after, ride)) }
@@ -164,7 +105,7 @@ pub fn week(before: Park, report: WeekReport) -> List<Text> {
 
   if not report.withered.is_empty() {
     lines.push("  Falling timber tore the vines, and these withered:")
-    for line in by_ride(report.withered) { lines.push("  {line}") }
+    for line in warnings.by_ride(report.withered) { lines.push("  {line}") }
   }
 
   if not report.sprouted.is_empty() {

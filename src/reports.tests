@@ -6,7 +6,7 @@ test "a rash cut is warned of, and the week's report traces what it brought down
   var park = Park(random.new(3))
   _ = park.carry_out(:inspect(:carousel))
   withered = park.carry_out(:cut(:trunk(:well)))
-  expect effects_of_cut(park, :trunk(:well), withered, park.vines).join("\n") == """
+  expect warnings.effects_of_cut(park.frames, park.vines, :trunk(:well), withered).join("\n") == """
     These stems wither:
       Swingboats: S1 S2 S4 S5
       Carousel: C2 C4 C5 C6 C7 C8
@@ -47,7 +47,7 @@ test "tracing a stem foretells just what cutting it does" (seed: u32, choice: u8
   site = park.vines.stems.keys()[Int(choice) % park.vines.stems.size]
   preview = preview_of_cut(park, site)
   withered = park.carry_out(:cut(site))
-  expect preview[1..] == effects_of_cut(park, site, withered, park.vines)
+  expect preview[1..] == warnings.effects_of_cut(park.frames, park.vines, site, withered)
   expect preview_of_cut(park, site) == ["There's no living stem at {site.label()}."]
 }
 

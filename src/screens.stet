@@ -31,10 +31,10 @@ pub fn board_rows(park: Park, ride: Ride) -> List<Text> {
 
 // Each remark comes with the members that it lists, if any.
 fn remarks_on(park: Park, ride: Ride) -> List<(Text, List<MemberId>)> {
-  outlooks = outlook.of_ride(park, ride, park.vines)
+  outlooks = outlook.of_ride(park, ride)
   var remarks = List<(Text, List<MemberId>)>()
   for concern in Concern.all {
-    ids = outlooks.filter(member => member.concerns().has(concern)).map(member => member.id)
+    ids = outlooks.filter(outlook => outlook.concerns().has(concern)).map(outlook => outlook.id)
     if ids.is_empty() { continue }
     remarks.push((concern.words, if concern == :not_inspected { [] } else { ids }))
   }
@@ -48,21 +48,21 @@ fn remarks_on(park: Park, ride: Ride) -> List<(Text, List<MemberId>)> {
 
 // A drawing of one ride, and the figures for each of its members.
 pub fn look(park: Park, ride: Ride) -> List<Text> {
-  members = outlook.of_ride(park, ride, park.vines)
+  outlooks = outlook.of_ride(park, ride)
   title: List<Text> = ["{ride.title.upper_ascii()}, for {ride.visitors} visitors a week", ""]
-  title + drawing.draw(ride, members) + ["  {drawing.key}", "", member_table(park, members)]
+  title + drawing.draw(ride, outlooks) + ["  {drawing.key}", "", member_table(park, outlooks)]
 }
 
-fn member_table(park: Park, members: [Outlook]) -> Text {
+fn member_table(park: Park, outlooks: [Outlook]) -> Text {
   heading: List<Text> = ["", "Vine grip", "Load now", "Load to open", "Strength"]
-  cells = [heading] + members.map(member => figures(member))
+  cells = [heading] + outlooks.map(outlook => figures(outlook))
   table = unicode.format_table(cells, [:left, :right, :right, :right, :right])
   rows = table.lines()
   notes_column = rows[0].size + 2
 
   var lines: List<Text> = [rows[0]]
-  for at, member in members {
-    lines.append(layout.wrap(rows[at + 1].pad_end(notes_column), notes_on(park, member)))
+  for at, outlook in outlooks {
+    lines.append(layout.wrap(rows[at + 1].pad_end(notes_column), notes_on(park, outlook)))
   }
 
   lines.join("\n")

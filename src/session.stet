@@ -6,6 +6,7 @@ import ./layout
 import ./park { Order, Park }
 import ./plan { Plan }
 import ./reports
+import ./reports/warnings
 import ./screens
 import ./vine_map
 import ./inheritance
@@ -66,11 +67,11 @@ fn Session.give(edit self, order: Order) -> List<Text> {
     :inspect(ride) =>
       ["The crew taps its way over the {ride.title}.", ""] + screens.look(@park, ride) + [""]
     :cut(site) => ["The crew saws through the stem at {site.label()}."]
-      + reports.effects_of_cut(@park, site, withered, @park.vines)
+      + warnings.effects_of_cut(@park.frames, @park.vines, site, withered)
     :prop(id) => ["The crew wedges a prop under {id.label()}."]
     :timber(id) => [
       "The crew fits new timber at {id.label()}, of strength {@park.member(id).wood.strength}.",
-    ] + reports.effects_of_timber(before, @park, id)
+    ] + warnings.effects_of_timber(before, @park, id)
   }
 
   lines + ["You have {screens.purse(@park)}."] + reports.dropped_steps(@plan.catch_up(@park, order))
