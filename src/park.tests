@@ -3,6 +3,7 @@ import ./commands
 import ./foreman
 import ./frame { Collapse }
 import ./reports
+import ./reports/order_report
 import ./rides { all_members }
 import ./screens
 import ./testing/typing { reply_in }
@@ -251,7 +252,7 @@ test "the takings name every ride that's in doubt on one line, in the board's or
 fn all_that_is_free(park: Park) -> List<Text> {
   screens.board(park)
     + screens.look(park, :swingboats)
-    + reports.preview_of_cut(park, carousel_post)
+    + order_report.preview_of_cut(park, carousel_post)
     + reports.takings(park)
     + [hint(park)]
 }

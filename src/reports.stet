@@ -1,82 +1,10 @@
-// What the player is told after an order, of a plan, of the takings to come, at the end of a week,
-// and at the end of the game.
-import ./commands
+// What the player is told of the takings to come, at the end of a week, and at the end of the game.
 import ./frame { Collapse }
-import ./guide
 import ./layout
-import ./outlook
-import ./park { Ending, Order, Park, Refusal, RideReport, WeekReport, gate_money }
-import ./plan { BadStep, Plan, Rehearsal }
+import ./park { Ending, Park, RideReport, WeekReport, gate_money }
 import ./reports/warnings
 import ./rides { MemberId, Ride }
 import ./screens { labels }
-import ./vines { Site }
-
-pub fn refusal(reason: Refusal) -> Text {
-  match reason {
-    :nothing_to_learn(ride) => "An inspection of the {ride.title} would tell you nothing new."
-    :no_stem(site) => "There's no living stem at {site.label()}."
-    :is_down(id) => "{id.label()} is down, so there's nothing to prop. It needs new timber."
-    :has_prop(id) => "{id.label()} has a prop already."
-    :vine_in_the_way(id) => "There's a vine around {id.label()}. Cut that first."
-    :nothing_to_rest_on(id) => "{id.label()} has nothing to rest on. Rebuild from the ground up."
-    :as_strong_as_new(id) => "{id.label()} is already as strong as new timber."
-    :too_few_days(job) =>
-      "That takes {job.days.with_noun("day", "days")}, and too little of the week is left."
-    :too_little_cash(job) => "That costs ${job.dollars}, which is more than you have."
-  }
-}
-
-pub fn preview_of_cut(park: Park, site: Site) -> List<Text> {
-  if not park.vines.has(site) { return [refusal(:no_stem(site))] }
-
-  var left = copy park.vines
-  withered = left.sever([site])
-  days = park.job_for(:cut(site)).days.with_noun("day", "days")
-  ["If the crew spends {days} cutting {site.label()}:"]
-    + warnings.effects_of_cut(park.frames, left, site, withered)
-}
-
-pub const no_plan = "There's no plan."
-
-// The steps, and how things would stand after the last of them.
-pub fn preview_of_plan(park: Park, plan: Plan) -> List<Text> {
-  if plan.steps.is_empty() { return [no_plan] }
-
-  Rehearsal { park: after, jobs, withered } = plan.rehearse(park)
-  var lines: List<Text> = ["THE PLAN"]
-  for at, step in plan.steps {
-    lines.push("  {at + 1}. {commands.spell(step)} ({guide.price(jobs[at])})")
-  }
-
-  if not withered.is_empty() { lines.append(warnings.withering(withered)) }
-  touched =
-    Ride.all.filter(ride => ride.member_ids().any(id => is_touched(id, plan.steps, withered)))
-  for ride in touched {
-    lines.append(warnings.strain(ride, outlook.of_ride(after, ride)))
-  }
-
-  for ride in touched { lines.append(screens.board_rows(after, ride)) }
-  lines + ["You would have {screens.purse(after)}."]
-}
-
-fn is_touched(id: MemberId, steps: [Order], withered: [Site]) -> Bool {
-  loses_stem = steps.has(:cut(:member(id))) or withered.has(:member(id))
-  loses_stem or steps.has(:prop(id)) or steps.has(:timber(id))
-}
-
-pub fn bad_step(bad: BadStep) -> List<Text> {
-  reason: Text = match bad.objection {
-    :is_inspection => "An inspection can't be planned. Order it yourself."
-    :refused(why) => refusal(why)
-  }
-
-  ["Can't plan {commands.spell(bad.step)}:", reason]
-}
-
-pub fn dropped_steps(steps: [Order]) -> List<Text> {
-  steps.map(step => "Dropped from the plan: {commands.spell(step)}")
-}
 
 pub fn takings(park: Park) -> List<Text> {
   var lines: List<Text> = ["TAKINGS FOR WEEK {park.week}"]

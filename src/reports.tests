@@ -1,4 +1,5 @@
 import random
+import ./reports/order_report
 import ./session { Session }
 import ./testing/typing { after, follow_hints_to_the_end, say }
 
@@ -45,10 +46,10 @@ test "opening and closing are news" {
 test "tracing a stem foretells just what cutting it does" (seed: u32, choice: u8) {
   var park = Park(random.new(seed))
   site = park.vines.stems.keys()[Int(choice) % park.vines.stems.size]
-  preview = preview_of_cut(park, site)
+  preview = order_report.preview_of_cut(park, site)
   withered = park.carry_out(:cut(site))
   expect preview[1..] == warnings.effects_of_cut(park.frames, park.vines, site, withered)
-  expect preview_of_cut(park, site) == ["There's no living stem at {site.label()}."]
+  expect order_report.preview_of_cut(park, site) == ["There's no living stem at {site.label()}."]
 }
 
 test "the foreman takes his hat off to a win in less than his par" {

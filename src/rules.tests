@@ -3,6 +3,7 @@ import random
 import ./frame { Collapse, Fall, Member }
 import ./park { Order, Park, WeekReport, swap_wood }
 import ./reports
+import ./reports/order_report
 import ./rides { MemberId, Ride, all_members }
 import ./screens
 import ./testing/plain
@@ -171,7 +172,7 @@ test "wherever he takes over, the foreman adds no load to what he leaves at risk
 fn check_order_is_worth_it(park: Park, order: Order) {
   if order is :timber(id) {
     is_pointless = plain.is_as_good_as_new(park, id) and not park.vines.has(:member(id))
-    reply = park.refusal(order).map(reason => reports.refusal(reason))
+    reply = park.refusal(order).map(reason => order_report.refusal(reason))
     expect (reply == "{id.label()} is already as strong as new timber.") == is_pointless
   }
 

@@ -6,7 +6,8 @@ import ./layout
 import ./park { Order, Park }
 import ./plan { Plan }
 import ./reports
-import ./reports/warnings
+import ./reports/order_report
+import ./reports/plan_report
 import ./screens
 import ./vine_map
 import ./inheritance
@@ -33,7 +34,7 @@ pub fn Session.respond(edit self, line: Str) -> List<Text> {
     :board => screens.board(@park)
     :look(ride) => screens.look(@park, ride)
     :vines => vine_map.draw(@park.vines)
-    :trace(site) => reports.preview_of_cut(@park, site)
+    :trace(site) => order_report.preview_of_cut(@park, site)
     :takings => reports.takings(@park)
     :hint => [@hint()]
     :plan(request) => @work_on_plan(request)
@@ -62,19 +63,9 @@ fn Session.give(edit self, order: Order) -> List<Text> {
   claim @plan.steps.size <= (old @plan.steps).size
 
   before = copy @park
-  withered = @park.carry_out(order) catch reason { return [reports.refusal(reason)] }
-  lines: List<Text> = match order {
-    :inspect(ride) =>
-      ["The crew taps its way over the {ride.title}.", ""] + screens.look(@park, ride) + [""]
-    :cut(site) => ["The crew saws through the stem at {site.label()}."]
-      + warnings.effects_of_cut(@park.frames, @park.vines, site, withered)
-    :prop(id) => ["The crew wedges a prop under {id.label()}."]
-    :timber(id) => [
-      "The crew fits new timber at {id.label()}, of strength {@park.member(id).wood.strength}.",
-    ] + warnings.effects_of_timber(before, @park, id)
-  }
-
-  lines + ["You have {screens.purse(@park)}."] + reports.dropped_steps(@plan.catch_up(@park, order))
+  withered = @park.carry_out(order) catch reason { return [order_report.refusal(reason)] }
+  order_report.work_done(before, @park, order, withered)
+    + plan_report.dropped_steps(@plan.catch_up(@park, order))
 }
 
 fn Session.work_on_plan(edit self, request: PlanCommand) -> List<Text> {
@@ -82,21 +73,19 @@ fn Session.work_on_plan(edit self, request: PlanCommand) -> List<Text> {
 
   match request {
     :show => {}
-    :add(steps) => @plan.add(@park, steps) catch bad { return reports.bad_step(bad) }
+    :add(steps) => @plan.add(@park, steps) catch bad { return plan_report.bad_step(bad) }
     :look(ride) => return screens.look(@plan.rehearse(@park).park, ride)
     :takings => return reports.takings(@plan.rehearse(@park).park)
     :drop(number) => {
-      if not 1 <= number <= @plan.steps.size {
-        return ["There's no step {number} to drop. Type plan to see what's planned."]
-      }
+      if not 1 <= number <= @plan.steps.size { return [plan_report.no_such_step(number)] }
 
       dropped = @plan.drop(@park, number - 1)
-      return reports.dropped_steps(dropped) + reports.preview_of_plan(@park, @plan)
+      return plan_report.dropped_steps(dropped) + plan_report.preview(@park, @plan)
     }
     :clear => @plan = Plan()
   }
 
-  reports.preview_of_plan(@park, @plan)
+  plan_report.preview(@park, @plan)
 }
 
 fn Session.go(edit self) -> List<Text> {
@@ -105,7 +94,7 @@ fn Session.go(edit self) -> List<Text> {
 
   // The plan is emptied first, so that its steps aren't reported as dropped when they're done.
   steps = replace(edit @plan, Plan()).steps
-  if steps.is_empty() { return [reports.no_plan] }
+  if steps.is_empty() { return [plan_report.no_plan] }
 
   var lines = List<Text>()
   for at, step in steps {
@@ -121,9 +110,7 @@ fn Session.go(edit self) -> List<Text> {
 }
 
 fn Session.end_week(edit self) -> List<Text> {
-  if not @plan.steps.is_empty() {
-    return ["You have a plan. Type go to carry it out, or plan clear."]
-  }
+  if not @plan.steps.is_empty() { return [plan_report.plan_is_waiting] }
 
   before = copy @park
   report = reports.week(before, @park.end_week())
