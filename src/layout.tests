@@ -2,7 +2,7 @@
 import random
 import ./frame { Collapse, Fall }
 import ./park { Park, RideReport, WeekReport, days_per_week }
-import ./reports
+import ./reports/week_report
 import ./rides { Ride, all_members }
 import ./session { Session, playing }
 import ./testing/reading { too_wide, unwrapped }
@@ -91,7 +91,7 @@ test "a report fits with every member in every list, and leaves none out" {
   })
 
   report = WeekReport { week: 20, rides: news, takings: 215, withered: sites, sprouted: sites }
-  text = reports.week(park, report).join("\n")
+  text = week_report.describe(park, report).join("\n")
   expect too_wide(text) == []
 
   for id in all_members {

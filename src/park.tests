@@ -2,8 +2,8 @@ import random
 import ./commands
 import ./foreman
 import ./frame { Collapse }
-import ./reports
 import ./reports/order_report
+import ./reports/takings_report
 import ./rides { all_members }
 import ./screens
 import ./testing/typing { reply_in }
@@ -245,7 +245,7 @@ test "the foreman is out of ideas just when he'd waste a whole week with $180 in
 }
 
 test "the takings name every ride that's in doubt on one line, in the board's order" {
-  expect reports.takings(small_park(sound)).last()
+  expect takings_report.describe(small_park(sound)).last()
     == "In doubt: Swingboats, Carousel, Helter-skelter, Big Wheel, Roller Coaster"
 }
 
@@ -253,7 +253,7 @@ fn all_that_is_free(park: Park) -> List<Text> {
   screens.board(park)
     + screens.look(park, :swingboats)
     + order_report.preview_of_cut(park, carousel_post)
-    + reports.takings(park)
+    + takings_report.describe(park)
     + [hint(park)]
 }
 

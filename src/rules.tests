@@ -2,8 +2,8 @@
 import random
 import ./frame { Collapse, Fall, Member }
 import ./park { Order, Park, WeekReport, swap_wood }
-import ./reports
 import ./reports/order_report
+import ./reports/week_report
 import ./rides { MemberId, Ride, all_members }
 import ./screens
 import ./testing/plain
@@ -43,14 +43,14 @@ fn check_printed_falls(before: Park, report: WeekReport) {
   }
 
   // A long list of fallen members goes on at column 42.
-  text = reports.week(before, report).join("\n")
+  text = week_report.describe(before, report).join("\n")
   printed = unwrapped(text, 42).map(line => "{line.trim()}")
   expect printed.filter(line => line.contains("SNAPPED") or line.contains("down with")) == expected
 }
 
 // It also says which rides took visitors, and names each stem that withered.
 fn check_printed_news(before: Park, report: WeekReport) {
-  printed = reports.week(before, report)
+  printed = week_report.describe(before, report)
   for ride in Ride.all {
     lines = printed.filter(line => line.starts_with("  {ride.title}  "))
     expect lines.map(line => line.ends_with(" visitors")) == [plain.week(before, ride).opens]

@@ -5,9 +5,11 @@ import ./guide
 import ./layout
 import ./park { Order, Park }
 import ./plan { Plan }
-import ./reports
+import ./reports/ending_report
 import ./reports/order_report
 import ./reports/plan_report
+import ./reports/takings_report
+import ./reports/week_report
 import ./screens
 import ./vine_map
 import ./inheritance
@@ -35,7 +37,7 @@ pub fn Session.respond(edit self, line: Str) -> List<Text> {
     :look(ride) => screens.look(@park, ride)
     :vines => vine_map.draw(@park.vines)
     :trace(site) => order_report.preview_of_cut(@park, site)
-    :takings => reports.takings(@park)
+    :takings => takings_report.describe(@park)
     :hint => [@hint()]
     :plan(request) => @work_on_plan(request)
     :go => @go()
@@ -75,7 +77,7 @@ fn Session.work_on_plan(edit self, request: PlanCommand) -> List<Text> {
     :show => {}
     :add(steps) => @plan.add(@park, steps) catch bad { return plan_report.bad_step(bad) }
     :look(ride) => return screens.look(@plan.rehearse(@park).park, ride)
-    :takings => return reports.takings(@plan.rehearse(@park).park)
+    :takings => return takings_report.describe(@plan.rehearse(@park).park)
     :drop(number) => {
       if not 1 <= number <= @plan.steps.size { return [plan_report.no_such_step(number)] }
 
@@ -113,9 +115,9 @@ fn Session.end_week(edit self) -> List<Text> {
   if not @plan.steps.is_empty() { return [plan_report.plan_is_waiting] }
 
   before = copy @park
-  report = reports.week(before, @park.end_week())
+  report = week_report.describe(before, @park.end_week())
   afterward = if @park.ending() is some(how) {
-    reports.ending(@park, how, @par)
+    ending_report.describe(@park, how, @par)
   } else {
     screens.board(@park)
   }

@@ -1,28 +1,12 @@
-// What the player is told of the takings to come, at the end of a week, and at the end of the game.
-import ./frame { Collapse }
-import ./layout
-import ./park { Ending, Park, RideReport, WeekReport, gate_money }
-import ./reports/warnings
-import ./rides { MemberId, Ride }
-import ./screens { labels }
+// What the player is told at the end of a week.
+import ../frame { Collapse }
+import ../layout
+import ../park { Park, RideReport, WeekReport, gate_money }
+import ../rides { MemberId, Ride }
+import ../screens { labels }
+import ./warnings
 
-pub fn takings(park: Park) -> List<Text> {
-  var lines: List<Text> = ["TAKINGS FOR WEEK {park.week}"]
-  for ride in Ride.all {
-    if park.sure_visitors(ride) is some(visitors) { lines.push(takings_row(ride.title, visitors)) }
-  }
-
-  lines.push(takings_row("Sightseers", gate_money))
-  total = park.sure_takings()
-  lines.push("That's ${total}, which brings you to ${park.cash + total}.")
-  in_doubt = Ride.all.filter(ride => park.is_in_doubt(ride)).map(ride => ride.title)
-  if not in_doubt.is_empty() { lines.push("In doubt: {in_doubt.join(", ")}") }
-  lines
-}
-
-fn takings_row(source: Str, dollars: Size) -> Text { "  {source.pad_end(16)}${dollars}" }
-
-pub fn week(before: Park, report: WeekReport) -> List<Text> {
+pub fn describe(before: Park, report: WeekReport) -> List<Text> {
   var lines: List<Text> = ["REPORT FOR WEEK {report.week}"]
   for ride in report.rides {
     lines.push(
@@ -77,27 +61,4 @@ fn damage(report: RideReport) -> List<Text> {
 fn snapped(ride: Ride, collapse: Collapse) -> Text {
   id = MemberId { ride, at: collapse.member }
   "{id.label()} SNAPPED: it carried {collapse.load}, and its strength was {collapse.strength}"
-}
-
-pub fn ending(park: Park, how: Ending, par: Int) -> List<Text> {
-  weeks = park.week - 1
-  match how {
-    :reopened => [
-      "THE FAIRGROUND IS OPEN!",
-      "The organ wheezes into life, and the queue runs all the way down to the lake.",
-      "It took you {weeks} weeks, and you have ${park.cash} in the tin.",
-      if weeks < par {
-        "The foreman had reckoned on {par}, and takes his hat off to you."
-      } else if weeks == par {
-        "That's just what the foreman had reckoned on."
-      } else {
-        "The foreman mutters that it could have been done in {par}."
-      },
-    ]
-    :out_of_time => {
-      open = Ride.all.count(ride => park.is_open(ride))
-      farewell = "You had {open} of the {Ride.all.size} rides open. The gates are chained, and the vines have all winter."
-      ["THE SEASON IS OVER"] + layout.wrap("", farewell)
-    }
-  }
 }
