@@ -1,5 +1,3 @@
-import random
-import ./commands
 import ./foreman
 import ./frame { Collapse }
 import ./reports/order_report
@@ -9,17 +7,17 @@ import ./screens
 import ./testing/typing { reply_in }
 import ./wood { Wood }
 
-fn swing(number: Size) -> MemberId { MemberId { ride: :swingboats, at: number - 1 } }
+pub fn swing(number: Size) -> MemberId { MemberId { ride: :swingboats, at: number - 1 } }
 fn on_swing(number: Size) -> Site { :member(swing(number)) }
 
-const carousel_post = Site.member(MemberId { ride: :carousel, at: 5 })
+pub const carousel_post = Site.member(MemberId { ride: :carousel, at: 5 })
 
 // The Swingboats have these strengths, and the other rides are as good as new. One thin vine runs
 // from the well to C6, and from there to S5.
 //
 //     +--S1--+--S2--+
 //     S3     S4     S5
-fn small_park(strengths: [Size]) -> Park {
+pub fn small_park(strengths: [Size]) -> Park {
   var frames = Map.of(Ride.all, ride => (ride, ride.as_built())), network = Vines()
   frames[:swingboats] = Frame(Ride.swingboats.members(at => strengths[at]))
   network.grow_trunk(:well)
@@ -28,11 +26,17 @@ fn small_park(strengths: [Size]) -> Park {
   Park { frames, vines: network, rng: random.new(0) }
 }
 
+pub fn with_purse(park: Park, cash: Size, days_left: Size) -> Park {
+  Park { ..park, cash, days_left }
+}
+
+pub fn without_vines(park: Park) -> Park { Park { ..park, vines: Vines() } }
+
 pub fn swap_wood(edit park: Park, id: MemberId, wood: Wood) {
   frame.swap_wood(edit park.frames[id.ride], id.at, wood)
 }
 
-const sound: List<Size> = [10, 10, 7, 12, 7]
+pub const sound: List<Size> = [10, 10, 7, 12, 7]
 
 test "a cut on one ride withers a vine on another" {
   var park = small_park(sound)
@@ -167,83 +171,6 @@ test "the season ends after its last week" {
   expect park.ending() == :out_of_time
 }
 
-fn hint(park: Park) -> Text {
-  foreman.next_order(park).map(order => commands.spell(order)) else "next"
-}
-
-// S2 is too weak to open even with its prop, and S5 leans on that prop.
-fn park_with_propped_beam() -> Park {
-  var park = small_park([10, 3, 7, 12, 4])
-  for order in [Order.cut(carousel_post), :inspect(:swingboats), :prop(swing(2))] {
-    _ = park.carry_out(order) catch _ { panic("a new park can afford these") }
-  }
-
-  park
-}
-
-test "the foreman takes a risk that he can mend that week, and otherwise guards against it first" {
-  park = park_with_propped_beam()
-  expect hint(Park { ..park, days_left: 3, cash: 65 }) == "timber S2"
-  expect hint(Park { ..park, days_left: 2, cash: 65 }) == "prop S5"
-  expect hint(Park { ..park, days_left: 3, cash: 64 }) == "prop S5"
-}
-
-test "the foreman inspects a ride before he rebuilds on its old wood" {
-  var park = small_park([0, 10, 7, 12, 7])
-  _ = park.end_week()
-  expect hint(park) == "inspect S"
-  _ = park.carry_out(:inspect(:swingboats))
-  expect hint(park) == "cut well"  // The Carousel has opened, so it needs no vine.
-  _ = park.carry_out(:cut(:trunk(:well)))
-  expect hint(park) == "timber S1"
-}
-
-test "replacing timber that's already new is no rescue, and doesn't put off inspecting a sag" {
-  var park = small_park([7, 10, 7, 12, 7])
-  park.frames[:wheel] = Frame(Ride.wheel.members(at => if at is 8 | 11 { 0 } else { 40 }))
-  _ = park.end_week()
-  expect park.sagged == [swing(1)]
-
-  // With W9 and W12 down, W13 has more to carry than new timber and a prop can bear.
-  w13 = MemberId { ride: :wheel, at: 12 }
-  _ = park.carry_out(:timber(w13))
-  expect park.loads_now(:wheel)[w13.at] > park.member(w13).wood.strength + 6
-  expect hint(park) == "inspect S"
-}
-
-test "the foreman lets a sag be once its ride is sure to open" {
-  var park = Park { ..small_park([10, 10, 7, 12, 5]), vines: Vines() }
-  swap_wood(edit park, MemberId { ride: :wheel, at: 0 }, Wood.weathered(8))  // It stays shut.
-  _ = park.carry_out(:prop(swing(2)))
-  _ = park.end_week()
-  _ = park.carry_out(:timber(swing(2)))
-  _ = park.end_week()
-  expect park.sagged == [swing(5)] and hint(park) == "inspect S"
-
-  _ = park.carry_out(:prop(swing(2)))  // The ride is now as it was when it opened.
-  expect hint(park) == "inspect W"
-}
-
-test "the foreman is out of ideas just when he'd waste a whole week with $180 in hand" {
-  days_left = each(0..=6)
-  cash = each(0, 15, 179, 180, 181, 733)
-  has_work = each(false, true)
-  var park = Park { ..small_park(sound), vines: Vines(), days_left, cash }
-  for ride in Ride.all {
-    if ride != :coaster or not has_work { park.frames[ride].inspect() }
-  }
-
-  expected = if has_work and days_left >= 1 and cash >= 15 {
-    "The foreman sucks his teeth, and suggests: inspect R"
-  } else if days_left == 6 and cash >= 180 {
-    "The foreman is out of ideas, and suggests: next"
-  } else {
-    "The foreman sucks his teeth, and suggests: next"
-  }
-
-  expect reply_in(park, "hint") == expected
-}
-
 test "the takings name every ride that's in doubt on one line, in the board's order" {
   expect takings_report.describe(small_park(sound)).last()
     == "In doubt: Swingboats, Carousel, Helter-skelter, Big Wheel, Roller Coaster"
@@ -254,7 +181,7 @@ fn all_that_is_free(park: Park) -> List<Text> {
     + screens.look(park, :swingboats)
     + order_report.preview_of_cut(park, carousel_post)
     + takings_report.describe(park)
-    + [hint(park)]
+    + [reply_in(park, "hint")]
 }
 
 test "no screen or hint gives away the strength of wood that hasn't been inspected" (
@@ -300,7 +227,7 @@ test "nor does the foreman see hidden strengths when he thinks ahead" (
     _ = park.end_week()
     loop {
       (spared, rotted) = twins(park)
-      expect hint(rotted) == hint(spared)
+      expect reply_in(rotted, "hint") == reply_in(spared, "hint")
       _ = park.carry_out(foreman.next_order(park) else break)
     }
   }

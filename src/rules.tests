@@ -1,6 +1,6 @@
 // Plays whole games at random, and checks each step against a plain reading of the rules.
 import random
-import ./frame { Collapse, Fall, Member }
+import ./frame { Collapse }
 import ./park { Order, Park, WeekReport, swap_wood }
 import ./reports/order_report
 import ./reports/week_report
@@ -8,8 +8,8 @@ import ./rides { MemberId, Ride, all_members }
 import ./screens
 import ./testing/plain
 import ./testing/reading { unwrapped }
-import ./testing/seasons { Meddling, Skill, meddled_season, mixed_season, random_order }
-import ./vines { Site, Vines }
+import ./testing/seasons { Skill, mixed_season }
+import ./vines { Site }
 import ./wood { Wood }
 
 fn check_order(edit park: Park, order: Order) {
@@ -141,32 +141,6 @@ test "so does a week in which several members of a ride snap" {
   }
 
   expect most_snaps >= 4 and dragged_by_later_snaps >= 10
-}
-
-// A player could have begun to follow him at any of his hints, so a member that's at risk when he
-// says next has to carry no more than it did at each of them.
-test "wherever he takes over, the foreman adds no load to what he leaves at risk" (
-  seed: u32,
-  meddling: Meddling,
-) {
-  set_time_limit(120s)
-  var earlier = List<Map<MemberId, Int>>()
-  for turn in meddled_season(seed, meddling) {
-    if not turn.is_hint { continue }
-    if turn.order is not none {
-      earlier.push(plain.loads_now(turn.park))
-      continue
-    }
-
-    for id, load in plain.loads_now(turn.park) {
-      is_at_risk = load > plain.can_bear(turn.park, id)
-      if is_at_risk {
-        expect earlier.map(loads => loads[id]).all(was => load <= was)
-      }
-    }
-
-    earlier.clear()
-  }
 }
 
 fn check_order_is_worth_it(park: Park, order: Order) {

@@ -2,6 +2,7 @@
 import ./commands { Command, PlanCommand }
 import ./foreman
 import ./guide
+import ./inheritance
 import ./layout
 import ./park { Order, Park }
 import ./plan { Plan }
@@ -12,7 +13,6 @@ import ./reports/takings_report
 import ./reports/week_report
 import ./screens
 import ./vine_map
-import ./inheritance
 
 pub type Session { seed: u64, park: Park, par: Int, plan: Plan = Plan(), has_quit: Bool = false }
   // Whatever has been typed, no step of the plan would be refused.

@@ -1,6 +1,9 @@
 import random
 import ./rides { MemberId, Ride, all_members }
 import ./rules
+import ./testing/games {
+  park_11033_in_its_last_week, park_140_with_its_carousel_open, park_198_with_two_days_left,
+}
 import ./testing/plain
 import ./testing/reading { row_in, table_in }
 import ./testing/seasons { mixed_season }
@@ -8,6 +11,8 @@ import ./testing/typing { after, follow_hints, hinted_line, say }
 import ./vines
 
 pub fn playing(take park: Park) -> Session { Session { seed: 0, park, par: 0 } }
+
+pub fn park_in(session: Session) -> read Park { session.park }
 
 test "a player who types every hint wins in par, however much they look around" {
   var session = Session(u64(each(0..4))), reply = ""
@@ -29,97 +34,6 @@ test "any park that's dealt stands through an idle week, and its hints win in pa
   while not session.is_over() { _ = follow_hints(edit session) }
   expect session.park.ending() == :reopened and session.park.week - 1 == session.par
   expect session.par <= 20
-}
-
-fn park_198_with_two_days_left() -> Session {
-  var session = after(198, "inspect S; prop S1; cut S2; prop S2; prop S5; inspect C; next")
-  _ = say(edit session, "prop C3; prop C4; cut well")
-  session
-}
-
-test "the foreman doesn't take away a prop when it's too late to shore up what's below" {
-  var session = park_198_with_two_days_left()
-  expect session.park.week == 2 and session.park.days_left == 2
-  expect not follow_hints(edit session).contains("SNAPPED")
-}
-
-test "the foreman doesn't make a cut that overloads more than he can mend" {
-  var session = after(203, "inspect S; prop S4; cut S2; timber S4; next")
-  _ = say(edit session, "prop S5; inspect C; cut C7; prop C1; prop C4; prop C8; next")
-  _ = say(edit session, "cut C3; prop C3; inspect H; cut well; next")
-  _ = say(edit session, "prop H1; prop H6; prop H9; inspect W; cut W4; prop W10; next")
-  expect not follow_hints(edit session).contains("SNAPPED")
-}
-
-test "the foreman inspects a ride whose unknown wood has sagged" {
-  var session = after(84, "inspect S; prop S4; cut S2; timber S4; prop S5; next")
-  _ = say(edit session, "inspect C; cut well; prop C4; timber C5; next")
-  _ = say(edit session, "prop C8; cut C8; timber C8; inspect H; prop H3; next")
-  expect say(edit session, "hint") == "The foreman sucks his teeth, and suggests: inspect R"
-  while not session.is_over() { expect not follow_hints(edit session).contains("SNAPPED") }
-}
-
-test "the foreman owns up when he's stuck, but not when he's done some work" {
-  var session = Session(813)
-  while session.park.week < 10 { _ = follow_hints(edit session) }
-  expect hinted_line(edit session) == "cut R17"
-  expect say(edit session, "cut R17; hint") == "The foreman sucks his teeth, and suggests: next"
-  expect session.park.days_left == 5
-  expect say(edit session, "next; hint") == "The foreman is out of ideas, and suggests: next"
-}
-
-fn park_11033_in_its_last_week() -> Session {
-  var session = Session(11033)
-  weeks = """
-    inspect S; prop S1; cut S1; cut S5; prop C7; prop C6; next
-    prop S4; prop S5; inspect C; cut well; prop C2; next
-    prop C3; timber C7; inspect H; prop H9; cut H4; next
-    prop H1; timber H4; prop W11; prop W13; next
-    cut H1; timber H1; cut W10; prop H2; next
-    inspect H; inspect W; cut H9; cut H3; cut W8; cut W9; next
-    prop R16; prop R17; prop R13; timber W10; next
-    cut H8; cut well; timber W9; inspect R; next
-    cut lake; cut R14; prop R3; prop R5; next
-    timber W8; timber W7; next
-    cut R3; timber W6; cut R12; next
-    timber R12; next
-    cut R12; timber W5; next
-    timber W4; inspect R; next
-    timber W3; next
-    prop R11; prop R2; prop R7; cut R5; next
-    cut well; cut R14; timber W2; next
-    cut R11; prop R15; prop R8; timber W1; next
-    inspect W; cut railway; timber W11; prop W12; next
-    timber W13
-    """
-  for week in weeks.lines() { _ = say(edit session, week) }
-  session
-}
-
-test "the foreman takes a win that takings promises" {
-  var session = park_11033_in_its_last_week()
-  expect say(edit session, "hint") == "The foreman sucks his teeth, and suggests: next"
-  expect say(edit session, "next")
-    .lines()
-    .has("It took you 20 weeks, and you have $347 in the tin.")
-}
-
-fn park_140_with_its_carousel_open() -> Session {
-  var session = after(140, "inspect S; prop S1; cut S5; prop S2; inspect C; next")
-  _ = say(edit session, "prop C3; prop C4; prop C5; cut C6; inspect H; next")
-  session
-}
-
-test "the foreman spends nothing on a ride that's sure to open" {
-  var session = park_140_with_its_carousel_open()
-  loop {
-    line = hinted_line(edit session)
-    if line == "next" { break }
-    expect not ["inspect C", "prop C", "timber C"].any(work => line.starts_with(work))
-    _ = say(edit session, line)
-  }
-
-  expect say(edit session, "next").lines().has("  Carousel        open, with 24 visitors")
 }
 
 test "the board doesn't doubt wood whose survey has gone stale, if it has borne the load since" {

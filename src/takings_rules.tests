@@ -1,8 +1,7 @@
 // Asks for the takings all through random seasons. Each reply is checked against a plain model,
 // against what the week would really pay, and against parks that the player couldn't tell apart.
-import random { Rng }
+import random
 import ./commands
-import ./foreman
 import ./park { Order, Park, swap_wood }
 import ./rides { MemberId, Ride, all_members }
 import ./screens
@@ -119,34 +118,6 @@ test "takings is never the first reply to tell two parks apart" (seed: u32) {
 test "some of those parks differ in just whether a ride will open" {
   set_time_limit(120s)
   expect List.filled_by(8, seed => check_twins(u32(seed))).sum() >= 5
-}
-
-fn Notebook.check_hint(self) {
-  hint = foreman.next_order(@park) else return
-  counted = Ride.all.filter(ride => @is_set_to_open(ride))
-  expect counted != Ride.all
-
-  // Wood that's known to be sound needs no work, even while a vine blocks its ride.
-  match hint {
-    :prop(id) | :timber(id) => expect not @is_known_to_be_sound(id.ride)
-    :inspect(ride) => {
-      expect not counted.has(ride)
-      if @is_known_to_be_sound(ride) { expect @park.sagged.any(id => id.ride == ride) }
-    }
-    :cut(_) => {}
-  }
-
-  var after = copy self
-  after.play(hint)
-  expect counted.all(ride => after.is_set_to_open(ride))
-}
-
-test "no hint spends on wood that's known to be sound, loses a sure ride or delays a sure win" (
-  seed: u32,
-  skill: Skill,
-) {
-  set_time_limit(120s)
-  for notebook in notebooks_for(lucky_season(seed, skill)) { notebook.check_hint() }
 }
 
 // The board and the notes in `look` doubt just the loads that a member isn't known to bear.
