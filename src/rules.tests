@@ -1,7 +1,7 @@
 // Plays whole games at random, and checks each step against a plain reading of the rules.
 import random
 import ./frame { Collapse }
-import ./park { Order, Park, WeekReport, swap_wood }
+import ./park { Order, Park, WeekReport }
 import ./reports/order_report
 import ./reports/week_report
 import ./rides { MemberId, Ride, all_members }
@@ -10,7 +10,6 @@ import ./testing/plain
 import ./testing/reading { unwrapped }
 import ./testing/seasons { Skill, mixed_season }
 import ./vines { Site }
-import ./wood { Wood }
 
 fn check_order(edit park: Park, order: Order) {
   before = copy park
@@ -102,16 +101,6 @@ fn check_week(edit park: Park) -> WeekReport {
     == before.vines.stems.keys().filter(site => not survivors.has(site) and not wreckage.has(site))
 
   report
-}
-
-// Some of its wood snaps at a touch and the rest holds, which leaves frames lopsided.
-pub fn patchy_park(seed: u32, edit rng: random.Rng) -> Park {
-  var park = Park(random.new(seed))
-  for id in all_members {
-    swap_wood(edit park, id, Wood.weathered(if rng.chance(0.2) { 4 } else { 40 }))
-  }
-
-  park
 }
 
 test "a whole season follows the rules" (seed: u32, skill: Skill) {

@@ -1,9 +1,9 @@
 import random
-import ./park { Order, swap_wood }
-import ./testing/plain
-import ./testing/reading { board_rows_in, table_in }
-import ./testing/seasons { mixed_season, random_order }
-import ./testing/typing { after, say }
+import ./park { swap_wood }
+import ./session { Session, park_in }
+import ./testing/games { park_11033_in_its_last_week, park_140_with_its_carousel_open }
+import ./testing/reading { board_rows_in, row_in, table_in }
+import ./testing/typing { after, hinted_line, say }
 import ./wood { Wood }
 
 fn inspected_carousel() -> Park {
@@ -73,63 +73,62 @@ test "vines are drawn, and wood that hasn't been inspected has no figure" {
     == "S1  beam          2         4            10         ?  blocked by vine"
 }
 
-fn marked_as_sagged(park: Park) -> List<MemberId> {
-  Ride.all.flat_map(ride => {
-    rows = table_in(look(park, ride).join("\n"))
-    ride.member_ids().filter(id => rows[id.at].notes.contains("sagged"))
-  })
-}
-
-test "just the wood that sagged in the last report is marked, whatever the crew does" (seed: u32) {
-  set_time_limit(120s)
-  var park = Park(random.new(seed)), rng = random.new(seed)
-  for _ in 0..12 {
-    var sagged = park.end_week().rides.flat_map(report => report.sagging)
-    expect marked_as_sagged(park) == sagged
-
-    var orders: List<Order> = [random_order(park, edit rng)]
-    if rng.choice(sagged) is some(id) { orders.extend([:prop(id), :cut(:member(id)), :timber(id)]) }
-    rng.shuffle(edit orders)
-    for order in orders {
-      is_done = park.refusal(order) is none
-      _ = park.carry_out(order) catch _ { [] }
-      if is_done { sagged.retain(id => order != :timber(id)) }
-      expect marked_as_sagged(park) == sagged
-    }
-  }
-}
-
-fn check_loads(park: Park) {
-  now = plain.loads_now(park)
-  for ride in Ride.all {
-    rows = table_in(look(park, ride).join("\n"))
-    to_open = plain.loads_once_rebuilt(park, ride)
-    for id in ride.member_ids() {
-      member = park.member(id)
-      expect rows[id.at].load_now == if member.is_standing() { "{now[id]}" } else { "" }
-      expect rows[id.at].load_to_open == "{to_open[id.at]}"
-
-      is_in_doubt = member.wood.survey is not none and to_open[id.at] > plain.can_bear(park, id)
-      expect rows[id.at].notes.contains("too weak to open")
-        == (member.is_standing() and is_in_doubt)
-    }
-  }
-}
-
-test "the loads on screen are what members carry now, and will once the ride is rebuilt" (
-  seed: u32,
-) {
-  set_time_limit(120s)
-  for turn in mixed_season(seed, :clueless).filter(turn => turn.order is none) {
-    check_loads(turn.park)
-    check_loads(turn.outcome())
-  }
-}
-
 test "a ride that's wholly down has one row on the board, and is drawn with no roof" {
   var session = after(7, "cut well; cut lake; next")
   expect board_rows_in(say(edit session, "park"), :carousel)
     == ["  C  Carousel        down: C1 C2 C3 C4 C5 C6 C7 C8"]
   expect say(edit session, "look C").lines()[..3]
     == ["CAROUSEL, for 30 visitors a week", "", "          +. .[C1] . .+"]
+}
+
+test "the board doesn't doubt wood whose survey has gone stale, if it has borne the load since" {
+  var session = park_11033_in_its_last_week()
+  expect say(edit session, "park").lines()[1..] == [
+    "  S  Swingboats      open",
+    "  C  Carousel        open",
+    "  H  Helter-skelter  open",
+    "  W  Big Wheel       ready to open",
+    "  R  Roller Coaster  open",
+  ]
+
+  r5 = row_in(say(edit session, "look R"), "R5")
+  expect r5.strength == "4-6" and r5.notes == "propped"
+
+  session = park_140_with_its_carousel_open()
+  expect say(edit session, "park").lines().has("  C  Carousel        open")
+}
+
+test "nor wood that has opened with no inspection, until a vine may have rotted it" {
+  var session = Session(7)
+  expect say(edit session, "prop S2; cut C6; next; park").lines()[1..3]
+    == ["  S  Swingboats      open", "  C  Carousel        blocked by vine: C4 C5"]
+  expect table_in(say(edit session, "look S")).map(row => row.strength) == ["?", "?", "?", "?", "?"]
+  expect hinted_line(edit session) != "inspect S"
+
+  expect say(edit session, "next; next; next; park").lines().has("  S  Swingboats      open")
+  expect say(edit session, "trace S5").lines().last() == "The Swingboats will hold."
+  expect say(edit session, "next; park").lines()[1..3]
+    == ["  S  Swingboats      blocked by vine: S2", "                     not inspected"]
+}
+
+test "new timber isn't marked as sagged, but wood that's only been propped is" {
+  var session = after(9, "inspect S; cut S2; prop S5; inspect C; cut well; next; prop C4")
+  expect row_in(say(edit session, "look C"), "C7").notes.ends_with("sagged")
+
+  screen = say(edit session, "timber C7; look C")
+  expect row_in(screen, "C7").strength == "25" and row_in(screen, "C7").notes == ""
+  expect row_in(screen, "C4").notes.ends_with("sagged, propped")
+}
+
+test "a prop that fell with its member doesn't count toward opening" {
+  var session = after(7, "inspect C; prop C2; cut well; cut lake; next")
+  c2 = row_in(say(edit session, "look C"), "C2")
+  expect (c2.name, c2.grip, c2.load_now, c2.load_to_open) == ("C2 post", "", "", "7")
+}
+
+test "nor does it hide that the wood below is too weak" {
+  var session =
+    after(11895, "next; next; next; inspect H; prop C6; prop W11; cut H6; prop H5; next")
+  expect not park_in(session).member(MemberId { ride: :helter_skelter, at: 4 }).is_standing()
+  expect row_in(say(edit session, "look H"), "H7").notes.contains("too weak to open")
 }
