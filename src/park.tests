@@ -1,10 +1,6 @@
-import ./foreman
 import ./frame { Collapse }
-import ./reports/order_report
 import ./reports/takings_report
 import ./rides { all_members }
-import ./screens
-import ./testing/typing { reply_in }
 import ./wood { Wood }
 
 pub fn swing(number: Size) -> MemberId { MemberId { ride: :swingboats, at: number - 1 } }
@@ -31,6 +27,10 @@ pub fn with_purse(park: Park, cash: Size, days_left: Size) -> Park {
 }
 
 pub fn without_vines(park: Park) -> Park { Park { ..park, vines: Vines() } }
+
+pub fn rot(edit park: Park, id: MemberId, weakens: Bool) {
+  park.frames[id.ride].rot(id.at, weakens)
+}
 
 pub fn swap_wood(edit park: Park, id: MemberId, wood: Wood) {
   frame.swap_wood(edit park.frames[id.ride], id.at, wood)
@@ -174,61 +174,4 @@ test "the season ends after its last week" {
 test "the takings name every ride that's in doubt on one line, in the board's order" {
   expect takings_report.describe(small_park(sound)).last()
     == "In doubt: Swingboats, Carousel, Helter-skelter, Big Wheel, Roller Coaster"
-}
-
-fn all_that_is_free(park: Park) -> List<Text> {
-  screens.board(park)
-    + screens.look(park, :swingboats)
-    + order_report.preview_of_cut(park, carousel_post)
-    + takings_report.describe(park)
-    + [reply_in(park, "hint")]
-}
-
-test "no screen or hint gives away the strength of wood that hasn't been inspected" (
-  strengths: [u8; 5],
-) {
-  hidden = small_park(strengths.map(strength => Size(strength % 16)))
-  expect all_that_is_free(hidden) == all_that_is_free(small_park(sound))
-}
-
-test "nor whether it has rotted since" {
-  var spared = small_park(sound)
-  _ = spared.carry_out(:inspect(:swingboats))
-  var rotted = copy spared
-  spared.frames[:swingboats].rot(4, weakens: false)
-  rotted.frames[:swingboats].rot(4, weakens: true)
-  expect all_that_is_free(rotted) == all_that_is_free(spared)
-}
-
-// Two parks that look the same to the player, though all the wood in the second is weaker.
-fn twins(park: Park) -> (Park, Park) {
-  var spared = copy park, rotted = copy park
-  for ride in Ride.all {
-    for at, member in park.frames[ride].members {
-      for _ in 0..if member.wood.survey is none { 20 } else { 1 } {
-        spared.frames[ride].rot(at, weakens: false)
-        rotted.frames[ride].rot(at, weakens: true)
-      }
-    }
-  }
-
-  (spared, rotted)
-}
-
-// The wreckage has him weigh orders that would load wood that nobody has inspected.
-test "nor does the foreman see hidden strengths when he thinks ahead" (
-  seed: u32,
-  root: vines.Root,
-) {
-  set_time_limit(120s)
-  var park = Park { ..Park(random.new(seed)), cash: 1000 }
-  _ = park.carry_out(:cut(:trunk(root)))
-  for _ in 0..4 {
-    _ = park.end_week()
-    loop {
-      (spared, rotted) = twins(park)
-      expect reply_in(rotted, "hint") == reply_in(spared, "hint")
-      _ = park.carry_out(foreman.next_order(park) else break)
-    }
-  }
 }

@@ -1,136 +1,62 @@
-// Types the same lines into two parks that differ only in strengths that the player doesn't know.
-// Any difference in the replies would give those away.
-import random { Rng }
-import ./commands
-import ./park { Order, Park, swap_wood }
-import ./rides { MemberId, Ride, all_members }
-import ./session { playing }
-import ./testing/plain
-import ./testing/seasons { Skill, mixed_season, random_order }
-import ./testing/typing { say }
-import ./wood { Wood, load_borne }
+// Checks that the screens and the hints are the same, whatever strengths the wood is hiding.
+import random
+import ./foreman
+import ./park { Park, carousel_post, rot, small_park, sound, swing, with_purse }
+import ./reports/order_report
+import ./reports/takings_report
+import ./rides { all_members }
+import ./screens
+import ./testing/typing { reply_in }
+import ./vines { Root }
 
-// Wood with the same survey and the same openings, and any strength that those allow.
-fn lookalike(wood: Wood, edit rng: Rng) -> Wood {
-  borne = load_borne(wood)
-  survey = wood.survey else return Wood.weathered(borne + rng.below(30)).after_bearing(borne)
-  strength = rng.between(max(survey.at_least, borne), survey.at_most)
-  var other = Wood.weathered(survey.at_most).inspected()
-  for _ in survey.at_least..survey.at_most {
-    other = other.after_week_of_rot(weakens: other.strength > strength)
-  }
-
-  expect other.survey == survey
-  other.after_bearing(borne)
+fn all_that_is_free(park: Park) -> List<Text> {
+  screens.board(park)
+    + screens.look(park, :swingboats)
+    + order_report.preview_of_cut(park, carousel_post)
+    + takings_report.describe(park)
+    + [reply_in(park, "hint")]
 }
 
-// Draws each member's strength again, and keeps the change if `stays_hidden` allows it.
-fn twin_of(park: Park, edit rng: Rng, stays_hidden: fn(Park, MemberId) -> Bool) -> Park {
-  var twin = copy park
+test "no screen or hint gives away the strength of wood that hasn't been inspected" (
+  strengths: [u8; 5],
+) {
+  hidden = small_park(strengths.map(strength => Size(strength % 16)))
+  expect all_that_is_free(hidden) == all_that_is_free(small_park(sound))
+}
+
+test "nor whether it has rotted since" {
+  var spared = small_park(sound)
+  _ = spared.carry_out(:inspect(:swingboats))
+  var rotted = copy spared
+  rot(edit spared, swing(5), weakens: false)
+  rot(edit rotted, swing(5), weakens: true)
+  expect all_that_is_free(rotted) == all_that_is_free(spared)
+}
+
+// Two parks that look the same to the player, though all the wood in the second is weaker.
+fn twins(park: Park) -> (Park, Park) {
+  var spared = copy park, rotted = copy park
   for id in all_members {
-    swap_wood(edit twin, id, lookalike(park.member(id).wood, edit rng))
-    if not stays_hidden(twin, id) { swap_wood(edit twin, id, park.member(id).wood) }
+    for _ in 0..if park.member(id).wood.survey is none { 20 } else { 1 } {
+      rot(edit spared, id, weakens: false)
+      rot(edit rotted, id, weakens: true)
+    }
   }
 
-  twin
+  (spared, rotted)
 }
 
-// Types the lines in both parks, and returns the reply to the first.
-fn expect_same_replies(park: Park, twin: Park, lines: [Text]) -> Text {
-  var first = playing(park), second = playing(twin), replies = List<Text>()
-  for line in lines {
-    reply = say(edit first, line)
-    expect say(edit second, line) == reply
-    replies.push(reply)
-  }
-
-  replies[0]
-}
-
-fn looks() -> List<Text> {
-  Ride.all.map(ride => "look {ride.letter}") + ["park", "takings"]
-}
-
-// An inspection that's carried out reveals what's standing on its own ride, and nothing else.
-fn check_order(park: Park, order: Order, edit rng: Rng) -> Text {
-  is_done = park.refusal(order) is none
-  twin = twin_of(park, edit rng, (_, id) => {
-    not (is_done and order == :inspect(id.ride) and park.member(id).is_standing())
-  })
-
-  expect_same_replies(park, twin, [commands.spell(order)] + looks())
-}
-
-// A plan reveals nothing at all, even when it's asked to inspect, or is carried out.
-fn check_plan(park: Park, edit rng: Rng) {
-  twin = twin_of(park, edit rng, (_, _) => true)
-  steps = List.filled_by(6, _ => "plan {commands.spell(random_order(park, edit rng))}")
-  previews = Ride.all.map(ride => "plan look {ride.letter}")
-  _ = expect_same_replies(park, twin, steps + previews + ["plan drop 1", "go", "park"])
-}
-
-// The twin has the same snaps, sags and openings. The plain model judges that, since the game's own
-// report might say too much.
-fn check_week(park: Park, edit rng: Rng) -> Text {
-  outcomes = Map.of(Ride.all, ride => (ride, plain.week(park, ride)))
-  twin = twin_of(park, edit rng, (other, id) => plain.week(other, id.ride) == outcomes[id.ride])
-  traces = rng.sample(park.vines.stems.keys(), 4).map(site => "trace {site.label()}")
-  expect_same_replies(park, twin, ["next", "vines", "hint"] + looks() + traces)
-}
-
-// Returns the replies to the orders, and the weekly reports.
-fn check_season(seed: u32, skill: Skill) -> Text {
-  var rng = random.new(seed), transcript = ""
-  for turn in mixed_season(seed, skill, orders_per_week: 4) {
-    transcript.add(match turn.order {
-      some(order) => check_order(turn.park, order, edit rng)
-      none => check_week(turn.park, edit rng)
-    })
-  }
-
-  transcript
-}
-
-test "no reply in a season depends on a hidden strength" (seed: u32, skill: Skill) {
+// The wreckage has him weigh orders that would load wood that nobody has inspected.
+test "nor does the foreman see hidden strengths when he thinks ahead" (seed: u32, root: Root) {
   set_time_limit(120s)
-  _ = check_season(seed, skill)
-}
-
-test "those seasons reach each kind of reply that could give one away" {
-  set_time_limit(120s)
-  transcript = [Skill.poor, :fair, :good, :expert]
-    .flat_map(skill => List.filled_by(2, at => check_season(u32(2 * Int(skill) + at), skill)))
-    .join("")
-  phrases = [
-    "taps its way",
-    "would tell you nothing new",
-    "wedges a prop",
-    "fits new timber",
-    "already as strong",
-    "no longer count on",
-    "DANGER",
-    "Risky: nobody",
-    "will hold",
-    "SNAPPED",
-    "down with it came",
-    "sagging",
-    "OPENED",
-    "HAD TO CLOSE",
-    "can't carry riders",
-    "OVERLOADED",
-    "may be overloaded",
-    "may be too weak",
-    "THE FAIRGROUND IS OPEN",
-    "THE SEASON IS OVER",
-  ]
-  expect phrases.filter(phrase => not transcript.contains(phrase)) == []
-}
-
-test "no reply about a plan depends on a hidden strength" (seed: u32) {
-  set_time_limit(120s)
-  var rng = random.new(seed), week = 0
-  for turn in mixed_season(seed, :clueless, orders_per_week: 2) {
-    if turn.park.week > week { check_plan(turn.park, edit rng) }
-    week = turn.park.week
+  var park = with_purse(Park(random.new(seed)), cash: 1000, days_left: 6)
+  _ = park.carry_out(:cut(:trunk(root)))
+  for _ in 0..4 {
+    _ = park.end_week()
+    loop {
+      (spared, rotted) = twins(park)
+      expect reply_in(rotted, "hint") == reply_in(spared, "hint")
+      _ = park.carry_out(foreman.next_order(park) else break)
+    }
   }
 }

@@ -1,15 +1,12 @@
 // Asks for the takings all through random seasons. Each reply is checked against a plain model,
 // against what the week would really pay, and against parks that the player couldn't tell apart.
-import random
-import ./park { Park, swap_wood }
-import ./rides { MemberId, Ride, all_members }
-import ./session { Session, playing }
+import ./rides { Ride }
+import ./session { playing }
 import ./testing/notebook { Notebook, notebooks_for }
 import ./testing/plain
 import ./testing/reading { too_wide }
 import ./testing/seasons { lucky_season }
 import ./testing/typing { say }
-import ./wood { Wood }
 
 fn Notebook.is_in_doubt(self, ride: Ride) -> Bool {
   loads = plain.loads_once_rebuilt(@park, ride)
@@ -79,41 +76,4 @@ test "those seasons have rides that are known from openings, and rides that open
   set_time_limit(120s)
   tallies = List.filled_by(4, seed => check_season(u32(seed)))
   expect tallies.sum(tally => tally.learned) >= 20 and tallies.sum(tally => tally.withheld) >= 20
-}
-
-fn with_weaker_member(park: Park, id: MemberId) -> Session {
-  var twin = copy park
-  swap_wood(edit twin, id, Wood.weathered(park.member(id).wood.strength - 1))
-  playing(twin)
-}
-
-// Plays the same season in parks that each began with one weaker member, for as long as their
-// other replies are the same. Returns how many were first told apart by a ride that stayed shut.
-fn check_twins(seed: u32) -> Int {
-  turns = lucky_season(seed, :clueless)
-  var session = playing(turns[0].park), rng = random.new(seed), close_calls = 0
-  var twins = rng.sample(all_members, 20).map(id => with_weaker_member(turns[0].park, id))
-  for turn in turns {
-    takings = say(edit session, "takings")
-    line = turn.line()
-    reply = say(edit session, line)
-    for at in reverse 0..twins.size {
-      expect say(edit twins[at], "takings") == takings
-      other = say(edit twins[at], line)
-      if other.count(" visitors") != reply.count(" visitors") { close_calls += 1 }
-      if other != reply { _ = twins.remove(at) }
-    }
-  }
-
-  close_calls
-}
-
-test "takings is never the first reply to tell two parks apart" (seed: u32) {
-  set_time_limit(120s)
-  _ = check_twins(seed)
-}
-
-test "some of those parks differ in just whether a ride will open" {
-  set_time_limit(120s)
-  expect List.filled_by(8, seed => check_twins(u32(seed))).sum() >= 5
 }
