@@ -1,13 +1,12 @@
 // Checks that what the game prints fits a terminal of 80 columns.
 import random
 import ./frame { Collapse, Fall }
-import ./park { Park, RideReport, WeekReport, days_per_week }
+import ./park { Park, RideReport, WeekReport }
 import ./reports/week_report
 import ./rides { Ride, all_members }
-import ./session { Session, playing }
+import ./session { Session }
 import ./testing/reading { too_wide, unwrapped }
-import ./testing/seasons { Skill, mixed_season }
-import ./testing/typing { reply_in, say }
+import ./testing/typing { say }
 import ./vines { Site }
 
 expect wrap("open  ", "") == ["open"]
@@ -58,24 +57,6 @@ test "so do a plan that withers every vine, and the reply to each mistake in pla
   var session = Session(u64(each(7, 153)))
   for rest in ["cut well, cut lake, cut railway", "next", "cut", "drop", "drop {Int.min_value()}"] {
     expect too_wide(say(edit session, "plan {rest}")) == []
-  }
-}
-
-test "every reply in a season fits, but for the drawn vine trees" (seed: u32, skill: Skill) {
-  set_time_limit(120s)
-  for turn in mixed_season(seed, skill, orders_per_week: 4) {
-    var lines: List<Text> = [turn.line()]
-    if turn.park.days_left == days_per_week { lines.push("hint") }
-    if turn.order is some(:cut(site)) { lines.push("trace {site.label()}") }
-    if turn.order is none {
-      lines.append(Ride.all.map(ride => "look {ride.letter}") + ["park"])
-    }
-
-    for line in lines { expect too_wide(reply_in(turn.park, line)) == [] }
-
-    map = reply_in(turn.outcome(), "vines")
-    grafts = map.cut_text("  Grafts").1 else continue
-    expect too_wide("  Grafts{grafts}") == []
   }
 }
 

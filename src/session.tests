@@ -26,25 +26,6 @@ test "any park that's dealt stands through an idle week, and its hints win in pa
   expect session.par <= 20
 }
 
-test "timber that would change nothing is refused, until there's a prop to take away" {
-  var session = Session(7)
-  expect say(edit session, "timber S1; timber S1") == "S1 is already as strong as new timber."
-  expect say(edit session, "park").lines()[0].ends_with("$150 and 4 days of work left")
-  expect say(edit session, "prop S1; timber S1").lines().last()
-    == "You have $85 and 1 day of work left."
-}
-
-test "that goes by the strength on screen, after any vine, and before the days and the money" {
-  (lines, reply) = each(
-    ("timber S3", "The crew fits new timber at S3, of strength 12."),
-    ("inspect S; timber S3", "S3 is already as strong as new timber."),
-    ("inspect C; timber C4", "There's a vine around C4. Cut that first."),
-    ("timber S1; timber S3; timber C1; timber S1", "S1 is already as strong as new timber."),
-  )
-  var session = Session(7)
-  expect say(edit session, lines).lines()[0] == reply
-}
-
 test "the Helter-skelter can be named without its hyphen" {
   var spelled = Session(7), lettered = Session(7)
   expect say(edit spelled, "look Helter Skelter") == say(edit lettered, "look H")

@@ -1,7 +1,7 @@
 // Plans weeks as a player would, by typing lines and reading the replies.
-import ./session { Session }
-import ./testing/reading { row_in, table_in }
-import ./testing/typing { after, say }
+import ../session { Session }
+import ../testing/reading { row_in, table_in }
+import ../testing/typing { after, say }
 
 test "a plan shows where it ends, and not a danger that a later step mends" {
   var session = after(7, "inspect S; inspect C")

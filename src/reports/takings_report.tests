@@ -1,6 +1,7 @@
 // Asks for the week's takings as a player would, by typing lines and reading the replies.
-import ./session { Session }
-import ./testing/typing { after, hinted_line, say }
+import ../park { small_park, sound }
+import ../session { Session }
+import ../testing/typing { after, hinted_line, say }
 
 fn only_sightseers(week: Int, cash: Int) -> Text {
   """
@@ -131,4 +132,9 @@ test "the help explains both commands" {
 test "the help says what an opening shows" {
   var session = Session(7)
   expect say(edit session, "help").contains("an opening shows what the wood can bear")
+}
+
+test "the takings name every ride that's in doubt on one line, in the board's order" {
+  expect describe(small_park(sound)).last()
+    == "In doubt: Swingboats, Carousel, Helter-skelter, Big Wheel, Roller Coaster"
 }

@@ -1,5 +1,5 @@
 // Asks for the takings all through random seasons. Each reply is checked against a plain model,
-// against what the week would really pay, and against parks that the player couldn't tell apart.
+// and against what the week would really pay.
 import ./rides { Ride }
 import ./session { playing }
 import ./testing/notebook { Notebook, notebooks_for }
