@@ -69,7 +69,7 @@ fn is_rescue(park: Park, order: Order) -> Bool {
   })
 }
 
-test "wherever he takes over, only a rescue comes before inspecting unknown wood that sagged" (
+test "wherever the foreman takes over, he puts only a rescue before inspecting an unknown sag" (
   seed: u32,
   meddling: Meddling,
 ) {

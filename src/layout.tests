@@ -45,7 +45,7 @@ test "a long sentence goes on at the next line" {
     == ["Name one stem by the member it's on, such as C4, or a trunk: well, lake or", "railway."]
 }
 
-test "the welcome, the help and the reply to each mistake fit" {
+test "the welcome, the help and the reply to each mistake fit in 80 columns" {
   var session = Session(u64.max_value())
   expect too_wide(session.opening().join("\n")) == []
   for line in ["help", "dance", "next 5", "inspect", "prop", "cut", "trace", "quit"] {
@@ -53,7 +53,7 @@ test "the welcome, the help and the reply to each mistake fit" {
   }
 }
 
-test "so do a plan that withers every vine, and the reply to each mistake in planning" {
+test "a plan that withers every vine fits, and so does the reply to each mistake in planning" {
   var session = Session(u64(each(7, 153)))
   for rest in ["cut well, cut lake, cut railway", "next", "cut", "drop", "drop {Int.min_value()}"] {
     expect too_wide(say(edit session, "plan {rest}")) == []

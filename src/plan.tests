@@ -1,3 +1,4 @@
+// Checks a Plan's steps as data. What's printed of them is in reports/plan_report.tests.
 import ./commands
 import ./inheritance
 

@@ -190,7 +190,7 @@ test "a season of planning is that of giving the same orders one by one" (seed: 
   _ = check_season(seed)
 }
 
-test "those seasons reach each thing that can happen to a plan" {
+test "random seasons of planning reach each thing that can happen to a plan" {
   set_time_limit(120s)
   transcript = List.filled_by(12, seed => check_season(u32(seed))).join("")
   phrases = [

@@ -116,7 +116,7 @@ test "a whole season follows the rules" (seed: u32, skill: Skill) {
 }
 
 // Most random weeks are quiet. With every trunk cut, one snap leads to another.
-test "so does a week in which several members of a ride snap" {
+test "a week in which several members of a ride snap follows the rules" {
   var most_snaps = 0, dragged_by_later_snaps = 0
   for seed in 0..40 {
     var park = Park(random.new(seed))

@@ -98,7 +98,7 @@ test "the board doesn't doubt wood whose survey has gone stale, if it has borne 
   expect say(edit session, "park").lines().has("  C  Carousel        open")
 }
 
-test "nor wood that has opened with no inspection, until a vine may have rotted it" {
+test "the board trusts wood that has opened with no inspection, until a vine may have rotted it" {
   var session = Session(7)
   expect say(edit session, "prop S2; cut C6; next; park").lines()[1..3]
     == ["  S  Swingboats      open", "  C  Carousel        blocked by vine: C4 C5"]
@@ -126,7 +126,7 @@ test "a prop that fell with its member doesn't count toward opening" {
   expect (c2.name, c2.grip, c2.load_now, c2.load_to_open) == ("C2 post", "", "", "7")
 }
 
-test "nor does it hide that the wood below is too weak" {
+test "a prop that fell with its member doesn't hide that the wood below is too weak" {
   var session =
     after(11895, "next; next; next; inspect H; prop C6; prop W11; cut H6; prop H5; next")
   expect not park_in(session).member(MemberId { ride: :helter_skelter, at: 4 }).is_standing()

@@ -24,7 +24,7 @@ test "no screen or hint gives away the strength of wood that hasn't been inspect
   expect all_that_is_free(hidden) == all_that_is_free(small_park(sound))
 }
 
-test "nor whether it has rotted since" {
+test "no screen or hint gives away whether wood has rotted since it was inspected" {
   var spared = small_park(sound)
   _ = spared.carry_out(:inspect(:swingboats))
   var rotted = copy spared
@@ -47,7 +47,7 @@ fn twins(park: Park) -> (Park, Park) {
 }
 
 // The wreckage has him weigh orders that would load wood that nobody has inspected.
-test "nor does the foreman see hidden strengths when he thinks ahead" (seed: u32, root: Root) {
+test "the foreman sees no hidden strength when he thinks ahead" (seed: u32, root: Root) {
   set_time_limit(120s)
   var park = with_purse(Park(random.new(seed)), cash: 1000, days_left: 6)
   _ = park.carry_out(:cut(:trunk(root)))

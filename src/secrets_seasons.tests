@@ -96,7 +96,7 @@ test "no reply in a season depends on a hidden strength" (seed: u32, skill: Skil
   _ = check_season(seed, skill)
 }
 
-test "those seasons reach each kind of reply that could give one away" {
+test "mixed seasons reach each kind of reply that could give away a strength" {
   set_time_limit(120s)
   transcript = [Skill.poor, :fair, :good, :expert]
     .flat_map(skill => List.filled_by(2, at => check_season(u32(2 * Int(skill) + at), skill)))
@@ -167,7 +167,7 @@ test "takings is never the first reply to tell two parks apart" (seed: u32) {
   _ = check_twins(seed)
 }
 
-test "some of those parks differ in just whether a ride will open" {
+test "some parks with one weaker member are first told apart by whether a ride opens" {
   set_time_limit(120s)
   expect List.filled_by(8, seed => check_twins(u32(seed))).sum() >= 5
 }

@@ -1,4 +1,4 @@
-import ./testing/typing { after, follow_hints, hinted_line, say }
+import ./testing/typing { follow_hints, hinted_line, say }
 
 pub fn playing(take park: Park) -> Session { Session { seed: 0, park, par: 0 } }
 
@@ -32,9 +32,4 @@ test "the Helter-skelter can be named without its hyphen" {
   expect say(edit spelled, "inspect helter skelter") == say(edit lettered, "inspect H")
   expect say(edit spelled, "look helter")
     == "Name one ride, by its name or its letter: S, C, H, W or R."
-}
-
-test "a question mark asks for help" {
-  var session = after(7, "cut lake; cut railway; cut well")
-  expect say(edit session, "?") == say(edit session, "help")
 }

@@ -72,7 +72,7 @@ test "takings names all that may open, counts what's known to, is always paid, a
   _ = check_season(seed)
 }
 
-test "those seasons have rides that are known from openings, and rides that open unforeseen" {
+test "lucky seasons have rides that are known from openings, and rides that open unforeseen" {
   set_time_limit(120s)
   tallies = List.filled_by(4, seed => check_season(u32(seed)))
   expect tallies.sum(tally => tally.learned) >= 20 and tallies.sum(tally => tally.withheld) >= 20

@@ -39,7 +39,7 @@ test "a stem that grows back doesn't inherit the old one's joins" {
   expect vines.withered_by([stem(3)]) == [stem(1)]
 }
 
-test "nor its join to a stem beyond it, which a graft kept alive" {
+test "a stem that grows back isn't joined to one beyond it, which a graft kept alive" {
   var vines = two_vines()
   vines.reach(stem(2), stem(3))
   _ = vines.sever([stem(1)])

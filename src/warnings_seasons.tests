@@ -101,7 +101,7 @@ test "every cut and timber among wreckage warns of what it overloads" (seed: u32
   _ = check_warnings_among_wreckage(seed)
 }
 
-test "that wreckage has places where only the new timber is overloaded" {
+test "patchy parks leave wreckage where only the new timber is overloaded" {
   expect List.filled_by(40, seed => check_warnings_among_wreckage(u32(seed))).sum() >= 5
 }
 
@@ -175,7 +175,7 @@ test "any order that takes a ride out of the takings warns of it, and no other d
   _ = check_lost_rows_in_season(seed, skill)
 }
 
-test "those seasons have such orders" {
+test "lucky seasons offer orders that take a ride out of the takings" {
   set_time_limit(120s)
   expect List.filled_by(4, at => check_lost_rows_in_season(u32(at), Skill.all[at])).sum() >= 20
 }

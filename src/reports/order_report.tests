@@ -42,7 +42,7 @@ test "timber that would change nothing is refused, until there's a prop to take 
     == "You have $85 and 1 day of work left."
 }
 
-test "that goes by the strength on screen, after any vine, and before the days and the money" {
+test "timber is refused by the strength on screen, after any vine, and before days and money" {
   (lines, reply) = each(
     ("timber S3", "The crew fits new timber at S3, of strength 12."),
     ("inspect S; timber S3", "S3 is already as strong as new timber."),

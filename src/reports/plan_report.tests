@@ -156,7 +156,7 @@ test "a plan doesn't stop the player from quitting" {
   expect after(7, "plan prop S1; quit").is_over()
 }
 
-test "without the step that mended it, a danger shows" {
+test "a plan shows a danger once the step that mended it is dropped" {
   var session = after(7, "inspect S; inspect C; plan cut C6, prop S2")
   shown = say(edit session, "plan drop 2")
   expect shown.contains("DANGER: S5 has to carry 5, and its strength is 4.")
@@ -196,18 +196,4 @@ test "plan look shows no strength that isn't known" {
 test "with no plan, plan look shows a ride as it stands" {
   var session = Session(7)
   expect say(edit session, "plan look Helter Skelter") == say(edit session, "look H")
-}
-
-test "the help's examples of planning work" {
-  var session = Session(7)
-  help = say(edit session, "help")
-  for (line, start) in [
-    ("plan prop S2, cut C6", "THE PLAN"),
-    ("plan look S", "SWINGBOATS"),
-    ("plan drop 2", "THE PLAN"),
-    ("go", "The crew"),
-    ("plan clear", "There's no plan."),
-  ] {
-    expect help.contains("\n  {line}") and say(edit session, line).starts_with(start)
-  }
 }

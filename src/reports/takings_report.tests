@@ -37,13 +37,13 @@ test "a ride that's too weak has no row" {
   expect say(edit session, "takings") == only_sightseers(week: 1, cash: 190)
 }
 
-test "nor has one that opened last week, but has a new shoot on a beam" {
+test "a ride that opened last week has no row if there's a new shoot on a beam" {
   var session = after(109, "inspect S; prop S5; cut S2; inspect C; prop C1")
   expect say(edit session, "next").contains("Swingboats      OPENED")
   expect say(edit session, "takings") == only_sightseers(week: 2, cash: 203)
 }
 
-test "one whose wood is unknown is named as in doubt, whether or not it will open" {
+test "a ride whose wood is unknown is named as in doubt, whether or not it will open" {
   (prop, verdict) = each(("S2", "OPENED"), ("S5", "shut"))
   var session = after(7, "prop {prop}; cut C6"), planner = after(7, "plan prop {prop}, cut C6")
   expect say(edit session, "takings")
@@ -121,17 +121,6 @@ test "takings ignores the plan, and plan takings looks past it and leaves it alo
   _ = say(edit session, "go")
   expect say(edit session, "takings") == planned
   expect say(edit session, "next").contains("$239 and 6 days")
-}
-
-test "the help explains both commands" {
-  var session = Session(7)
-  help = say(edit session, "help")
-  expect help.contains("\n  takings  ") and help.contains("\n  plan takings\n")
-}
-
-test "the help says what an opening shows" {
-  var session = Session(7)
-  expect say(edit session, "help").contains("an opening shows what the wood can bear")
 }
 
 test "the takings name every ride that's in doubt on one line, in the board's order" {

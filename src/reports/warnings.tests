@@ -22,7 +22,7 @@ test "new timber that overloads another member is warned of" {
     """
 }
 
-test "so is new timber that's overloaded itself" {
+test "new timber that's overloaded itself is warned of" {
   var session = Session(109)
   expect say(edit session, "prop H8; cut well; next; cut lake; next; timber H8") == """
     The crew fits new timber at H8, of strength 26.
@@ -49,7 +49,7 @@ test "new timber that takes a ride out of the takings says so, though the ride w
   expect say(edit planner, "go") == reply
 }
 
-test "it says so of a ride that has yet to open too, but not of one that keeps its row" {
+test "new timber warns of a lost row before the ride has ever opened, but not if the row stays" {
   var session = Session(7)
   expect say(edit session, "inspect S; prop S2; cut C6; timber S2") == """
     The crew fits new timber at S2, of strength 15.
