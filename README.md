@@ -21,7 +21,7 @@ ends, the member snaps. You don't know the strength of old wood until you inspec
 that's close to snapping sags.
 
 Vines grow from three roots, at the well, the lake and the railway. The piece of vine on one member is a
-**stem**. It takes some of that member's load, which is its **grip**, but it also slowly rots the wood. A
+**stem**. It takes some of that member's load, up to its **grip**, but it also slowly rots the wood. A
 stem withers when it's cut off from all the roots. A **prop** is a support that your crew wedges under a
 member, and it takes 6 off the load.
 
@@ -79,7 +79,7 @@ You have $185 and 5 days of work left.
 ```
 
 This is the screen that `look S` shows, and its table has a row for each member.
-- **Vine grip** is how much of the load a stem is taking. It's blank if the member has no vine.
+- **Vine grip** is how much of the load its stem can take. It's blank if the member has no vine.
 - **Load now** is what the member carries today, with no riders, and with the help of vines and props.
 - **Load to open** is what it would carry with riders aboard and no vines.
 - **Strength** is the most that it can carry. It's `?` before an inspection, and widens to a range such as
