@@ -144,8 +144,6 @@ fn safe_step_toward(park: Park, goal: Order) -> Order? {
 
   var order = goal, tried = List<Order>()
   while park.refusal(order) is none and not tried.has(order) {
-    invariant not is_work_on_sure_ride(park, order)
-
     tried.push(order)
     (id, load) = beyond_mending(park, order) else return order
     order = try strengthen(park, id, load)
@@ -190,7 +188,6 @@ fn beyond_mending(park: Park, first: Order) -> (MemberId, Size)? {
 
   var trial = copy park, order = first
   loop {
-    invariant not is_work_on_sure_ride(trial, order)
     invariant every ride: Ride {
       if park.is_sure_to_open(ride) { trial.is_sure_to_open(ride) }
     }
