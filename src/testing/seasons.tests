@@ -8,7 +8,8 @@ import ../park { Order, Park, swap_wood }
 import ../rides { all_members }
 import ../vines { Site }
 
-// A park, and what the player does in it. The order may be refused, and none ends the week.
+// A park, and what the player does in it. The order may be one that's refused. A turn with no order
+// ends the week.
 pub data Turn { park: Park, order: Order?, is_hint: Bool }
 
 pub fn Turn.line(self) -> Text { @order.map(order => commands.spell(order)) else "next" }
@@ -34,9 +35,9 @@ pub table Skill | hint_chance: F64 {
   expert        | 1.0
 }
 
-// Each order is a hint, or else is random, as it also is when he has none. This is the one to use
-// unless a test needs one of the others. Six orders can fill a week. Fewer leave days and money
-// over, and make a slow check cheaper.
+// Each order is either a hint or random, and is always random if the foreman has no work to
+// suggest. Use this kind unless a test needs one of the others. Six orders can fill a week. Fewer
+// leave days and money over, and make a slow check cheaper.
 pub fn mixed_season(seed: u32, skill: Skill, orders_per_week: Size = 6) -> List<Turn> {
   var season = Season(seed)
   while not season.is_over() {
